@@ -1,0 +1,39 @@
+// The cutaway is a grid of square cells, each a millimeter wide. Row 0 lies on the tray, and rows
+// count upward.
+import shading { Vec2, vec2 }
+
+pub const width = 181
+pub const height = 150
+pub const cell_count = width * height
+pub const middle = width / 2
+
+pub type Column = Int where 0 <= it < width
+pub type Row = Int where 0 <= it < height
+pub type Cell = Int where 0 <= it < cell_count
+
+pub fn cell(column: Column, row: Row) -> Cell { row * width + column }
+
+pub fn column_of(at: Cell) -> Column { at % width }
+
+pub fn row_of(at: Cell) -> Row { at / width }
+
+pub fn above(at: Cell) -> Cell? { Cell.of(at + width) }
+
+pub fn below(at: Cell) -> Cell? { Cell.of(at - width) }
+
+// `side` is -1 for the left, and 1 for the right.
+pub fn beside(at: Cell, side: Int) -> Cell? {
+  if 0 <= column_of(at) + side < width { at + side } else { none }
+}
+
+pub fn center_of(at: Cell) -> Vec2 { vec2(F32(column_of(at)) + 0.5, F32(row_of(at)) + 0.5) }
+
+pub fn cell_at(point: Vec2) -> Cell? {
+  column = try Column.of(try point.x.floor().to_int())
+  cell(column, try Row.of(try point.y.floor().to_int()))
+}
+
+expect cell_at(center_of(cell(7, 3))) == cell(7, 3)
+expect cell_at(vec2(-0.5, 3)) is none
+expect beside(cell(0, 3), -1) is none and beside(cell(width - 1, 3), 1) is none
+expect below(cell(7, 0)) is none and above(cell(7, 0)) == cell(7, 1)

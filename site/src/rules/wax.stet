@@ -1,0 +1,128 @@
+// Where every speck of wax is. Other modules can change that only by these methods, so whatever
+// they do, no wax is made or lost, and none changes its color.
+import ./blend { Blend, Dye }
+import ./grid
+
+// A cell holds this many specks.
+pub const full = 10_000
+
+pub const max_wicks = 5
+pub const place_count = grid.cell_count + max_wicks
+
+// The places are the grid's cells, and after them the fibers of each wick.
+pub type Place = Int where 0 <= it < place_count
+
+pub data Contents { solid: Blend = Blend(), liquid: Blend = Blend() }
+
+pub type Wax {
+  pub readonly places: List<Contents>,
+  pub readonly burned: Blend = Blend(),
+  pub readonly poured: Blend = Blend(),
+} where places.size == place_count
+  // Solid, liquid and burned wax add up to what was poured, color by color.
+  claim every dye: Dye {
+    solid_in(@places, dye) + liquid_in(@places, dye) + @burned.of(dye) == @poured.of(dye)
+  }
+  // No place is ever overfilled.
+  claim every held in @places { held.solid.total + held.liquid.total <= full }
+
+pub spec fn solid_in(places: [Contents], dye: Dye) -> Int { places.sum(held => held.solid.of(dye)) }
+
+pub spec fn liquid_in(places: [Contents], dye: Dye) -> Int {
+  places.sum(held => held.liquid.of(dye))
+}
+
+pub fn Wax.new() -> Wax {
+  claim result.poured.total == 0
+
+  Wax { places: List.filled(place_count, Contents {}) }
+}
+
+pub fn Wax.solid(self, at: Place) -> Size { @places[at].solid.total }
+
+pub fn Wax.liquid(self, at: Place) -> Size { @places[at].liquid.total }
+
+pub fn Wax.amount(self, at: Place) -> Size { @solid(at) + @liquid(at) }
+
+pub fn Wax.room(self, at: Place) -> Size { full - @amount(at) }
+
+// Pours in new liquid wax, and returns how much of it fitted.
+pub fn Wax.pour(edit self, at: Place, dye: Dye, wanted: Size) -> Size {
+  claim result == min(wanted, old @room(at)) and @liquid(at) == old @liquid(at) + result
+  claim every other: Dye {
+    @poured.of(other) == old @poured.of(other) + (if other == dye { result } else { 0 })
+  }
+
+  claim @burned == old @burned
+
+  added = Blend.plain(dye, min(wanted, @room(at)))
+  @places[at].liquid.add(added)
+  @poured.add(added)
+  added.total
+}
+
+// Returns how much melted.
+pub fn Wax.melt(edit self, at: Place, wanted: Size) -> Size {
+  claim result == min(wanted, old @solid(at))
+  claim @liquid(at) == old @liquid(at) + result and @solid(at) == old @solid(at) - result
+  claim @poured == old @poured and @burned == old @burned
+
+  melted = @places[at].solid.scoop(wanted)
+  @places[at].liquid.add(melted)
+  melted.total
+}
+
+// Returns how much froze.
+pub fn Wax.freeze(edit self, at: Place, wanted: Size) -> Size {
+  claim result == min(wanted, old @liquid(at))
+  claim @solid(at) == old @solid(at) + result and @liquid(at) == old @liquid(at) - result
+  claim @poured == old @poured and @burned == old @burned
+
+  frozen = @places[at].liquid.scoop(wanted)
+  @places[at].solid.add(frozen)
+  frozen.total
+}
+
+// Moves as much of the wanted liquid as there is and as fits, and returns how much that was.
+pub fn Wax.flow(edit self, from: Place, to: Place, wanted: Size) -> Size {
+  require from != to
+  claim result == min(wanted, min(old @liquid(from), old @room(to)))
+  claim @liquid(from) == old @liquid(from) - result and @liquid(to) == old @liquid(to) + result
+  claim @poured == old @poured and @burned == old @burned
+
+  fitting = min(wanted, @room(to))
+  moved = @places[from].liquid.scoop(fitting)
+  @places[to].liquid.add(moved)
+  moved.total
+}
+
+// Trades equal amounts of liquid between two places, which mixes their colors.
+pub fn Wax.stir(edit self, a: Place, b: Place, wanted: Size) {
+  require a != b
+  claim @liquid(a) == old @liquid(a) and @liquid(b) == old @liquid(b)
+  claim @poured == old @poured and @burned == old @burned
+
+  traded = min(wanted, min(@liquid(a), @liquid(b)))
+  from_a = @places[a].liquid.scoop(traded)
+  from_b = @places[b].liquid.scoop(traded)
+  @places[a].liquid.add(from_b)
+  @places[b].liquid.add(from_a)
+}
+
+// Swaps all that two places hold, which is how solid wax falls.
+pub fn Wax.swap(edit self, a: Place, b: Place) {
+  claim @places[a] == old @places[b] and @places[b] == old @places[a]
+  claim @poured == old @poured and @burned == old @burned
+
+  @places.swap(a, b)
+}
+
+// Only liquid wax burns. Returns how much did.
+pub fn Wax.burn(edit self, at: Place, wanted: Size) -> Size {
+  claim result == min(wanted, old @liquid(at)) and @liquid(at) == old @liquid(at) - result
+  claim @poured == old @poured and @burned.total == old @burned.total + result
+
+  fuel = @places[at].liquid.scoop(wanted)
+  @burned.add(fuel)
+  fuel.total
+}
