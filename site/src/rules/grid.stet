@@ -33,6 +33,21 @@ pub fn cell_at(point: Vec2) -> Cell? {
   cell(column, try Row.of(try point.y.floor().to_int()))
 }
 
+// The cells whose centers are in a disc.
+pub fn cells_within(center: Vec2, radius: F32) -> List<Cell> {
+  (low, high) = (center - radius, center + radius)
+  var found = List<Cell>()
+  for row in low.y.to_int_clamped(0, height - 1)..=high.y.to_int_clamped(0, height - 1) {
+    for column in low.x.to_int_clamped(0, width - 1)..=high.x.to_int_clamped(0, width - 1) {
+      at = cell(column, row)
+      if (center_of(at) - center).length() <= radius { found.push(at) }
+    }
+  }
+
+  found
+}
+
+expect cells_within(center_of(cell(0, 0)), 1) == [cell(0, 0), cell(1, 0), cell(0, 1)]
 expect cell_at(center_of(cell(7, 3))) == cell(7, 3)
 expect cell_at(vec2(-0.5, 3)) is none
 expect beside(cell(0, 3), -1) is none and beside(cell(width - 1, 3), 1) is none

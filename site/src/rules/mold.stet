@@ -1,0 +1,90 @@
+// A candle's design. It holds no wax, so it can be changed freely and poured again and again.
+import shading { Vec2 }
+import ./blend { Dye }
+import ./grid { Cell, Column, Row }
+import ./shapes { Scheme, Shape, trio_spacing }
+import ./thickness { Thickness }
+import ./wax { max_wicks }
+
+// The rows above this are kept clear for the flame.
+pub const tallest = 120
+
+// No two wicks stand closer than this.
+const wick_spacing = 5
+
+pub data WickPlan { column: Column, thickness: Thickness }
+
+// `hollow` says which cells the wax will fill, and `layers` has the dye for each row.
+pub type Mold {
+  pub readonly hollow: List<Bool>,
+  pub readonly layers: List<Dye>,
+  pub readonly wicks: List<WickPlan>,
+} where hollow.size == grid.cell_count and layers.size == grid.height and wicks.size <= max_wicks
+
+pub fn Mold.new(shape: Shape, scheme: Scheme, thickness: Thickness) -> Mold {
+  hollow = List.filled_by(grid.cell_count, at => {
+    shape.has(F64(grid.column_of(at) - grid.middle), F64(grid.row_of(at)) + 0.5)
+  })
+
+  wicks: List<WickPlan> = if shape == :trio {
+    [
+      WickPlan { column: grid.middle - trio_spacing, thickness: :thin },
+      WickPlan { column: grid.middle, thickness: :medium },
+      WickPlan { column: grid.middle + trio_spacing, thickness: :thick },
+    ]
+  } else {
+    [WickPlan { column: grid.middle, thickness }]
+  }
+
+  var mold = Mold { hollow, layers: List.filled(grid.height, Dye.ivory), wicks }
+  mold.apply_scheme(scheme)
+  mold
+}
+
+// How many rows up the wax will reach in this column.
+pub fn Mold.height_at(self, column: Column) -> Size {
+  for row in reverse 0..grid.height {
+    if @hollow[grid.cell(column, row)] { return row + 1 }
+  }
+
+  0
+}
+
+pub fn Mold.height(self) -> Size {
+  highest = @hollow.find_last_where(is_hollow => is_hollow) else return 0
+  grid.row_of(highest) + 1
+}
+
+// Spreads the scheme's layers evenly over the mold's height.
+pub fn Mold.apply_scheme(edit self, scheme: Scheme) {
+  (dyes, height) = (scheme.layers(), max(@height(), 1))
+  for row in 0..grid.height { @layers[row] = dyes[row * dyes.size / height % dyes.size] }
+}
+
+// Dyes the rows within `reach` of a height.
+pub fn Mold.dye_layer(edit self, height: F32, reach: F32, dye: Dye) {
+  for row in 0..grid.height {
+    if (F32(row) + 0.5 - height).abs() <= reach { @layers[row] = dye }
+  }
+}
+
+// Makes a disc hollow, or fills it in.
+pub fn Mold.reshape(edit self, center: Vec2, radius: F32, is_hollow: Bool) {
+  for at in grid.cells_within(center, radius) {
+    if grid.row_of(at) < tallest { @hollow[at] = is_hollow }
+  }
+}
+
+// Pulls out the wick that's near this column. If there's none, it sets a new one there, as long as
+// there's a wick to spare and wax to hold it.
+pub fn Mold.toggle_wick(edit self, column: Column, thickness: Thickness) {
+  if @wicks.find_where(wick => (wick.column - column).abs() < wick_spacing) is some(near) {
+    _ = @wicks.remove(near)
+  } else if @wicks.size < max_wicks and @height_at(column) > 0 {
+    @wicks.push(WickPlan { column, thickness })
+  }
+}
+
+pub fn Mold.set_thickness(edit self, thickness: Thickness) {
+  for edit wick in @wicks { wick.thickness = thickness }
+}

@@ -1,0 +1,36 @@
+import shading { vec2 }
+
+test "every shape stands on the tray, leaves room for a flame, and has wax for its wicks" {
+  shape = each(Shape.all)
+  mold = Mold(shape, :sunset, :medium)
+  expect mold.height() == shape.top and shape.top <= tallest
+  expect mold.wicks.all(wick => mold.hollow[grid.cell(wick.column, 0)])
+  expect mold.wicks.all(wick => mold.height_at(wick.column) == shape.top)
+}
+
+test "a scheme's layers run from the bottom of the mold to its top" {
+  mold = Mold(:orb, :lagoon, :medium)
+  expect [0, 9, 10, 79].map(row => mold.layers[row]) == [:plum, :plum, :ocean, :ivory]
+}
+
+test "dyeing a layer leaves the rest alone" {
+  var mold = Mold(:orb, :lagoon, :medium)
+  mold.dye_layer(5, 2, :honey)
+  expect [2, 3, 6, 7].map(row => mold.layers[row]) == [:plum, :honey, :honey, :plum]
+}
+
+test "a mold can be built up and carved, but not into the flame's room" {
+  var mold = Mold(:pillar, :sunset, :medium)
+  mold.reshape(vec2(90.5, 96), 10, false)
+  expect mold.height_at(90) == 86
+  mold.reshape(vec2(90.5, 118), 10, true)
+  expect mold.height() == tallest
+}
+
+test "wicks are set only in wax, up to the limit, and can be pulled out" {
+  var mold = Mold(:pillar, :sunset, :medium)
+  for column in [10, 70, 76, 82, 100, 106] { mold.toggle_wick(column, :thin) }
+  expect mold.wicks.map(wick => wick.column) == [90, 70, 76, 82, 100]
+  mold.toggle_wick(92, :thin)
+  expect mold.wicks.map(wick => wick.column) == [70, 76, 82, 100]
+}
