@@ -1,0 +1,65 @@
+// The wax in the cutaway, and how warm each cell of it is. Heat goes wherever the wax goes.
+import ./blend { Dye }
+import ./grid { Cell, Row }
+import ./mold { Mold }
+import ./wax { Wax, full }
+
+// Warmth is 0 at the room's temperature. A unit of heat warms a full cell by 1.
+pub const melting_point = 1.0
+
+pub data Body { wax: Wax, warmth: List<F64> } where warmth.size == grid.cell_count
+
+pub fn Body.new() -> Body {
+  Body { wax: Wax(), warmth: List.filled(grid.cell_count, 0.0) }
+}
+
+// Fills one row of a mold, and lets it set.
+pub fn Body.cast_row(edit self, mold: Mold, row: Row) {
+  for column in 0..grid.width {
+    at = grid.cell(column, row)
+    if mold.hollow[at] { @cast(at, mold.layers[row]) }
+  }
+}
+
+pub fn Body.cast(edit self, at: Cell, dye: Dye) {
+  _ = @wax.pour(at, dye, full)
+  _ = @wax.freeze(at, full)
+}
+
+// How much of a cell has wax in it, from 0 to 1.
+pub fn Body.fullness(self, at: Cell) -> F64 { F64(@wax.amount(at)) / full }
+
+// Whether a cell is solid enough to hold other wax up.
+pub fn Body.is_firm(self, at: Cell) -> Bool { @wax.solid(at) >= full / 4 }
+
+// Cold, solid wax does nothing, and most of a candle is like that. These are the other cells, from
+// the bottom up.
+pub fn Body.lively_cells(self) -> List<Cell> {
+  var found = List<Cell>()
+  for at in 0..grid.cell_count {
+    if @warmth[at] > 0 { found.push(at) }
+  }
+
+  found
+}
+
+// A mere film is treated as a little thicker than it is, so that its warmth can't run away.
+pub fn Body.add_heat(edit self, at: Cell, heat: F64) {
+  @warmth[at] += heat / max(@fullness(at), 0.05)
+}
+
+pub fn Body.pour(edit self, at: Cell, dye: Dye, wanted: Size, warmth: F64) {
+  added = @wax.pour(at, dye, wanted)
+  @blend_warmth(at, added, warmth)
+}
+
+pub fn Body.flow(edit self, from: Cell, to: Cell, wanted: Size) {
+  moved = @wax.flow(from, to, wanted)
+  @blend_warmth(to, moved, @warmth[from])
+}
+
+fn Body.blend_warmth(edit self, at: Cell, added: Size, warmth: F64) {
+  if added > 0 {
+    @warmth[at] += (warmth - @warmth[at]) * F64(added) / F64(@wax.amount(at))
+  }
+}

@@ -1,0 +1,72 @@
+// Heat spreads through the wax and leaks into the room, and the wax melts or sets as it does.
+// The rates here are all for one step.
+import ./body { Body, melting_point }
+import ./grid { Cell }
+import ./wax { full }
+
+// The heat that it takes to melt a full cell, which is given back when it sets.
+const latent_heat = 0.8
+
+// A pool churns, so it carries heat much faster than solid wax. Hot wax floats, so it mostly
+// carries it sideways.
+const solid_conduction = 0.010
+const liquid_conduction_across = 0.4
+const liquid_conduction_upright = 0.22
+
+const air_cooling = 0.0012
+const tray_cooling = 0.012
+
+// Below this, solid wax counts as cold and is left alone.
+const negligible_warmth = 0.004
+
+// `draft` is positive when it blows to the right.
+pub fn step(edit body: Body, cells: [Cell], draft: F64) {
+  for at in cells {
+    if body.wax.amount(at) == 0 {
+      body.warmth[at] = 0
+      continue
+    }
+
+    shed(edit body, at, grid.beside(at, -1), liquid_conduction_across, wind: max(draft, 0))
+    shed(edit body, at, grid.beside(at, 1), liquid_conduction_across, wind: max(-draft, 0))
+    shed(edit body, at, grid.above(at), liquid_conduction_upright)
+    shed(edit body, at, grid.below(at), liquid_conduction_upright)
+    if grid.row_of(at) == 0 { body.add_heat(at, -tray_cooling * body.warmth[at]) }
+
+    change_phase(edit body, at)
+  }
+}
+
+// Loses heat through one face of a cell, to the wax and the air that are beyond it.
+fn shed(edit body: Body, at: Cell, beyond: Cell?, liquid_conduction: F64, wind: F64 = 0) {
+  neighbor = beyond else return
+  exposure = 1 - body.fullness(neighbor)
+  if exposure > 0 {
+    body.add_heat(at, -air_cooling * (1 + wind) * exposure * body.warmth[at])
+  }
+
+  difference = body.warmth[at] - body.warmth[neighbor]
+  if difference <= 0 { return }
+  touching = min(body.wax.amount(at), body.wax.amount(neighbor))
+  mingling = min(body.wax.liquid(at), touching)
+  heat = difference
+    * (
+      solid_conduction * F64(touching)
+        + liquid_conduction * F64(min(mingling, body.wax.liquid(neighbor)))
+    ) / full
+  body.add_heat(at, -heat)
+  body.add_heat(neighbor, heat)
+}
+
+// Wax that's part solid and part liquid stays at the melting point, as ice water does.
+fn change_phase(edit body: Body, at: Cell) {
+  spare_heat = (body.warmth[at] - melting_point) * body.fullness(at)
+  specks = (spare_heat.abs() / latent_heat * full).ceil().to_int_clamped(0, full)
+  if spare_heat > 0 and body.wax.solid(at) > 0 {
+    body.add_heat(at, -latent_heat * F64(body.wax.melt(at, specks)) / full)
+  } else if spare_heat < 0 and body.wax.liquid(at) > 0 {
+    body.add_heat(at, latent_heat * F64(body.wax.freeze(at, specks)) / full)
+  } else if body.warmth[at] < negligible_warmth {
+    body.warmth[at] = 0
+  }
+}
