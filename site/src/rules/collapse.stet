@@ -1,0 +1,39 @@
+// Solid wax that has lost its hold on the tray falls, as a melted-through wall or an icicle does.
+import ./body { Body }
+import ./grid { Cell }
+
+// Drops each loose piece by one cell. It sinks through liquid, which wells up behind it.
+pub fn step(edit body: Body) {
+  is_held = find_held(body)
+  for at in grid.width..grid.cell_count {
+    if is_held[at] or body.wax.solid(at) == 0 { continue }
+    below = at - grid.width
+    if body.wax.solid(below) == 0 or (body.is_firm(at) and not body.is_firm(below)) {
+      body.wax.swap(at, below)
+      body.warmth.swap(at, below)
+    }
+  }
+}
+
+// A cell is held if it's on the tray, or touches a firm cell that's held, even by a corner.
+fn find_held(body: Body) -> List<Bool> {
+  var is_held = List.filled(grid.cell_count, false)
+  var waiting = List<Cell>()
+  for at in 0..grid.width {
+    is_held[at] = true
+    waiting.push(at)
+  }
+
+  while waiting.pop() is some(at) {
+    if not body.is_firm(at) { continue }
+    (column, row) = (grid.column_of(at), grid.row_of(at))
+    for near_row in max(row - 1, 0)..min(row + 2, grid.height) {
+      for near_column in max(column - 1, 0)..min(column + 2, grid.width) {
+        near = grid.cell(near_column, near_row)
+        if not replace(edit is_held[near], true) { waiting.push(near) }
+      }
+    }
+  }
+
+  is_held
+}
