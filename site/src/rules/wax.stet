@@ -12,6 +12,11 @@ pub const place_count = grid.cell_count + max_wicks
 // The places are the grid's cells, and after them the fibers of each wick.
 pub type Place = Int where 0 <= it < place_count
 
+// A wick runs through several cells, so it holds more than one does.
+fn capacity(at: Place) -> Size {
+  if at < grid.cell_count { full } else { 10 * full }
+}
+
 pub data Contents { solid: Blend = Blend(), liquid: Blend = Blend() }
 
 pub type Wax {
@@ -24,7 +29,7 @@ pub type Wax {
     solid_in(@places, dye) + liquid_in(@places, dye) + @burned.of(dye) == @poured.of(dye)
   }
   // No place is ever overfilled.
-  claim every held in @places { held.solid.total + held.liquid.total <= full }
+  claim every at, held in @places { held.solid.total + held.liquid.total <= capacity(at) }
 
 pub spec fn solid_in(places: [Contents], dye: Dye) -> Int { places.sum(held => held.solid.of(dye)) }
 
@@ -44,7 +49,7 @@ pub fn Wax.liquid(self, at: Place) -> Size { @places[at].liquid.total }
 
 pub fn Wax.amount(self, at: Place) -> Size { @solid(at) + @liquid(at) }
 
-pub fn Wax.room(self, at: Place) -> Size { full - @amount(at) }
+pub fn Wax.room(self, at: Place) -> Size { capacity(at) - @amount(at) }
 
 // Pours in new liquid wax, and returns how much of it fitted.
 pub fn Wax.pour(edit self, at: Place, dye: Dye, wanted: Size) -> Size {
@@ -109,8 +114,8 @@ pub fn Wax.stir(edit self, a: Place, b: Place, wanted: Size) {
   @places[b].liquid.add(from_a)
 }
 
-// Swaps all that two places hold, which is how solid wax falls.
-pub fn Wax.swap(edit self, a: Place, b: Place) {
+// Swaps all that two cells hold, which is how solid wax falls.
+pub fn Wax.swap(edit self, a: grid.Cell, b: grid.Cell) {
   claim @places[a] == old @places[b] and @places[b] == old @places[a]
   claim @poured == old @poured and @burned == old @burned
 

@@ -1,0 +1,67 @@
+import ./helpers { add_block, add_liquid }
+
+fn wick_in_pool(thickness: Thickness = :medium) -> (Wick, Body) {
+  var body = Body()
+  add_block(edit body, (9, 11), (0, 9))
+  add_liquid(edit body, (9, 11), (10, 39), :jade, 2)
+  (Wick(10, thickness, grid.cell_count, 40), body)
+}
+
+fn run(edit wick: Wick, edit body: Body, steps: Int, has_match: Bool = false) {
+  for _ in 0..steps { wick.step(edit body, has_match) }
+}
+
+test "a wick burns nothing until it's lit, and then only the liquid" {
+  var (wick, body) = wick_in_pool()
+  run(edit wick, edit body, 20)
+  expect wick.state == :unlit and body.wax.burned.total == 0
+
+  run(edit wick, edit body, 2, has_match: true)
+  run(edit wick, edit body, 20)
+  expect wick.state == :burning and body.wax.burned.of(:jade) == body.wax.burned.total > 0
+}
+
+test "a match can't light a wick that has only solid wax" {
+  var body = Body(), wick = Wick(10, :medium, grid.cell_count, 10)
+  add_block(edit body, (9, 11), (0, 9))
+  run(edit wick, edit body, 100, has_match: true)
+  expect wick.state == :unlit
+}
+
+test "with plenty to drink, a flame grows to what its wick can draw" {
+  thickness = each(Thickness.all)
+  var (wick, body) = wick_in_pool(thickness)
+  for _ in 0..200 {
+    wick.step(edit body, true)
+    add_liquid(edit body, (9, 11), (39, 39), :jade, 2)
+  }
+
+  expect thickness.thirst - 5 <= wick.fuel <= thickness.thirst
+}
+
+test "a flame dwindles and starves when the liquid runs out" {
+  var (wick, body) = wick_in_pool()
+  run(edit wick, edit body, 2, has_match: true)
+  var fuels = List<Int>()
+  while wick.state == :burning {
+    fuels.push(wick.fuel)
+    run(edit wick, edit body, 1)
+  }
+
+  expect fuels.any(fuel => fuel > 1400) and fuels[fuels.size - 1] < least_fuel + 3
+  expect wick.state == :starved
+}
+
+test "a flame drowns when wax covers the tip, and a match can't bring it back" {
+  var (wick, body) = wick_in_pool()
+  run(edit wick, edit body, 5, has_match: true)
+  add_liquid(edit body, (9, 11), (39, 45), :jade, 2)
+  run(edit wick, edit body, 1)
+  expect wick.state == :burning
+
+  add_liquid(edit body, (9, 11), (45, 48), :jade, 2)
+  run(edit wick, edit body, 1)
+  expect wick.state == :drowned
+  run(edit wick, edit body, 50, has_match: true)
+  expect wick.state == :drowned
+}
