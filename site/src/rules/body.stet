@@ -33,11 +33,15 @@ pub fn Body.fullness(self, at: Cell) -> F64 { F64(@wax.amount(at)) / full }
 pub fn Body.is_firm(self, at: Cell) -> Bool { @wax.solid(at) >= full / 4 }
 
 // Cold, solid wax does nothing, and most of a candle is like that. These are the other cells, from
-// the bottom up.
-pub fn Body.lively_cells(self) -> List<Cell> {
+// the bottom up. Visiting each row in the same direction at every step would make a candle burn
+// lopsided, so the rows can be mirrored.
+pub fn Body.lively_cells(self, is_mirrored: Bool = false) -> List<Cell> {
   var found = List<Cell>()
-  for at in 0..grid.cell_count {
-    if @warmth[at] > 0 { found.push(at) }
+  for row in 0..grid.height {
+    for k in 0..grid.width {
+      at = grid.cell(if is_mirrored { grid.width - 1 - k } else { k }, row)
+      if @warmth[at] > 0 { found.push(at) }
+    }
   }
 
   found

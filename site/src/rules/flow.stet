@@ -5,7 +5,7 @@ import ./grid { Cell }
 import ./wax { full }
 
 // Wax on a wall waits until there's this much of it, and then runs as a bead.
-const bead = full * 30 / 100
+const bead = full * 14 / 100
 
 // A running bead leaves this much behind in each cell.
 const trail = full / 200

@@ -5,7 +5,7 @@ import shading { Vec2, vec2 }
 pub const width = 181
 pub const height = 150
 pub const cell_count = width * height
-pub const middle = width / 2
+pub const middle = 90
 
 pub type Column = Int where 0 <= it < width
 pub type Row = Int where 0 <= it < height

@@ -7,11 +7,12 @@ import ./wax { full }
 // The heat that it takes to melt a full cell, which is given back when it sets.
 const latent_heat = 0.8
 
-// A pool churns, so it carries heat much faster than solid wax. Hot wax floats, so it mostly
-// carries it sideways.
-const solid_conduction = 0.010
-const liquid_conduction_across = 0.4
-const liquid_conduction_upright = 0.22
+// A pool churns, so heat above the melting point travels much faster than the rest. Hot wax floats,
+// so little of it goes down.
+const solid_conduction = 0.005
+const churn_across = 0.4
+const churn_up = 0.3
+const churn_down = 0.04
 
 const air_cooling = 0.0012
 const tray_cooling = 0.012
@@ -27,10 +28,10 @@ pub fn step(edit body: Body, cells: [Cell], draft: F64) {
       continue
     }
 
-    shed(edit body, at, grid.beside(at, -1), liquid_conduction_across, wind: max(draft, 0))
-    shed(edit body, at, grid.beside(at, 1), liquid_conduction_across, wind: max(-draft, 0))
-    shed(edit body, at, grid.above(at), liquid_conduction_upright)
-    shed(edit body, at, grid.below(at), liquid_conduction_upright)
+    shed(edit body, at, grid.beside(at, -1), churn_across, wind: max(draft, 0))
+    shed(edit body, at, grid.beside(at, 1), churn_across, wind: max(-draft, 0))
+    shed(edit body, at, grid.above(at), churn_up)
+    shed(edit body, at, grid.below(at), churn_down)
     if grid.row_of(at) == 0 { body.add_heat(at, -tray_cooling * body.warmth[at]) }
 
     change_phase(edit body, at)
@@ -38,7 +39,7 @@ pub fn step(edit body: Body, cells: [Cell], draft: F64) {
 }
 
 // Loses heat through one face of a cell, to the wax and the air that are beyond it.
-fn shed(edit body: Body, at: Cell, beyond: Cell?, liquid_conduction: F64, wind: F64 = 0) {
+fn shed(edit body: Body, at: Cell, beyond: Cell?, churn: F64, wind: F64 = 0) {
   neighbor = beyond else return
   exposure = 1 - body.fullness(neighbor)
   if exposure > 0 {
@@ -48,12 +49,10 @@ fn shed(edit body: Body, at: Cell, beyond: Cell?, liquid_conduction: F64, wind: 
   difference = body.warmth[at] - body.warmth[neighbor]
   if difference <= 0 { return }
   touching = min(body.wax.amount(at), body.wax.amount(neighbor))
-  mingling = min(body.wax.liquid(at), touching)
-  heat = difference
-    * (
-      solid_conduction * F64(touching)
-        + liquid_conduction * F64(min(mingling, body.wax.liquid(neighbor)))
-    ) / full
+  superheat = max(min(difference, body.warmth[at] - melting_point), 0)
+  conducted = solid_conduction * difference * F64(touching)
+  carried = churn * superheat * F64(min(body.wax.liquid(at), touching))
+  heat = (conducted + carried) / full
   body.add_heat(at, -heat)
   body.add_heat(neighbor, heat)
 }

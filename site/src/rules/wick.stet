@@ -42,11 +42,13 @@ pub fn Wick.step(edit self, edit body: Body, has_match: Bool) {
 
   foot = @find_foot(body)
   @level = F32(grid.row_of(foot)) + F32(body.fullness(foot))
-  bare_percent = ((@tip - @level) / @thickness.length * 100).to_int_clamped(0, 100)
+  bare_percent = ((@tip - @level) / @thickness.length * 100).to_int_clamped(0, 300)
   @feed(edit body.wax, foot, bare_percent, has_match)
 
-  // Wax can only climb so far, and the dry tip above that burns away.
-  if @state == :burning and @tip > @level + @thickness.length { @tip -= 0.02 }
+  // Wax can only climb so far, and the dry tip above that burns away, faster if it's long.
+  if @state == :burning and bare_percent > 100 {
+    @tip -= 0.004 + 0.0002 * F32(max(bare_percent - 135, 0))
+  }
 }
 
 // The highest cell of wax on the wick. A drop that's only falling past doesn't count.
@@ -63,8 +65,6 @@ fn Wick.find_foot(self, body: Body) -> Cell {
 fn Wick.feed(edit self, edit wax: Wax, foot: Cell, bare_percent: Size, has_match: Bool) {
   spec is_hot = old @state == :burning or has_match
   spec soaked = old wax.amount(old @fibers)
-
-  require bare_percent <= 100
 
   // The flame's fuel is just what's burned, and is a fixed share of the wax that's in the wick.
   claim wax.burned.total == old wax.burned.total + @fuel
@@ -84,7 +84,7 @@ fn Wick.feed(edit self, edit wax: Wax, foot: Cell, bare_percent: Size, has_match
   is_drawing = bare_percent > 0 and (@state == :burning or has_match)
   if is_drawing {
     _ = wax.melt(@fibers, wax.solid(@fibers))
-    draw_up(edit wax, foot, @fibers, @thickness.thirst * (bare_percent + 50) / 150)
+    draw_up(edit wax, foot, @fibers, @thickness.thirst * pull_percent(bare_percent) / 100)
   }
 
   ready = wax.liquid(@fibers) / climb_steps
@@ -104,13 +104,21 @@ fn Wick.feed(edit self, edit wax: Wax, foot: Cell, bare_percent: Size, has_match
 // All that was in the wick after it drew up wax in the last step, and before its flame burned any.
 spec fn Wick.supply(self, wax: Wax) -> Int { wax.amount(@fibers) + @fuel }
 
-// A wick drinks from the few cells around its foot, from the top down.
+// A wick pulls hardest at its usual length. A stub has little room for wax to boil off, and a long
+// one has far to lift it.
+fn pull_percent(bare_percent: Size) -> Size {
+  if bare_percent <= 100 { 30 + bare_percent * 70 / 100 } else { max(200 - bare_percent, 30) }
+}
+
+// A wick sips from the few cells around its foot, so a shallow pool gives a small flame.
 fn draw_up(edit wax: Wax, foot: Cell, fibers: Fibers, wanted: Size) {
   claim 0 <= wax.liquid(fibers) - old wax.liquid(fibers) <= wanted
   claim wax.solid(fibers) == old wax.solid(fibers) and wax.burned == old wax.burned
 
   var thirst = wanted
-  for source in sources(foot) { thirst -= wax.flow(source, fibers, thirst) }
+  for source in sources(foot) {
+    thirst -= wax.flow(source, fibers, min(thirst, wax.liquid(source) / 12))
+  }
 }
 
 fn sources(foot: Cell) -> List<Cell> {

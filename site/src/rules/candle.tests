@@ -1,0 +1,54 @@
+import ./shapes { Shape }
+import ./thickness { Thickness }
+
+// The pillar's wax fills these columns, and 96 rows.
+const left_wall = 68
+const right_wall = 112
+
+fn run(edit candle: Candle, seconds: Int, influence: Influence = Influence {}) {
+  for _ in 0..seconds * steps_per_second { candle.step(influence) }
+}
+
+fn lit(shape: Shape, thickness: Thickness) -> Candle {
+  var candle = Candle(Mold(shape, :sunset, thickness), 1)
+  run(edit candle, 2, Influence { match_at: candle.wicks[0].point_at(candle.wicks[0].tip) })
+  candle
+}
+
+// How many cells' worth of solid wax are in these columns, from a row up.
+fn solid_in(candle: Candle, first: Int, last: Int, from_row: Int = 0) -> Int {
+  var specks = 0
+  for row in from_row..grid.height {
+    for column in first..=last { specks += candle.body.wax.solid(grid.cell(column, row)) }
+  }
+
+  specks / 10_000
+}
+
+fn drips(candle: Candle) -> (Int, Int) {
+  (solid_in(candle, 0, left_wall - 1, 10), solid_in(candle, right_wall + 1, grid.width - 1, 10))
+}
+
+test "a thin wick digs a tunnel, and spills nothing" {
+  set_time_limit(120s)
+  var candle = lit(:pillar, :thin)
+  run(edit candle, 130)
+  expect candle.wicks[0].level < 82 and drips(candle) == (0, 0)
+  expect solid_in(candle, left_wall, left_wall + 4) == 5 * 96
+}
+
+test "a thick wick breaches the wall, and the spill freezes on its way down" {
+  set_time_limit(120s)
+  var candle = lit(:pillar, :thick)
+  run(edit candle, 100)
+  expect drips(candle).0 + drips(candle).1 > 30
+}
+
+test "a draft builds drips on the side that it blows toward" {
+  set_time_limit(120s)
+  draft: F32 = each(-0.6, 0.6)
+  var candle = lit(:pillar, :medium)
+  run(edit candle, 80, Influence { draft })
+  (left, right) = drips(candle)
+  expect if draft < 0 { left > 30 and right == 0 } else { right > 30 and left == 0 }
+}

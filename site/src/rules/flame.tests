@@ -1,0 +1,23 @@
+import random
+import ./helpers { add_block }
+
+expect height_for(0) == 0 and height_for(1600) == 2 * height_for(400)
+
+fn heated_slab(draft: F32) -> Body {
+  var body = Body(), rng = random.new(1)
+  add_block(edit body, (40, 140), (0, 9))
+  flame = Flame { root: vec2(90.5, 12), height: 24, lean: lean_in(draft) }
+  for _ in 0..200 { flame.radiate(edit body, 1500, edit rng) }
+  body
+}
+
+test "a flame heats the nearest wax most, and only its surface" {
+  warmth = heated_slab(0).warmth
+  expect warmth[grid.cell(90, 9)] > 2 * warmth[grid.cell(110, 9)] > 0
+  expect warmth[grid.cell(90, 8)] == 0
+}
+
+test "a draft moves the heat downwind" {
+  warmth = heated_slab(1).warmth
+  expect warmth[grid.cell(102, 9)] > 2 * warmth[grid.cell(78, 9)]
+}
