@@ -4,7 +4,7 @@ import test_tabs { BrowserTab, css, open_blank_tab, wait }
 with test_tabs
 
 // Drawing is slow in a test, so it's off except for a look.
-fn open_studio(width: Int = 900, height: Int = 440) -> BrowserTab {
+fn open_studio(width: Int = 1000, height: Int = 560) -> BrowserTab {
   tab = open_blank_tab()
   tab.add_gpu()
   tab.resize(width, height)
@@ -42,6 +42,8 @@ fn is_flame(color: Rgb) -> Bool { color.r > 245 and color.g > 240 and color.b > 
 
 fn is_blue(color: Rgb) -> Bool { color.b > 110 and color.b > 1.8 * color.r }
 
+fn is_green(color: Rgb) -> Bool { color.g > 110 and color.g > 1.4 * color.r }
+
 fn is_red(color: Rgb) -> Bool { color.r > 110 and color.r > 2 * color.g }
 
 test "the first screen has a lit candle with its layers and its wick, by a window" {
@@ -51,4 +53,85 @@ test "the first screen has a lit candle with its layers and its wick, by a windo
   expect not is_red(seen_at(tab, 62, 27)) and not is_red(seen_at(tab, 90.5, 27))
   expect is_flame(seen_at(tab, 90.5, 112)) and not is_flame(seen_at(tab, 102, 112))
   expect seen_at(tab, 11, 128).b > 150
+}
+
+fn hold(tab: BrowserTab, x: F32, y: F32) {
+  (across, down) = pixel_for(tab, x, y)
+  tab.point_at(css("canvas"), across, down)
+  tab.pointer_down()
+}
+
+fn use_tool(tab: BrowserTab, tool: Str, x: F32, y: F32) {
+  tab.click(tool)
+  hold(tab, x, y)
+  tab.pointer_up()
+}
+
+test "blowing from the right leans the flame to the left, and the slider leans it back" {
+  set_time_limit(120s)
+  tab = open_studio()
+  hold(tab, 160, 100)
+  let_burn(tab, 2s)
+  expect seen_at(tab, 78, 106).g > seen_at(tab, 103, 106).g + 40
+  tab.pointer_up()
+  tab.type("Draft", "90")
+  let_burn(tab, 2s)
+  expect tab.is_visible("Draft: 90% to the right")
+  expect seen_at(tab, 103, 106).g > seen_at(tab, 78, 106).g + 40
+}
+
+test "the match has a flame, and the ladle's wax falls to the tray and joins the table" {
+  set_time_limit(120s)
+  tab = open_studio()
+  tab.click("Match")
+  hold(tab, 150, 60)
+  look(tab)
+  expect is_flame(seen_at(tab, 150.3, 64))
+  tab.pointer_up()
+
+  tab.click("Ladle")
+  tab.type("Draft", "0")
+  let_burn(tab, 2s)
+  hold(tab, 150.5, 60)
+  let_burn(tab, 3s)
+  expect is_green(seen_at(tab, 150.5, 40)) and is_green(seen_at(tab, 153, 0.6))
+  expect tab.count(css("tbody tr")) == 6
+}
+
+test "each row of the table adds up, and a pause stops the burning" {
+  set_time_limit(120s)
+  tab = open_studio()
+  tab.click("Pause")
+  let_burn(tab, 1s)
+  cells = tab.texts(css("tbody td"))
+  expect cells.chunks(5).map(row => "{row[0]} {row[4]}")
+    == ["ivory 495", "honey 945", "scarlet 945", "plum 990", "ocean 945"]
+  for row in cells.chunks(5) {
+    expect row[1..4].sum(figure => figure.to_int() else panic("not a number")) == row[4].to_int()
+  }
+
+  expect cells[8] != "0" and tab.has_text(css(".readout li"), " mm flame")
+  let_burn(tab, 2s)
+  expect tab.texts(css("tbody td")) == cells
+}
+
+test "a candle can be shaped, dyed and wicked by hand, and then poured and lit" {
+  set_time_limit(180s)
+  tab = open_studio()
+  tab.set_gpu_drawing(false)
+  for label in ["Design", "Orb", "Candy", "Medium"] { tab.click(label) }
+  use_tool(tab, "Build", 135, 40)
+  use_tool(tab, "Carve", 70, 40)
+  use_tool(tab, "Dye", 100, 20)
+  use_tool(tab, "Wick", 110, 40)
+  look(tab)
+  expect is_red(seen_at(tab, 138, 40)) and not is_red(seen_at(tab, 70, 40))
+  expect is_green(seen_at(tab, 75, 20))
+
+  tab.click("Pour and light")
+  let_burn(tab, 400ms)
+  expect is_red(seen_at(tab, 80, 4)) and not is_red(seen_at(tab, 100, 42))
+  let_burn(tab, 7s)
+  news = tab.texts(css(".readout li"))
+  expect news.size == 2 and news.all(line => line.starts_with("Medium") and line.ends_with("flame"))
 }

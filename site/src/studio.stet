@@ -1,27 +1,96 @@
 // The candle on the bench, and what the person is doing to it.
-import ./rules/candle { Candle, Influence, flame_on, steps_per_second }
+import shading { Vec2, noise, vec2 }
+import ./rules/blend { Dye }
+import ./rules/candle { Candle, Influence, flame_on, match_flame, steps_per_second }
 import ./rules/flame { Flame }
+import ./rules/grid
 import ./rules/mold { Mold }
 
-pub type Studio { pub readonly candle: Candle, pub readonly draft: F32 = 0, ticks: Int = 0 }
+pub table Tool | label: Str | hint: Str {
+  blow         | "Blow"     | "Hold beside the candle to blow on it from that side."
+  light        | "Match"    | "Hold it to a wick to light it, or near wax to melt it."
+  ladle        | "Ladle"    | "Hold to dribble hot wax. Too much will drown the wick."
+  build        | "Build"    | "Draw on the picture to add to the mold."
+  carve        | "Carve"    | "Draw on the candle to cut it away."
+  dye          | "Dye"      | "Touch the candle to color the layer at that height."
+  wick         | "Wick"     | "Touch the candle to set a wick, up to five, or to pull one out."
+}
+
+// `breeze` is the steady draft, from -1 to 1. `speed` is how many steps the candle takes in a tick.
+pub data Settings { tool: Tool = :blow, dye: Dye = :jade, breeze: F32 = 0, speed: Int = 1 }
+
+pub data Hand { at: Vec2, is_pressed: Bool }
+
+const lighting_steps = 2 * steps_per_second
+
+type Stage = pouring(level: Int, top: Int) | lighting | standing
+
+pub type Studio {
+  pub readonly candle: Candle,
+  pub readonly influence: Influence = Influence {},
+  stage: Stage = :standing,
+  ticks: Int = 0,
+}
+
+// A finished candle that stands unlit.
+pub fn Studio.new(mold: Mold) -> Studio { Studio { candle: Candle(mold, 1) } }
+
+// A candle that fills from the bottom up, and then has each of its wicks lit.
+pub fn Studio.pouring(mold: Mold) -> Studio {
+  Studio { candle: Candle(mold, 1), stage: :pouring(0, mold.height()) }
+}
 
 // The first candle is already alight, so that there's something to watch at once.
-pub fn Studio.new() -> Studio {
-  var candle = Candle(Mold(:pillar, :sunset, :thick), 1)
-  tip = candle.wicks[0].point_at(candle.wicks[0].tip)
-  for _ in 0..2 * steps_per_second { candle.step(Influence { match_at: tip }) }
-  for _ in 0..6 * steps_per_second { candle.step(Influence {}) }
-  Studio { candle }
+pub fn Studio.alight(mold: Mold) -> Studio {
+  var studio = Studio { candle: Candle(mold, 1), stage: :lighting }
+  for _ in 0..8 * steps_per_second { studio.tick(Settings {}, none) }
+  studio
+}
+
+// How far up the wax has reached, while it's being poured.
+pub fn Studio.pour_level(self) -> Int? {
+  if @stage is :pouring(level, _) { level } else { none }
 }
 
 // Seconds, for things that only sway and flicker. It wraps each hour, to stay precise.
 pub fn Studio.time(self) -> F32 { F32(@ticks % (3600 * steps_per_second)) / steps_per_second }
 
-pub fn Studio.tick(edit self) {
+pub fn Studio.tick(edit self, settings: Settings, hand: Hand?) {
   @ticks += 1
-  @candle.step(Influence { draft: @draft })
+  if @stage is :pouring(level, top) {
+    @stage = if level < top { :pouring(level + 1, top) } else { :lighting }
+    return
+  }
+
+  var influence = Influence { match_at: @next_to_light() }, wind = settings.breeze
+  if hand is some(held) and held.is_pressed {
+    match settings.tool {
+      :blow => wind += ((grid.middle - held.at.x) / 40).clamp(-0.9, 0.9)
+      :light => influence.match_at = held.at
+      :ladle => influence.ladle = (held.at, settings.dye)
+      :build | :carve | :dye | :wick => {}
+    }
+  }
+
+  @influence = Influence { ..influence, draft: @gusting_toward(wind) }
+  for _ in 0..settings.speed { @candle.step(@influence) }
+}
+
+fn Studio.next_to_light(self) -> Vec2? {
+  if @stage != :lighting { return none }
+  wick = try @candle.wicks.get(@candle.steps / lighting_steps)
+  wick.point_at(wick.tip)
+}
+
+// A draft takes a moment to pick up, and is never quite steady.
+fn Studio.gusting_toward(self, wind: F32) -> F32 {
+  gust = (wind * (0.7 + 0.6 * noise(vec2(@time() * 0.6, 0)))).clamp(-1, 1)
+  @influence.draft + (gust - @influence.draft) * 0.06
 }
 
 pub fn Studio.flames(self) -> List<Flame> {
-  @candle.wicks.filter(wick => wick.state == :burning).map(wick => flame_on(wick, @draft))
+  burning = @candle.wicks.filter(wick => wick.state == :burning)
+  var flames = burning.map(wick => flame_on(wick, @influence.draft))
+  if @influence.match_at is some(head) { flames.push(match_flame(head, @influence.draft)) }
+  flames
 }

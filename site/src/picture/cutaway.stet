@@ -13,7 +13,8 @@ const extent = vec2(grid.width, grid.height)
 // warmth as green. All are scaled by the fullness, so that they blend properly at an edge.
 pub data Cutaway { color: Texture, state: Texture }
 
-pub fn Cutaway.new(body: Body) -> Cutaway {
+// While a candle is being poured, it's shown only up to `pour_level`, and looks molten near there.
+pub fn Cutaway.new(body: Body, pour_level: Int?) -> Cutaway {
   var color = blank_cells(), state = blank_cells()
   for at in 0..grid.cell_count {
     if body.wax.amount(at) == 0 { continue }
@@ -22,6 +23,11 @@ pub fn Cutaway.new(body: Body) -> Cutaway {
     warmth = saturate(F32(body.warmth[at]) / 2)
     color[at] = (colors.mixed(held.solid, held.liquid).opaque() * fullness).to_bytes()
     state[at] = rgba(F32(held.liquid.total) / full, warmth * fullness, 0, 1).to_bytes()
+  }
+
+  if pour_level is some(level) {
+    color[level * grid.width..].fill(0)
+    state[max(level - 7, 0) * grid.width..].fill(rgba(1, 0.6, 0, 1).to_bytes())
   }
 
   Cutaway { color: texture_of(color), state: texture_of(state) }
@@ -60,7 +66,7 @@ pub fn Cutaway.color_at(self, at: Vec2, light: Light, time: F32) -> Rgba {
 
   // The edge is shaded as though it were rounded, and shines where it's wet.
   rounding = 1 + outward.dot(vec2(-0.16, 0.34)) - outward.length() * 0.22
-  gloss = saturate(outward.y * 0.7 + outward.length() * 0.35).powi(3) * (0.1 + melt * 0.8)
+  gloss = saturate(outward.y * 0.7 + outward.length() * 0.35).powi(3) * (0.06 + melt * 0.4)
   (inside * rounding + firelight * (gloss * (light.direct + 0.25))).with_alpha(cover)
 }
 

@@ -34,7 +34,7 @@ pub fn color_at(flame: Flame, at: Vec2, time: F32) -> Rgba {
   soot = smoothstep(0.04, 0.36, along) * (0.12 + cone * 0.88)
   core = smoothstep(1, 0.25, across) * smoothstep(1, 0.5, along)
   blue = rgb(0.1, 0.28, 1.5) * (smoothstep(0.26, 0, along) * (0.2 + saturate(across).powi(2)))
-  body = smoothstep(1.08, 0.8, across)
+  body = smoothstep(1.08, 0.8, across) * smoothstep(0.5, 0.49, abs(along - 0.5))
   light = rgb(2.4, 0.62, 0.08).mix(rgb(7, 4.8, 2), core) * soot + blue
 
   from_heart = (at - flame.heart()).length() / flame.height

@@ -11,18 +11,20 @@ const window_reach = vec2(27, 44)
 const moonlight = rgb(0.3, 0.45, 0.9)
 
 pub fn color_at(at: Vec2, light: Light, draft: F32, time: F32) -> Rgb {
-  glow = light.ambient * 0.22 + firelight * (light.scattered * 0.65 + light.unblocked * 0.35)
+  glow = light.ambient * rgb(0.08, 0.16, 0.34)
+    + firelight * (light.scattered * 0.85 + light.unblocked * 0.2)
   if at.y > bench_back {
     return add_curtain(add_window(wall(at) * glow, at, glow), at, glow, draft, time)
   }
 
-  from_above = light.ambient * 0.5 + firelight * (light.scattered * 2.2 + light.unblocked * 0.9)
+  from_above = light.ambient * 0.25 + firelight * (light.scattered * 2.2 + light.unblocked * 0.9)
   add_tray(bench(at) * from_above, at, from_above)
 }
 
 fn wall(at: Vec2) -> Rgb {
   plaster = noise(at * 0.05) * 0.5 + noise(at * 0.21) * 0.3 + noise(at * 1.1) * 0.2
-  rgb(0.2, 0.16, 0.17) * (0.8 + plaster * 0.4) * (0.6 + 0.4 * smoothstep(0, 16, at.y - bench_back))
+  rgb(0.13, 0.075, 0.06) * (0.8 + plaster * 0.4)
+    * (0.6 + 0.4 * smoothstep(0, 16, at.y - bench_back))
 }
 
 fn bench(at: Vec2) -> Rgb {

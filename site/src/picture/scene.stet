@@ -11,19 +11,21 @@ import ./lighting { Lamp, LightMap, lamp_count }
 import ./room
 import ./strokes { Stroke }
 
-const ambient = rgb(0.25, 0.25, 0.31)
+const night = rgb(0.25, 0.25, 0.31)
+const work_light = rgb(0.75, 0.68, 0.6)
 const bloom_samples = 32
 const golden_angle: F32 = 2.4
 
 // The part of the room that a canvas shows, in millimeters. Its y runs up, as the grid's rows do.
 pub fn camera(aspect: F32) -> Camera2d {
-  height = max(176, 180 / aspect)
+  height = max(168, 180 / aspect)
   size = vec2(height * aspect, -height)
-  Camera2d { top_left: vec2(90.5, 66) - size / 2, size }
+  Camera2d { top_left: vec2(90.5, 67) - size / 2, size }
 }
 
-pub fn draw(studio: Studio, canvas: HTMLCanvasElement) {
-  wax = Cutaway(studio.candle.body)
+pub fn draw(studio: Studio, canvas: HTMLCanvasElement, has_work_light: Bool) {
+  ambient = if has_work_light { work_light } else { night }
+  wax = Cutaway(studio.candle.body, studio.pour_level())
   flames = studio.flames().map(flame => fire.flickering(flame, studio.time()))
   var lamps = [Lamp {}; lamp_count]
   for k, flame in flames { lamps[k] = fire.lamp(flame) }
@@ -54,7 +56,7 @@ pub fn draw(studio: Studio, canvas: HTMLCanvasElement) {
 }
 
 fn draw_solids(edit pass: RenderPass, studio: Studio, wax: Cutaway, lights: LightMap) {
-  (time, draft) = (studio.time(), studio.draft)
+  (time, draft) = (studio.time(), studio.influence.draft)
   pass.fill(pixel => {
     (at, light) = (pixel.position_2d(), lights.at(pixel.position_2d()))
     cut_face = wax.color_at(at, light, time)
@@ -74,6 +76,9 @@ fn draw_solids(edit pass: RenderPass, studio: Studio, wax: Cutaway, lights: Ligh
 fn strokes_in(studio: Studio) -> List<Stroke> {
   var all = studio.candle.wicks.flat_map(wick => strokes.of_wick(wick))
   all.append(strokes.of_drops(studio.candle.body))
+  if studio.influence.match_at is some(head) { all.append(strokes.of_match(head)) }
+  if studio.influence.ladle is some((spout, dye)) { all.append(strokes.of_ladle(spout, dye)) }
+  if studio.pour_level() is some(level) { all.append(strokes.of_pour(studio.candle.body, level)) }
   all
 }
 

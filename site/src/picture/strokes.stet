@@ -1,5 +1,6 @@
-// Everything that's drawn as a line with round ends: wicks, the match and drops of wax.
+// Everything that's drawn as a line with round ends: wicks, the tools and drops of wax.
 import shading { Quad, Rgb, Rgba, Vec2, black, rgb, saturate, smoothstep, vec2 }
+import ../rules/blend { Dye }
 import ../rules/body { Body }
 import ../rules/flow
 import ../rules/grid
@@ -10,6 +11,8 @@ import ./lighting { Light }
 
 const cotton = rgb(0.8, 0.72, 0.58)
 const soot = rgb(0.02, 0.014, 0.012)
+const pine = rgb(0.7, 0.45, 0.2)
+const copper = rgb(0.75, 0.3, 0.15)
 const ember = rgb(3, 0.5, 0.05)
 
 pub data Stroke { from: Vec2, to: Vec2, radius: F32, color: Rgb, glow: Rgb = black, gloss: F32 = 0 }
@@ -82,4 +85,35 @@ pub fn of_drops(body: Body) -> List<Stroke> {
   }
 
   strokes
+}
+
+pub fn of_match(head: Vec2) -> List<Stroke> {
+  [
+    Stroke { from: head, to: head + vec2(28, 12), radius: 0.8, color: pine },
+    Stroke { from: head, to: head + vec2(2.1, 0.9), radius: 1.3, color: soot, glow: ember * 0.2 },
+  ]
+}
+
+pub fn of_ladle(spout: Vec2, dye: Dye) -> List<Stroke> {
+  (bowl, wax) = (spout + vec2(4, 5), colors.color_of(dye))
+  [
+    Stroke { from: bowl, to: bowl + vec2(28, 18), radius: 0.9, color: copper },
+    Stroke { from: bowl, to: bowl + vec2(2, -0.5), radius: 5, color: copper, gloss: 0.2 },
+    Stroke {
+      from: spout + vec2(0, 1.5),
+      to: bowl + vec2(-2, 3.5),
+      radius: 1.6,
+      color: wax,
+      glow: wax * 0.4,
+    },
+  ]
+}
+
+// The stream that fills a mold has the color of the layer that it has reached.
+pub fn of_pour(body: Body, level: grid.Row) -> List<Stroke> {
+  cell = grid.cell(grid.middle, level)
+  if body.wax.amount(cell) == 0 { return [] }
+  held = body.wax.places[cell]
+  (at, color) = (grid.center_of(cell), colors.mixed(held.solid, held.liquid))
+  [Stroke { from: at + vec2(4, -1), to: at + vec2(4, 300), radius: 1.6, color, glow: color * 0.6 }]
 }

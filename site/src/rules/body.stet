@@ -30,7 +30,7 @@ pub fn Body.cast(edit self, at: Cell, dye: Dye) {
 pub fn Body.fullness(self, at: Cell) -> F64 { F64(@wax.amount(at)) / full }
 
 // Whether a cell is solid enough to hold other wax up.
-pub fn Body.is_firm(self, at: Cell) -> Bool { @wax.solid(at) >= full / 4 }
+pub fn Body.is_firm(self, at: Cell) -> Bool { @wax.solid(at) >= full / 2 }
 
 // Cold, solid wax does nothing, and most of a candle is like that. These are the other cells, from
 // the bottom up. Visiting each row in the same direction at every step would make a candle burn

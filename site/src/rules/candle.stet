@@ -1,6 +1,7 @@
 // A candle from its pouring to its last drop. This puts the other rules together.
 import random { Rng }
 import shading { Vec2 }
+import ./blend { Dye }
 import ./body { Body }
 import ./collapse
 import ./flame { Flame, height_for, lean_in }
@@ -16,14 +17,21 @@ pub const steps_per_second = 60
 // how much does in a step.
 const heat_down_wick = 0.03
 
+// A flame with less fuel than this creeps down even a tall wick, to reach the wax.
+const hungry_fuel = 250
+
 // A match heats wax as much as a flame that burns this many specks a step.
 const match_fuel = 850
 const match_reach: F32 = 9
 
+// A ladle pours this many specks in a step, well above the melting point.
+const ladleful = 6000
+const ladle_warmth = 1.7
+
 const steps_per_fall = 3
 
 // What's being done to the candle. `draft` runs from -1, hard to the left, to 1.
-pub data Influence { draft: F32 = 0, match_at: Vec2? = none }
+pub data Influence { draft: F32 = 0, match_at: Vec2? = none, ladle: (Vec2, Dye)? = none }
 
 pub type Candle {
   pub readonly body: Body,
@@ -49,6 +57,10 @@ pub fn Candle.step(edit self, influence: Influence) {
     match_flame(head, influence.draft).radiate(edit @body, match_fuel, edit @rng)
   }
 
+  if influence.ladle is some((spout, dye)) and grid.cell_at(spout) is some(at) {
+    @body.pour(at, dye, ladleful, ladle_warmth)
+  }
+
   for edit wick in @wicks { burn(edit wick, edit @body, influence, edit @rng) }
 
   cells = @body.lively_cells(is_mirrored: @steps % 2 == 0)
@@ -66,7 +78,9 @@ fn burn(edit wick: Wick, edit body: Body, influence: Influence, edit rng: Rng) {
   }
 
   is_near_wax = wick.tip - wick.level < wick.thickness.length * 1.4
-  if has_match or (wick.fuel > 0 and is_near_wax) { melt_foot(wick, edit body) }
+  if has_match or (wick.fuel > 0 and (is_near_wax or wick.fuel < hungry_fuel)) {
+    melt_foot(wick, edit body)
+  }
 }
 
 fn melt_foot(wick: Wick, edit body: Body) {

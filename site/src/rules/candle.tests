@@ -32,7 +32,7 @@ fn drips(candle: Candle) -> (Int, Int) {
 test "a thin wick digs a tunnel, and spills nothing" {
   set_time_limit(120s)
   var candle = lit(:pillar, :thin)
-  run(edit candle, 130)
+  run(edit candle, 150)
   expect candle.wicks[0].level < 82 and drips(candle) == (0, 0)
   expect solid_in(candle, left_wall, left_wall + 4) == 5 * 96
 }
@@ -51,4 +51,27 @@ test "a draft builds drips on the side that it blows toward" {
   run(edit candle, 80, Influence { draft })
   (left, right) = drips(candle)
   expect if draft < 0 { left > 30 and right == 0 } else { right > 30 and left == 0 }
+}
+
+test "a thin wick drowns once its tunnel is deep" {
+  set_time_limit(120s)
+  var candle = lit(:pillar, :thin)
+  run(edit candle, 340)
+  expect candle.wicks[0].state == :drowned
+}
+
+test "wax from a ladle is counted as poured, and can drown a wick" {
+  set_time_limit(120s)
+  var candle = lit(:pillar, :thin)
+  run(edit candle, 100)
+  run(edit candle, 8, Influence { ladle: (Vec2 { x: 86, y: 120 }, :jade) })
+  expect candle.body.wax.poured.of(:jade) == 8 * steps_per_second * ladleful
+  expect candle.wicks[0].state == :drowned
+}
+
+test "a candle burns right down to the tray, and starves there" {
+  set_time_limit(180s)
+  var candle = lit(:taper, :thick)
+  while candle.wicks[0].state == :burning { run(edit candle, 1) }
+  expect candle.wicks[0].state == :starved and candle.wicks[0].level < 2
 }

@@ -15,7 +15,7 @@ pub fn step(edit body: Body) {
   }
 }
 
-// A cell is held if it's on the tray, or touches a firm cell that's held, even by a corner.
+// A cell is held if it's on the tray, or shares a side with a firm cell that's held.
 fn find_held(body: Body) -> List<Bool> {
   var is_held = List.filled(grid.cell_count, false)
   var waiting = List<Cell>()
@@ -26,12 +26,9 @@ fn find_held(body: Body) -> List<Bool> {
 
   while waiting.pop() is some(at) {
     if not body.is_firm(at) { continue }
-    (column, row) = (grid.column_of(at), grid.row_of(at))
-    for near_row in max(row - 1, 0)..min(row + 2, grid.height) {
-      for near_column in max(column - 1, 0)..min(column + 2, grid.width) {
-        near = grid.cell(near_column, near_row)
-        if not replace(edit is_held[near], true) { waiting.push(near) }
-      }
+    for neighbor in [grid.beside(at, -1), grid.beside(at, 1), grid.above(at), grid.below(at)] {
+      near = neighbor else continue
+      if not replace(edit is_held[near], true) { waiting.push(near) }
     }
   }
 

@@ -7,7 +7,7 @@ import ./grid
 import ./wax { full }
 
 // The heat that's radiated when a full cell of wax burns.
-const heat_of_burning = 14.5
+const heat_of_burning = 14.0
 
 const rays_per_step = 24
 const longest_ray = 64

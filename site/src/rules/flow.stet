@@ -5,13 +5,13 @@ import ./grid { Cell }
 import ./wax { full }
 
 // Wax on a wall waits until there's this much of it, and then runs as a bead.
-const bead = full * 14 / 100
+const bead = full * 25 / 100
 
 // A running bead leaves this much behind in each cell.
-const trail = full / 200
+const trail = full / 80
 
 // A pool stands this deep at its edge before it spreads onto dry ground.
-const meniscus = full * 35 / 100
+const meniscus = full * 28 / 100
 
 const leveling_sweeps = 2
 
@@ -46,6 +46,16 @@ fn is_on_wall(body: Body, at: Cell) -> Bool {
   body.is_firm(at) or is_firm(body, grid.beside(at, -1)) or is_firm(body, grid.beside(at, 1))
 }
 
+fn is_clinging(body: Body, at: Cell) -> Bool {
+  is_on_wall(body, at) or is_firm(body, grid.above(at))
+}
+
+// Wax can't rest on the end of a thin ledge, so a spill builds a curtain and not a shelf.
+fn is_at_lip(body: Body, at: Cell) -> Bool {
+  is_on_wall(body, at)
+    and [1, 2, 3].any(depth => not is_on_wall(body, Cell.of(at - depth * grid.width) else at))
+}
+
 fn descend(edit body: Body, at: Cell, draft: F64, edit rng: Rng) {
   below = grid.below(at) else return
   if body.wax.room(below) == 0 { return }
@@ -53,28 +63,48 @@ fn descend(edit body: Body, at: Cell, draft: F64, edit rng: Rng) {
   liquid = body.wax.liquid(at)
   if is_resting(body, below) {
     body.flow(at, below, liquid)
-  } else if not is_on_wall(body, at) and not is_firm(body, grid.above(at)) {
-    body.flow(at, next_stop(body, below, draft, edit rng), liquid)
+  } else if not is_clinging(body, at) {
+    body.flow(at, blown(body, below, draft, edit rng), liquid)
+  } else if is_at_lip(body, at) {
+    body.flow(at, down_wall(body, below), liquid)
   } else if liquid >= bead and rng.chance(runniness(body.warmth[at])) {
-    body.flow(at, next_stop(body, below, draft, edit rng), liquid - trail)
+    body.flow(at, along_ceiling(body, at) else down_wall(body, below), liquid - trail)
   }
 }
 
 // The chance that a bead moves on in a step. It slows down as it cools.
-fn runniness(warmth: F64) -> F64 { (0.25 + (warmth - melting_point)).clamp(0.25, 0.6) }
+fn runniness(warmth: F64) -> F64 { (0.5 * warmth / melting_point).clamp(0.15, 0.6) }
 
-// A drop doesn't always go straight down. A draft may carry it aside, and it follows a wall that
-// curves in under it.
-fn next_stop(body: Body, below: Cell, draft: F64, edit rng: Rng) -> Cell {
+// A draft sometimes carries a falling drop to one side.
+fn blown(body: Body, below: Cell, draft: F64, edit rng: Rng) -> Cell {
   downwind = grid.beside(below, if draft < 0 { -1 } else { 1 }) else below
   if rng.chance(draft.abs() * 0.25) and not body.is_firm(downwind) { return downwind }
+  down_wall(body, below)
+}
+
+// A drop follows a wall that curves in under it.
+fn down_wall(body: Body, below: Cell) -> Cell {
   if is_on_wall(body, below) { return below }
   for side in [-1, 1] {
     aside = grid.beside(below, side) else continue
-    if is_on_wall(body, aside) and body.wax.room(aside) > 0 { return aside }
+    if is_clinging(body, aside) and body.wax.room(aside) > 0 { return aside }
   }
 
   below
+}
+
+// Under an overhang, a bead creeps back toward the wall, as tea does under a spout.
+fn along_ceiling(body: Body, at: Cell) -> Cell? {
+  if is_on_wall(body, at) { return none }
+  for side in [-1, 1] {
+    var ahead = at
+    while is_firm(body, grid.above(ahead)) {
+      ahead = grid.beside(ahead, side) else break
+      if body.is_firm(ahead) { return grid.beside(at, side) }
+    }
+  }
+
+  none
 }
 
 fn spread(edit body: Body, at: Cell, side: Int) {

@@ -54,3 +54,12 @@ test "a small spill runs down a cold wall, and freezes before it reaches the tra
   lowest = body.wax.places.find_where(held => held.solid.of(:scarlet) > 0) else panic("no drip")
   expect all_liquid(body) == 0 and 10 < grid.row_of(lowest) < 85
 }
+
+test "a bead under an overhang creeps back to the wall before it runs down" {
+  var body = Body()
+  add_block(edit body, (10, 20), (0, 30))
+  add_block(edit body, (21, 30), (30, 30))
+  body.pour(grid.cell(31, 30), :jade, full / 2, 1.3)
+  run(edit body, 200)
+  expect body.wax.liquid(grid.cell(21, 25)) == trail
+}

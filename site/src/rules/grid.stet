@@ -21,7 +21,7 @@ pub fn above(at: Cell) -> Cell? { Cell.of(at + width) }
 
 pub fn below(at: Cell) -> Cell? { Cell.of(at - width) }
 
-// `side` is -1 for the left, and 1 for the right.
+// `side` counts cells to the right, and is negative for the left.
 pub fn beside(at: Cell, side: Int) -> Cell? {
   if 0 <= column_of(at) + side < width { at + side } else { none }
 }

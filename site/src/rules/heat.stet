@@ -14,6 +14,8 @@ const churn_across = 0.4
 const churn_up = 0.3
 const churn_down = 0.04
 
+const trickle_setting_point = 0.4
+
 const air_cooling = 0.0012
 const tray_cooling = 0.012
 
@@ -57,6 +59,12 @@ fn shed(edit body: Body, at: Cell, beyond: Cell?, churn: F64, wind: F64 = 0) {
   body.add_heat(neighbor, heat)
 }
 
+// A trickle has few crystals to set around, so it stays liquid well below the melting point. That's
+// what lets a spill run down the wall, where it would otherwise dam the breach.
+fn is_supercooled(body: Body, at: Cell) -> Bool {
+  body.warmth[at] > trickle_setting_point and body.wax.room(at) > 0 and not body.is_firm(at)
+}
+
 // Wax that's part solid and part liquid stays at the melting point, as ice water does.
 fn change_phase(edit body: Body, at: Cell) {
   spare_heat = (body.warmth[at] - melting_point) * body.fullness(at)
@@ -64,6 +72,7 @@ fn change_phase(edit body: Body, at: Cell) {
   if spare_heat > 0 and body.wax.solid(at) > 0 {
     body.add_heat(at, -latent_heat * F64(body.wax.melt(at, specks)) / full)
   } else if spare_heat < 0 and body.wax.liquid(at) > 0 {
+    if is_supercooled(body, at) { return }
     body.add_heat(at, latent_heat * F64(body.wax.freeze(at, specks)) / full)
   } else if body.warmth[at] < negligible_warmth {
     body.warmth[at] = 0

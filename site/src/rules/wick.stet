@@ -15,6 +15,9 @@ const climb_steps = 24
 // A flame can't live on fewer specks a step than this.
 pub const least_fuel = 40
 
+const tunnel_depth = 24
+const tunnel_radius = 16
+
 // The place in the wax's ledger for what has soaked into a wick.
 pub type Fibers = Int where grid.cell_count <= it < place_count
 
@@ -46,9 +49,23 @@ pub fn Wick.step(edit self, edit body: Body, has_match: Bool) {
   @feed(edit body.wax, foot, bare_percent, has_match)
 
   // Wax can only climb so far, and the dry tip above that burns away, faster if it's long.
-  if @state == :burning and bare_percent > 100 {
+  if @state == :burning and (bare_percent > 100 or @is_deep_in_tunnel(body)) {
     @tip -= 0.004 + 0.0002 * F32(max(bare_percent - 135, 0))
   }
+}
+
+// A deep, narrow tunnel traps heat, which chars the tip faster than a small flame lowers its pool.
+fn Wick.is_deep_in_tunnel(self, body: Body) -> Bool {
+  overhead = grid.cell_at(@point_at(@level + tunnel_depth)) else return false
+  [-1, 1].all(side => has_wall_near(body, overhead, side))
+}
+
+fn has_wall_near(body: Body, at: Cell, side: Int) -> Bool {
+  for distance in 1..=tunnel_radius {
+    if body.is_firm(grid.beside(at, side * distance) else break) { return true }
+  }
+
+  false
 }
 
 // The highest cell of wax on the wick. A drop that's only falling past doesn't count.

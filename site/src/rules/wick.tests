@@ -52,7 +52,8 @@ test "a flame dwindles and starves when the liquid runs out" {
     run(edit wick, edit body, 1)
   }
 
-  expect fuels.any(fuel => fuel > 1000) and fuels[fuels.size - 1] < least_fuel + 3
+  expect fuels.any(fuel => fuel > Thickness.medium.thirst - 5)
+    and fuels[fuels.size - 1] < least_fuel + 3
   expect wick.state == :starved
 }
 

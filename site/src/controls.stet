@@ -1,0 +1,106 @@
+// The panel beside the picture, and the choices that are made in it.
+import widgets/tabs
+import ./design { Presets }
+import ./readout { Readout }
+import ./rules/blend { Dye }
+import ./studio { Settings, Tool }
+
+pub table Mode | label: Str {
+  design       | "Design"
+  burn         | "Burn"
+}
+
+pub var mode = Mode.burn
+
+var tool = Tool.blow
+var dye = Dye.jade
+var breeze_percent = 20
+var speed = 1
+
+pub live settings = Settings {
+  tool: @tool,
+  dye: @dye,
+  breeze: F32(@breeze_percent) / 100,
+  speed: @speed,
+}
+
+fn switch_to(choice: Mode) {
+  if choice == @mode { return }
+  (@mode, @speed) = (choice, 1)
+  @tool = if choice == :design { :build } else { :blow }
+}
+
+pub view Controls() {
+  <aside>
+    <h1>"A Candle Burning Down"</h1>
+    <tabs.Tabs
+      id="modes"
+      aria-label="Mode"
+      items={Mode.all}
+      selected={@mode}
+      on.select={switch_to(value)}
+    >
+      view label(choice) { {choice.label} }
+    </tabs.Tabs>
+    <tabs.Panel id="modes">
+      if @mode == :design { <Designing/> } else { <Burning/> }
+    </tabs.Panel>
+  </aside>
+}
+
+view Designing() {
+  <Presets/>
+  <h2>"By hand"</h2>
+  <Tools tools={[Tool.build, Tool.carve, Tool.dye, Tool.wick]}/>
+  <button class="primary" on.click={switch_to(:burn)}>"Pour and light"</button>
+}
+
+view Burning() {
+  <Tools tools={[Tool.blow, Tool.light, Tool.ladle]}/>
+  <label>
+    <span class="draft">{describe_draft(@breeze_percent)}</span>
+    <input
+      type="range"
+      aria-label="Draft"
+      min="-100"
+      max="100"
+      step="10"
+      value={edit @breeze_percent}
+    />
+  </label>
+  <div class="choices" role="group" aria-label="Speed">
+    for choice in [0, 1, 3, 8] {
+      <button aria-pressed={@speed == choice} on.click={@speed = choice}>
+        if choice == 0 { "Pause" } else { "{choice}×" }
+      </button>
+    }
+  </div>
+  <Readout/>
+}
+
+fn describe_draft(percent: Int) -> Text {
+  if percent == 0 { return "Still air" }
+  side = if percent < 0 { "left" } else { "right" }
+  "Draft: {percent.abs()}% to the {side}"
+}
+
+view Tools(tools: [Tool]) {
+  <div class="choices" role="group" aria-label="Tool">
+    for choice in tools {
+      <button aria-pressed={@tool == choice} on.click={@tool = choice}>{choice.label}</button>
+    }
+  </div>
+  <p class="hint">{@tool.hint}</p>
+  if @tool is :ladle | :dye {
+    <div class="choices" role="group" aria-label="Color">
+      for choice in Dye.all {
+        <button
+          class="swatch dye-{choice.name}"
+          aria-label={choice.name}
+          aria-pressed={@dye == choice}
+          on.click={@dye = choice}
+        ></button>
+      }
+    </div>
+  }
+}

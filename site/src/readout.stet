@@ -1,0 +1,38 @@
+// What the page says about the candle: how each wick is doing, and where the wax has gone.
+import extra/data_table
+import ./rules/blend { Dye }
+import ./rules/candle { Candle }
+import ./tally { Account }
+
+var wick_news: List<Text> = []
+var accounts: List<Account> = []
+
+pub fn update(candle: Candle) {
+  @wick_news = candle.wicks.map(tally.describe)
+  @accounts = tally.accounts(candle.body.wax)
+}
+
+pub view Readout() {
+  live columns = [
+    data_table.column("color", "Wax, mm²", sortable: false),
+    data_table.column("solid", "Solid", sortable: false, numeric: true),
+    data_table.column("liquid", "Liquid", sortable: false, numeric: true),
+    data_table.column("burned", "Burned", sortable: false, numeric: true),
+    data_table.column("poured", "Poured", sortable: false, numeric: true),
+  ]
+  live ledger = data_table.table(@accounts, account => account.color, @columns)
+
+  <section class="readout">
+    <ul>
+      for k, news in @wick_news key k { <li>{news}</li> }
+    </ul>
+    <data_table.Table table={@ledger} label="Where the wax is" cards={false}>
+      view cell(account, field) {
+        if field == "color" and Dye.from_name(account.color) is some(dye) {
+          <span class="dot dye-{dye.name}"></span>
+        }
+        "{@ledger.cell_text(account, field)}"
+      }
+    </data_table.Table>
+  </section>
+}

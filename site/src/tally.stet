@@ -1,0 +1,66 @@
+// The figures and words that the page shows about a candle.
+import fields
+import ./rules/blend { Blend, Dye }
+import ./rules/wax { Wax, full }
+import ./rules/flame { height_for }
+import ./rules/wick { Wick }
+
+// The figures are in square millimeters of the cut face, which is to say in cells.
+pub data Account { color: Text, solid: Int, liquid: Int, burned: Int, poured: Int }
+pub Account is fields.Fields
+
+// Counts the wax that's really in the cells, so the table would show it if any went missing.
+pub fn accounts(wax: Wax) -> List<Account> {
+  var solid = Blend(), liquid = Blend()
+  for held in wax.places {
+    if held.solid.total > 0 { solid.add(held.solid) }
+    if held.liquid.total > 0 { liquid.add(held.liquid) }
+  }
+
+  used = Dye.all.filter(dye => wax.poured.of(dye) > 0)
+  used.map(
+    dye => account(dye, solid.of(dye), liquid.of(dye), wax.burned.of(dye), wax.poured.of(dye))
+  )
+}
+
+// Rounding the running totals, and not each part, keeps the rounded figures adding up.
+fn account(dye: Dye, solid: Size, liquid: Size, burned: Size, poured: Size) -> Account {
+  claim if solid + liquid + burned == poured {
+    result.solid + result.liquid + result.burned == result.poured
+  }
+
+  Account {
+    color: dye.name,
+    solid: in_cells(solid),
+    liquid: in_cells(solid + liquid) - in_cells(solid),
+    burned: in_cells(solid + liquid + burned) - in_cells(solid + liquid),
+    poured: in_cells(poured),
+  }
+}
+
+fn in_cells(specks: Int) -> Int { (specks + full / 2) / full }
+
+pub fn describe(wick: Wick) -> Text {
+  news = match wick.state {
+    :unlit => "not lit"
+    :burning => "{height_for(wick.fuel).to_fixed(0)} mm flame"
+    :drowned => "drowned in wax"
+    :starved => "starved of wax"
+  }
+
+  "{wick.thickness.label} wick: {news}"
+}
+
+test "each color that was poured has its own account" {
+  var wax = Wax()
+  for at in 0..7 {
+    _ = wax.pour(at, if at < 6 { :jade } else { :honey }, full)
+  }
+
+  for at in 0..3 { _ = wax.freeze(at, full) }
+  _ = wax.burn(3, full)
+  expect accounts(wax) == [
+    Account { color: "honey", solid: 0, liquid: 1, burned: 0, poured: 1 },
+    Account { color: "jade", solid: 3, liquid: 2, burned: 1, poured: 6 },
+  ]
+}
