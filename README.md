@@ -32,7 +32,7 @@ These are only tested:
 - A wick does draw from its pool, and its flame's height follows its fuel.
 - Heat spreads, wax melts and sets, pools level out and mix, and loose pieces fall.
 - On the pillar, a thin wick tunnels and drowns, a thick one spills, and drips build downwind.
-- The picture shows the layers, wick, flame and drops where they should be, and the table adds up.
+- The picture shows the layers, wick, flame, drops and smoke where they should be, and the table adds up.
 
 Heat isn't conserved exactly. The rates were chosen to be good to watch, so a candle lasts minutes,
 and won't predict a real one. The shaders have only been run on a software GPU.

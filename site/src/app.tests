@@ -135,3 +135,19 @@ test "a candle can be shaped, dyed and wicked by hand, and then poured and lit" 
   news = tab.texts(css(".readout li"))
   expect news.size == 2 and news.all(line => line.starts_with("Medium") and line.ends_with("flame"))
 }
+
+test "a wick that drowns loses its flame, and smokes" {
+  set_time_limit(180s)
+  tab = open_studio()
+  tab.set_gpu_drawing(false)
+  for label in ["Design", "Thin", "Pour and light", "8×", "Ladle"] { tab.click(label) }
+  tab.type("Draft", "0")
+  wait(14s)
+  hold(tab, 86, 120)
+  wait(1s)
+  tab.pointer_up()
+  let_burn(tab, 1s)
+  expect tab.texts(css(".readout li")) == ["Thin wick: drowned in wax"]
+  expect is_green(seen_at(tab, 95, 92))
+  expect seen_at(tab, 110, 99).b + 40 < seen_at(tab, 90.5, 99).b < 200
+}

@@ -1,5 +1,6 @@
 // The candle on the bench, and what the person is doing to it.
 import shading { Vec2, noise, vec2 }
+import ./picture/smoke { Smoke }
 import ./rules/blend { Dye }
 import ./rules/candle { Candle, Influence, flame_on, match_flame, steps_per_second }
 import ./rules/flame { Flame }
@@ -28,6 +29,7 @@ type Stage = pouring(level: Int, top: Int) | lighting | standing
 pub type Studio {
   pub readonly candle: Candle,
   pub readonly influence: Influence = Influence {},
+  pub readonly smoke: Smoke = Smoke(),
   stage: Stage = :standing,
   ticks: Int = 0,
 }
@@ -74,6 +76,7 @@ pub fn Studio.tick(edit self, settings: Settings, hand: Hand?) {
 
   @influence = Influence { ..influence, draft: @gusting_toward(wind) }
   for _ in 0..settings.speed { @candle.step(@influence) }
+  @smoke.tick(@candle.wicks, @influence.draft, @time())
 }
 
 fn Studio.next_to_light(self) -> Vec2? {

@@ -9,6 +9,7 @@ import ./cutaway { Cutaway }
 import ./fire
 import ./lighting { Lamp, LightMap, lamp_count }
 import ./room
+import ./smoke { Puff }
 import ./strokes { Stroke }
 
 const night = rgb(0.25, 0.25, 0.31)
@@ -43,6 +44,7 @@ pub fn draw(studio: Studio, canvas: HTMLCanvasElement, has_work_light: Bool) {
   scene = frame.render_to_texture(frame.width, frame.height, transparent, (edit pass) => {
     pass.camera = view
     draw_solids(edit pass, studio, wax, LightMap { texture: traced, view, ambient })
+    draw_smoke(edit pass, studio.smoke.puffs)
     draw_flames(edit pass, flames, studio.time())
   })
 
@@ -80,6 +82,15 @@ fn strokes_in(studio: Studio) -> List<Stroke> {
   if studio.influence.ladle is some((spout, dye)) { all.append(strokes.of_ladle(spout, dye)) }
   if studio.pour_level() is some(level) { all.append(strokes.of_pour(studio.candle.body, level)) }
   all
+}
+
+fn draw_smoke(edit pass: RenderPass, puffs: [Puff]) {
+  pass.draw_quads(
+    gpu.Buffer.of(puffs),
+    :alpha,
+    puff => puff.quad(),
+    (pixel, puff) => puff.color_at(pixel.uv),
+  )
 }
 
 fn draw_flames(edit pass: RenderPass, flames: [Flame], time: F32) {
