@@ -31,6 +31,7 @@ These are only tested:
 
 - A wick does draw from its pool, and its flame's height follows its fuel.
 - Heat spreads, wax melts and sets, pools level out and mix, and loose pieces fall.
+- Every ready-made shape catches with every wick, and a taper burns down to the tray and starves.
 - On the pillar, a thin wick tunnels and drowns, a thick one spills, and drips build downwind.
 - The picture shows the layers, wick, flame, drops and smoke where they should be, and the table adds up.
 
