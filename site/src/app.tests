@@ -124,7 +124,9 @@ test "a candle can be shaped, dyed and wicked by hand, and then poured and lit" 
   use_tool(tab, "Carve", 70, 40)
   use_tool(tab, "Dye", 100, 20)
   use_tool(tab, "Wick", 110, 40)
-  look(tab)
+  use_tool(tab, "Build", 160, 40)
+  let_burn(tab, 1s)
+  expect is_red(seen_at(tab, 160, 40))
   expect is_red(seen_at(tab, 138, 40)) and not is_red(seen_at(tab, 70, 40))
   expect is_green(seen_at(tab, 75, 20))
 

@@ -26,7 +26,10 @@ pub live settings = Settings {
 
 fn switch_to(choice: Mode) {
   if choice == @mode { return }
-  (@mode, @speed) = (choice, 1)
+  @mode = choice
+
+  // Time stands still in a design, so that a piece that isn't yet joined on doesn't fall.
+  @speed = if choice == :design { 0 } else { 1 }
   @tool = if choice == :design { :build } else { :blow }
 }
 
