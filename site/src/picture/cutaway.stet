@@ -56,7 +56,7 @@ pub fn sample_smoothly(cells: Texture, at: Vec2, radius: F32) -> Rgba {
 
 pub fn Cutaway.color_at(self, at: Vec2, light: Light, time: F32) -> Rgba {
   cell = sample_smoothly(@color, at, 0.7)
-  cover = smoothstep(0.26, 0.4, cell.a) * smoothstep(-0.2, 0, at.y)
+  cover = smoothstep(0.22, 0.34, cell.a) * smoothstep(-0.2, 0, at.y)
   if cover <= 0 { return transparent }
 
   state = sample_smoothly(@state, at, 0.7) / cell.a
@@ -67,7 +67,9 @@ pub fn Cutaway.color_at(self, at: Vec2, light: Light, time: F32) -> Rgba {
   // The edge is shaded as though it were rounded, and shines where it's wet.
   rounding = 1 + outward.dot(vec2(-0.16, 0.34)) - outward.length() * 0.22
   gloss = saturate(outward.y * 0.7 + outward.length() * 0.35).powi(3) * (0.06 + melt * 0.4)
-  (inside * rounding + firelight * (gloss * (light.direct + 0.25))).with_alpha(cover)
+  (
+    inside * rounding + firelight * dye.mix(white, 0.35) * (gloss * (light.direct + 0.25))
+  ).with_alpha(cover)
 }
 
 // Points out of the wax near its edge, and is zero deep inside.
@@ -88,5 +90,5 @@ fn set_wax(dye: Rgb, at: Vec2, light: Light, warmth: F32) -> Rgb {
 
 fn molten_wax(dye: Rgb, at: Vec2, light: Light, time: F32) -> Rgb {
   eddies = sin(noise(at * vec2(0.16, 0.4) + vec2(0, -time * 0.5)) * 14 + time)
-  dye * (light.ambient * 1.3 + firelight * (0.5 + light.scattered * 2.2)) * (1 + eddies * 0.14)
+  dye * (light.ambient * 1.3 + firelight * (0.45 + light.scattered * 1.6)) * (1 + eddies * 0.14)
 }
