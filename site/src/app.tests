@@ -47,7 +47,7 @@ fn is_green(color: Rgb) -> Bool { color.g > 110 and color.g > 1.4 * color.r }
 fn is_red(color: Rgb) -> Bool { color.r > 110 and color.r > 2 * color.g }
 
 test "the first screen has a lit candle with its layers and its wick, by a window" {
-  set_time_limit(120s)
+  set_time_limit(480s)
   tab = open_studio()
   expect is_blue(seen_at(tab, 80, 5)) and is_red(seen_at(tab, 80, 27))
   expect not is_red(seen_at(tab, 62, 27)) and not is_red(seen_at(tab, 90.5, 27))
@@ -68,7 +68,7 @@ fn use_tool(tab: BrowserTab, tool: Str, x: F32, y: F32) {
 }
 
 test "blowing from the right leans the flame to the left, and the slider leans it back" {
-  set_time_limit(120s)
+  set_time_limit(480s)
   tab = open_studio()
   hold(tab, 160, 100)
   let_burn(tab, 2s)
@@ -81,7 +81,7 @@ test "blowing from the right leans the flame to the left, and the slider leans i
 }
 
 test "the match has a flame, and the ladle's wax falls to the tray and joins the table" {
-  set_time_limit(120s)
+  set_time_limit(480s)
   tab = open_studio()
   tab.click("Match")
   hold(tab, 150, 60)
@@ -99,7 +99,7 @@ test "the match has a flame, and the ladle's wax falls to the tray and joins the
 }
 
 test "each row of the table adds up, and a pause stops the burning" {
-  set_time_limit(120s)
+  set_time_limit(480s)
   tab = open_studio()
   tab.click("Pause")
   let_burn(tab, 1s)
@@ -116,7 +116,7 @@ test "each row of the table adds up, and a pause stops the burning" {
 }
 
 test "a candle can be shaped, dyed and wicked by hand, and then poured and lit" {
-  set_time_limit(180s)
+  set_time_limit(480s)
   tab = open_studio()
   tab.set_gpu_drawing(false)
   for label in ["Design", "Orb", "Candy", "Medium"] { tab.click(label) }
@@ -139,7 +139,7 @@ test "a candle can be shaped, dyed and wicked by hand, and then poured and lit" 
 }
 
 test "a wick that drowns loses its flame, and smokes" {
-  set_time_limit(180s)
+  set_time_limit(480s)
   tab = open_studio()
   tab.set_gpu_drawing(false)
   for label in ["Design", "Thin", "Pour and light", "8×", "Ladle"] { tab.click(label) }

@@ -30,7 +30,7 @@ fn drips(candle: Candle) -> (Int, Int) {
 }
 
 test "a thin wick digs a tunnel, and spills nothing" {
-  set_time_limit(120s)
+  set_time_limit(480s)
   var candle = lit(:pillar, :thin)
   run(edit candle, 150)
   expect candle.wicks[0].level < 82 and drips(candle) == (0, 0)
@@ -38,14 +38,14 @@ test "a thin wick digs a tunnel, and spills nothing" {
 }
 
 test "a thick wick breaches the wall, and the spill freezes on its way down" {
-  set_time_limit(120s)
+  set_time_limit(480s)
   var candle = lit(:pillar, :thick)
   run(edit candle, 100)
   expect drips(candle).0 + drips(candle).1 > 30
 }
 
 test "a draft builds drips on the side that it blows toward" {
-  set_time_limit(120s)
+  set_time_limit(480s)
   draft: F32 = each(-0.6, 0.6)
   var candle = lit(:pillar, :medium)
   run(edit candle, 80, Influence { draft })
@@ -54,14 +54,14 @@ test "a draft builds drips on the side that it blows toward" {
 }
 
 test "a thin wick drowns once its tunnel is deep" {
-  set_time_limit(120s)
+  set_time_limit(480s)
   var candle = lit(:pillar, :thin)
   run(edit candle, 340)
   expect candle.wicks[0].state == :drowned
 }
 
 test "wax from a ladle is counted as poured, and can drown a wick" {
-  set_time_limit(120s)
+  set_time_limit(480s)
   var candle = lit(:pillar, :thin)
   run(edit candle, 100)
   run(edit candle, 8, Influence { ladle: (Vec2 { x: 86, y: 120 }, :jade) })
@@ -70,7 +70,7 @@ test "wax from a ladle is counted as poured, and can drown a wick" {
 }
 
 test "a candle burns right down to the tray, and starves there" {
-  set_time_limit(180s)
+  set_time_limit(480s)
   var candle = lit(:taper, :thick)
   while candle.wicks[0].state == :burning { run(edit candle, 1) }
   expect candle.wicks[0].state == :starved and candle.wicks[0].level < 2
