@@ -3,7 +3,7 @@ import shading { Vec2, noise, vec2 }
 import ./picture/smoke { Smoke }
 import ./rules/blend { Dye }
 import ./rules/candle { Candle, Influence, flame_on, match_flame, steps_per_second }
-import ./rules/flame { Flame }
+import ./rules/flame { Flame, height_for }
 import ./rules/grid
 import ./rules/mold { Mold }
 
@@ -92,6 +92,11 @@ fn Studio.gusting_toward(self, wind: F32) -> F32 {
 }
 
 pub fn Studio.flames(self) -> List<Flame> {
+  // Each wick that's burning wax has a flame of that fuel's height, and only the match has another.
+  spec fed = @candle.wicks.filter(wick => wick.fuel > 0)
+  claim result.size == fed.size + (if @influence.match_at is none { 0 } else { 1 })
+  claim every k, wick in fed { result[k].height == height_for(wick.fuel) }
+
   burning = @candle.wicks.filter(wick => wick.state == :burning)
   var flames = burning.map(wick => flame_on(wick, @influence.draft))
   if @influence.match_at is some(head) { flames.push(match_flame(head, @influence.draft)) }

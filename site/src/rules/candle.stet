@@ -70,6 +70,9 @@ pub fn Candle.step(edit self, influence: Influence) {
 }
 
 fn burn(edit wick: Wick, edit body: Body, influence: Influence, edit rng: Rng) {
+  // The heat comes from a flame of the fuel's height, and is that fuel's heat.
+  claim before Flame.radiate(flame, _, fuel, _) { fuel > 0 and flame.height == height_for(fuel) }
+
   has_match =
     influence.match_at is some(head) and (head - wick.point_at(wick.tip)).length() < match_reach
   wick.step(edit body, has_match)
@@ -92,6 +95,8 @@ fn melt_foot(wick: Wick, edit body: Body) {
 
 // A flame wraps the end of its wick, and leaves a gap above the wax.
 pub fn flame_on(wick: Wick, draft: F32) -> Flame {
+  claim result.height == height_for(wick.fuel)
+
   root =
     wick.point_at(wick.level + (wick.tip - wick.level - wick.thickness.length * 0.7).clamp(0.5, 7))
   Flame { root, height: height_for(wick.fuel), lean: lean_in(draft) }

@@ -18,6 +18,12 @@ pub data Flame { root: Vec2, height: F32, lean: F32 }
 // A flame's area in the cutaway is in proportion to the specks that it burns in a step.
 pub fn height_for(fuel: Size) -> F32 { 0.72 * F32(fuel).sqrt() }
 
+// No fuel gives no flame, and each speck more gives a taller one, well past what any wick can draw.
+pub proof fn more_fuel_is_taller(less: Size, more: Size) {
+  claim height_for(0) == 0
+  claim if less < more <= 10_000 { height_for(less) < height_for(more) }
+}
+
 pub fn lean_in(draft: F32) -> F32 { (draft * 2).atan() }
 
 // A flame is anchored at its root, so it bends more toward its tip. `along` runs from 0 to 1.

@@ -3,11 +3,11 @@ import ./helpers { add_block }
 
 expect height_for(0) == 0 and height_for(1600) == 2 * height_for(400)
 
-fn heated_slab(draft: F32) -> Body {
+fn heated_slab(draft: F32, fuel: Size = 1500) -> Body {
   var body = Body(), rng = random.new(1)
   add_block(edit body, (40, 140), (0, 9))
   flame = Flame { root: vec2(90.5, 12), height: 24, lean: lean_in(draft) }
-  for _ in 0..200 { flame.radiate(edit body, 1500, edit rng) }
+  for _ in 0..200 { flame.radiate(edit body, fuel, edit rng) }
   body
 }
 
@@ -20,4 +20,9 @@ test "a flame heats the nearest wax most, and only its surface" {
 test "a draft moves the heat downwind" {
   warmth = heated_slab(1).warmth
   expect warmth[grid.cell(102, 9)] > 2 * warmth[grid.cell(78, 9)]
+}
+
+test "twice the fuel throws twice the heat" {
+  (little, much) = (heated_slab(0, fuel: 700).warmth.sum(), heated_slab(0, fuel: 1400).warmth.sum())
+  expect little > 0 and (much / little - 2).abs() < 0.001
 }
