@@ -37,6 +37,11 @@ pub spec fn liquid_in(places: [Contents], dye: Dye) -> Int {
   places.sum(held => held.liquid.of(dye))
 }
 
+// Whether every place but these two holds what it did before.
+pub spec fn Wax.differs_only_at(self, before: Wax, a: Place, b: Place) -> Bool {
+  every at in 0..place_count { at == a or at == b or @places[at] == before.places[at] }
+}
+
 pub fn Wax.new() -> Wax {
   claim result.poured.total == 0
 
@@ -59,6 +64,7 @@ pub fn Wax.pour(edit self, at: Place, dye: Dye, wanted: Size) -> Size {
   }
 
   claim @burned == old @burned
+  claim @differs_only_at(old self, at, at) and @places[at].solid == old @places[at].solid
 
   added = Blend.plain(dye, min(wanted, @room(at)))
   @places[at].liquid.add(added)
@@ -71,6 +77,7 @@ pub fn Wax.melt(edit self, at: Place, wanted: Size) -> Size {
   claim result == min(wanted, old @solid(at))
   claim @liquid(at) == old @liquid(at) + result and @solid(at) == old @solid(at) - result
   claim @poured == old @poured and @burned == old @burned
+  claim @differs_only_at(old self, at, at)
 
   melted = @places[at].solid.scoop(wanted)
   @places[at].liquid.add(melted)
@@ -82,6 +89,7 @@ pub fn Wax.freeze(edit self, at: Place, wanted: Size) -> Size {
   claim result == min(wanted, old @liquid(at))
   claim @solid(at) == old @solid(at) + result and @liquid(at) == old @liquid(at) - result
   claim @poured == old @poured and @burned == old @burned
+  claim @differs_only_at(old self, at, at)
 
   frozen = @places[at].liquid.scoop(wanted)
   @places[at].solid.add(frozen)
@@ -94,6 +102,9 @@ pub fn Wax.flow(edit self, from: Place, to: Place, wanted: Size) -> Size {
   claim result == min(wanted, min(old @liquid(from), old @room(to)))
   claim @liquid(from) == old @liquid(from) - result and @liquid(to) == old @liquid(to) + result
   claim @poured == old @poured and @burned == old @burned
+  claim @differs_only_at(old self, from, to)
+  claim @places[from].solid == old @places[from].solid
+    and @places[to].solid == old @places[to].solid
 
   fitting = min(wanted, @room(to))
   moved = @places[from].liquid.scoop(fitting)
@@ -106,6 +117,7 @@ pub fn Wax.stir(edit self, a: Place, b: Place, wanted: Size) {
   require a != b
   claim @liquid(a) == old @liquid(a) and @liquid(b) == old @liquid(b)
   claim @poured == old @poured and @burned == old @burned
+  claim @differs_only_at(old self, a, b)
 
   traded = min(wanted, min(@liquid(a), @liquid(b)))
   from_a = @places[a].liquid.scoop(traded)
@@ -118,6 +130,7 @@ pub fn Wax.stir(edit self, a: Place, b: Place, wanted: Size) {
 pub fn Wax.swap(edit self, a: grid.Cell, b: grid.Cell) {
   claim @places[a] == old @places[b] and @places[b] == old @places[a]
   claim @poured == old @poured and @burned == old @burned
+  claim @differs_only_at(old self, a, b)
 
   @places.swap(a, b)
 }
@@ -126,6 +139,7 @@ pub fn Wax.swap(edit self, a: grid.Cell, b: grid.Cell) {
 pub fn Wax.burn(edit self, at: Place, wanted: Size) -> Size {
   claim result == min(wanted, old @liquid(at)) and @liquid(at) == old @liquid(at) - result
   claim @poured == old @poured and @burned.total == old @burned.total + result
+  claim @differs_only_at(old self, at, at) and @places[at].solid == old @places[at].solid
 
   fuel = @places[at].liquid.scoop(wanted)
   @burned.add(fuel)

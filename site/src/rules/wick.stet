@@ -4,7 +4,7 @@ import ./body { Body }
 import ./flow
 import ./grid { Cell, Column }
 import ./thickness { Thickness }
-import ./wax { Wax, place_count }
+import ./wax { Place, Wax, full, place_count }
 
 pub type State = unlit | burning | drowned | starved
 
@@ -40,12 +40,68 @@ pub fn Wick.new(column: Column, thickness: Thickness, fibers: Fibers, level: F32
 
 pub fn Wick.point_at(self, height: F32) -> Vec2 { vec2(F32(@column) + 0.5, height) }
 
+// Whether less than a hundredth of its usual length stands clear of wax at this level.
+pub spec fn Wick.is_submerged_at(self, level: F32) -> Bool {
+  not ((@tip - level) / @thickness.length * 100 >= 1)
+}
+
+// Wax that reaches the tip submerges a wick, and wax that's a fifth of a millimeter short doesn't.
+pub proof fn submerged_means_covered(wick: Wick, level: F32) {
+  require wick.tip.abs() <= 1000 and level.abs() <= 1000
+  claim if level >= wick.tip { wick.is_submerged_at(level) }
+  claim if level <= wick.tip - 0.2 { not wick.is_submerged_at(level) }
+}
+
+// The rule for one step, which took a wick from `before` to this. Its fibers held `soaked` specks
+// at the start, and `left` at the end.
+pub spec fn Wick.follows(self, before: Wick, has_match: Bool, soaked: Int, left: Int) -> Bool {
+  supply = left + @fuel
+  is_submerged = before.is_submerged_at(@level)
+  can_draw = (before.state == :burning or has_match) and not is_submerged
+  state = if can_draw and supply >= least_fuel * climb_steps {
+    State.burning
+  } else if before.state != :burning {
+    before.state
+  } else if is_submerged {
+    State.drowned
+  } else {
+    State.starved
+  }
+
+  @state == state
+    and @fuel == (if state == :burning { supply / climb_steps } else { 0 })
+    and 0 <= supply - soaked <= (if can_draw { @thickness.thirst } else { 0 })
+    and (@column, @thickness, @fibers) == (before.column, before.thickness, before.fibers)
+}
+
 pub fn Wick.step(edit self, edit body: Body, has_match: Bool) {
+  spec old_foot = (old self).find_foot(old body)
+  spec soaked = old body.wax.amount(old @fibers)
+  claim @follows(old self, has_match, soaked, body.wax.amount(@fibers))
+  claim @level == F32(grid.row_of(old_foot)) + F32(F64(old body.wax.amount(old_foot)) / full)
   claim body.wax.burned.total == old body.wax.burned.total + @fuel
+  claim body.wax.poured == old body.wax.poured
+
+  // A wick that's out stays out until a match comes, and keeps its length.
+  claim if old @state != :burning and not has_match { @state == old @state }
+  claim if @state != :burning { identical(@tip, old @tip) }
+
+  // A hot wick doesn't go thirsty while there's liquid at its foot.
+  claim if (old @state == :burning or has_match) and not (old self).is_submerged_at(@level) {
+    @supply(body.wax) - soaked
+      >= min(100, min(old body.wax.liquid(old_foot) / 12, old body.wax.room(@fibers)))
+  }
+
+  // It takes only liquid, from around its foot, and nothing from another wick.
+  claim every at: Place {
+    at == @fibers or is_only_sipped(old body.wax, body.wax, at, old_foot)
+  }
 
   foot = @find_foot(body)
   @level = F32(grid.row_of(foot)) + F32(body.fullness(foot))
   bare_percent = ((@tip - @level) / @thickness.length * 100).to_int_clamped(0, 300)
+  prove foot == old_foot
+  prove (bare_percent == 0) == (old self).is_submerged_at(@level)
   @feed(edit body.wax, foot, bare_percent, has_match)
 
   // Wax can only climb so far, and the dry tip above that burns away, faster if it's long.
@@ -70,12 +126,39 @@ fn has_wall_near(body: Body, at: Cell, side: Int) -> Bool {
 
 // The highest cell of wax on the wick. A drop that's only falling past doesn't count.
 fn Wick.find_foot(self, body: Body) -> Cell {
+  spec tip_row = @tip.to_int_clamped(0, grid.height - 1)
+  claim grid.column_of(result) == @column and grid.row_of(result) <= tip_row
+  claim grid.row_of(result) == 0 or has_standing_wax(body.wax, result)
+  claim every row in grid.row_of(result) + 1..=tip_row {
+    not has_standing_wax(body.wax, grid.cell(@column, row))
+  }
+
   for row in reverse 0..=@tip.to_int_clamped(0, grid.height - 1) {
     at = grid.cell(@column, row)
     if body.is_firm(at) or (body.wax.amount(at) > 0 and flow.is_resting(body, at)) { return at }
   }
 
   grid.cell(@column, 0)
+}
+
+// Whether a cell is half full of solid wax, or has any wax that lies on the tray or on a full cell.
+spec fn has_standing_wax(wax: Wax, at: Cell) -> Bool {
+  wax.solid(at) >= full / 2
+    or (wax.amount(at) > 0 and (at < grid.width or wax.amount(at - grid.width) == full))
+}
+
+// Whether a place is as it was, or is a cell at or just below the foot that has only lost liquid.
+spec fn is_only_sipped(before: Wax, after: Wax, at: Place, foot: Cell) -> Bool {
+  after.places[at] == before.places[at]
+    or (at < grid.cell_count
+      and is_around(at, foot)
+      and after.places[at].solid == before.places[at].solid
+      and after.liquid(at) <= before.liquid(at))
+}
+
+spec fn is_around(at: Cell, foot: Cell) -> Bool {
+  (grid.column_of(at) - grid.column_of(foot)).abs() <= 1
+    and 0 <= grid.row_of(foot) - grid.row_of(at) <= 2
 }
 
 // `bare_percent` is how much of its usual length stands clear of the wax, so it's submerged at 0.
@@ -97,6 +180,17 @@ fn Wick.feed(edit self, edit wax: Wax, foot: Cell, bare_percent: Size, has_match
 
   // A candle that's left unlit never wastes away.
   claim if not is_hot { @supply(wax) == soaked and wax.burned == old wax.burned }
+
+  // The rest is what `step` needs to know.
+  claim if bare_percent == 0 { @supply(wax) == soaked }
+  claim if is_hot and bare_percent > 0 {
+    @supply(wax) - soaked >= min(100, min(old wax.liquid(foot) / 12, old wax.room(@fibers)))
+  }
+
+  claim if old @state != :burning and @state != :burning { @state == old @state }
+  claim identical(self, Wick { ..old self, state: @state, fuel: @fuel })
+  claim wax.poured == old wax.poured
+  claim every at: Place { at == @fibers or is_only_sipped(old wax, wax, at, foot) }
 
   is_drawing = bare_percent > 0 and (@state == :burning or has_match)
   if is_drawing {
@@ -131,14 +225,27 @@ fn pull_percent(bare_percent: Size) -> Size {
 fn draw_up(edit wax: Wax, foot: Cell, fibers: Fibers, wanted: Size) {
   claim 0 <= wax.liquid(fibers) - old wax.liquid(fibers) <= wanted
   claim wax.solid(fibers) == old wax.solid(fibers) and wax.burned == old wax.burned
+  claim wax.liquid(fibers) - old wax.liquid(fibers)
+    >= min(wanted, min(old wax.liquid(foot) / 12, old wax.room(fibers)))
+  claim wax.poured == old wax.poured
+  claim every at: Place { at == fibers or is_only_sipped(old wax, wax, at, foot) }
 
   var thirst = wanted
-  for source in sources(foot) {
+  for k, source in sources(foot) {
+    invariant thirst == wanted - (wax.liquid(fibers) - old wax.liquid(fibers))
+    invariant if k == 0 {
+      wax.places == old wax.places
+    } else {
+      wanted - thirst >= min(wanted, min(old wax.liquid(foot) / 12, old wax.room(fibers)))
+    }
+
     thirst -= wax.flow(source, fibers, min(thirst, wax.liquid(source) / 12))
   }
 }
 
 fn sources(foot: Cell) -> List<Cell> {
+  claim result.first() == foot and result.all(at => is_around(at, foot))
+
   var found = List<Cell>()
   for depth in 0..3 {
     at = Cell.of(foot - depth * grid.width) else break

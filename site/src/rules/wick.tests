@@ -70,3 +70,27 @@ test "a flame drowns when wax covers the tip, and a match can't bring it back" {
   run(edit wick, edit body, 50, has_match: true)
   expect wick.state == :drowned
 }
+
+test "a starved wick stays out when the liquid comes back, until a match lights it" {
+  var (wick, body) = wick_in_pool()
+  feast(edit wick, edit body)
+  while wick.state == :burning { run(edit wick, edit body, 1) }
+  add_liquid(edit body, (9, 11), (10, grid.row_of(wick.find_foot(body))), :jade, 2)
+  burned = body.wax.burned
+  run(edit wick, edit body, 50)
+  expect wick.state == :starved and body.wax.burned == burned
+  run(edit wick, edit body, 10, has_match: true)
+  expect wick.state == :burning
+}
+
+test "a drop that's falling past the tip doesn't drown a flame, but a solid lump there does" {
+  var (wick, body) = wick_in_pool()
+  run(edit wick, edit body, 5, has_match: true)
+  add_liquid(edit body, (10, 10), (47, 47), :honey, 2)
+  run(edit wick, edit body, 1)
+  expect wick.state == :burning and wick.level < 40
+
+  add_block(edit body, (10, 10), (47, 47))
+  run(edit wick, edit body, 1)
+  expect wick.state == :drowned and wick.level == 48
+}
