@@ -9,6 +9,7 @@ import ./flow
 import ./grid
 import ./heat
 import ./mold { Mold }
+import ./wax { Wax, max_wicks, place_count }
 import ./wick { Wick }
 
 pub const steps_per_second = 60
@@ -39,6 +40,8 @@ pub type Candle {
   pub readonly steps: Int = 0,
   rng: Rng,
 }
+  // Each wick has fibers of its own.
+  claim @wicks.size <= max_wicks and every k, wick in @wicks { wick.fibers == grid.cell_count + k }
 
 pub fn Candle.new(mold: Mold, seed: Int) -> Candle {
   var body = Body(), wicks = List<Wick>()
@@ -51,7 +54,56 @@ pub fn Candle.new(mold: Mold, seed: Int) -> Candle {
   Candle { body, wicks, rng: random.new(seed) }
 }
 
+// Whether the match is held near enough to a wick's tip to light it.
+pub fn Influence.has_match_at(self, wick: Wick) -> Bool {
+  @match_at is some(head) and (head - wick.point_at(wick.tip)).length() < match_reach
+}
+
+// How many specks of a dye the ladle adds: a ladleful, or as much as fits in the cell at its spout.
+pub spec fn Influence.ladled(self, dye: Dye, wax: Wax) -> Int {
+  (spout, ladle_dye) = @ladle else return 0
+  at = grid.cell_at(spout) else return 0
+  if dye == ladle_dye { min(ladleful, wax.room(at)) } else { 0 }
+}
+
+// Whether a wick kept its rule in a step, with nothing else putting wax in its fibers or taking
+// any.
+pub spec fn is_kept_by(
+  before: Wick,
+  after: Wick,
+  influence: Influence,
+  old_wax: Wax,
+  wax: Wax,
+) -> Bool {
+  after.follows(
+    before,
+    influence.has_match_at(before),
+    old_wax.amount(before.fibers),
+    wax.amount(before.fibers),
+  )
+}
+
 pub fn Candle.step(edit self, influence: Influence) {
+  // The only wax that burns is the flames' fuel, and the only wax that's added is the ladle's.
+  claim @body.wax.burned.total == old @body.wax.burned.total + @wicks.sum(wick => wick.fuel)
+  claim every dye: Dye {
+    @body.wax.poured.of(dye) == old @body.wax.poured.of(dye) + influence.ladled(dye, old @body.wax)
+  }
+
+  claim @wicks.size == old @wicks.size and @steps == old @steps + 1
+  claim every k, wick in @wicks {
+    is_kept_by((old @wicks)[k], wick, influence, old @body.wax, @body.wax)
+  }
+
+  // No flame lights itself, and no wax burns without one.
+  claim if influence.match_at is none {
+    every k, wick in @wicks { wick.state != :burning or (old @wicks)[k].state == :burning }
+  }
+
+  claim if @wicks.all(wick => wick.state != :burning) {
+    @body.wax.burned.total == old @body.wax.burned.total
+  }
+
   @steps += 1
   if influence.match_at is some(head) {
     match_flame(head, influence.draft).radiate(edit @body, match_fuel, edit @rng)
@@ -61,7 +113,17 @@ pub fn Candle.step(edit self, influence: Influence) {
     @body.pour(at, dye, ladleful, ladle_warmth)
   }
 
-  for edit wick in @wicks { burn(edit wick, edit @body, influence, edit @rng) }
+  for k, edit wick in @wicks {
+    invariant every j in 0..k {
+      is_kept_by((old @wicks)[j], @wicks[j], influence, old @body.wax, @body.wax)
+    }
+
+    invariant every at in grid.cell_count + k..place_count {
+      @body.wax.places[at] == old @body.wax.places[at]
+    }
+
+    burn(edit wick, edit @body, influence, edit @rng)
+  }
 
   cells = @body.lively_cells(is_mirrored: @steps % 2 == 0)
   heat.step(edit @body, cells, influence.draft)
@@ -73,8 +135,14 @@ fn burn(edit wick: Wick, edit body: Body, influence: Influence, edit rng: Rng) {
   // The heat comes from a flame of the fuel's height, and is that fuel's heat.
   claim before Flame.radiate(flame, _, fuel, _) { fuel > 0 and flame.height == height_for(fuel) }
 
-  has_match =
-    influence.match_at is some(head) and (head - wick.point_at(wick.tip)).length() < match_reach
+  claim is_kept_by(old wick, wick, influence, old body.wax, body.wax)
+  claim body.wax.burned.total == old body.wax.burned.total + wick.fuel
+  claim body.wax.poured == old body.wax.poured
+  claim every at in grid.cell_count..place_count {
+    at == wick.fibers or body.wax.places[at] == old body.wax.places[at]
+  }
+
+  has_match = influence.has_match_at(wick)
   wick.step(edit body, has_match)
   if wick.fuel > 0 {
     flame_on(wick, influence.draft).radiate(edit body, wick.fuel, edit rng)

@@ -75,3 +75,23 @@ test "a candle burns right down to the tray, and starves there" {
   while candle.wicks[0].state == :burning { run(edit candle, 1) }
   expect candle.wicks[0].state == :starved and candle.wicks[0].level < 2
 }
+
+test "a match lights only the wick whose tip is within 9 mm of it" {
+  (offset, catches) = each((8.5, true), (-8.5, true), (9.5, false), (-9.5, false))
+  var candle = Candle(Mold(:trio, :sunset, :medium), 1)
+
+  // The middle wick stands 8 mm clear of wax that's 78 mm tall.
+  run(edit candle, 3, Influence { match_at: Vec2 { x: 90.5 + F32(offset), y: 86 } })
+  expect candle.wicks.map(wick => wick.state == :burning) == [false, catches, false]
+}
+
+test "a ladle pours into the cell at its spout, and not off the tray or inside the wax" {
+  var candle = Candle(Mold(:pillar, :sunset, :medium), 1)
+  for (x, y) in [(-1, 50), (181, 50), (30, 150), (90, 50)] {
+    candle.step(Influence { ladle: (Vec2 { x: F32(x), y: F32(y) }, :jade) })
+  }
+
+  expect candle.body.wax.poured.of(:jade) == 0
+  candle.step(Influence { ladle: (Vec2 { x: 30.5, y: 50.5 }, :jade) })
+  expect candle.body.wax.places[grid.cell(30, 49)].liquid.of(:jade) == 6000
+}

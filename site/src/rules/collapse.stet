@@ -4,6 +4,8 @@ import ./grid { Cell }
 
 // Drops each loose piece by one cell. It sinks through liquid, which wells up behind it.
 pub fn step(edit body: Body) {
+  claim body.wax.is_only_rearranged(old body.wax)
+
   is_held = find_held(body)
   for at in grid.width..grid.cell_count {
     if is_held[at] or body.wax.solid(at) == 0 { continue }

@@ -37,6 +37,8 @@ pub fn Flame.heart(self) -> Vec2 { @point_at(0.36) }
 
 // Heat goes out equally in all directions, so near wax gets more of it, and shades what's behind.
 pub fn Flame.radiate(self, edit body: Body, fuel: Size, edit rng: Rng) {
+  claim identical(body.wax, old body.wax)
+
   heat = heat_of_burning * F64(fuel) / full / rays_per_step
   (heart, offset) = (@heart(), F32(rng.float()))
   for ray in 0..rays_per_step {

@@ -17,6 +17,8 @@ const leveling_sweeps = 2
 
 // `cells` has to run from the bottom up, so that nothing falls twice in one step.
 pub fn step(edit body: Body, cells: [Cell], draft: F64, edit rng: Rng) {
+  claim body.wax.is_only_rearranged(old body.wax)
+
   var surface = List<Cell>()
   for at in cells {
     if body.wax.liquid(at) == 0 { continue }

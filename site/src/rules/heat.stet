@@ -24,6 +24,8 @@ const negligible_warmth = 0.004
 
 // `draft` is positive when it blows to the right.
 pub fn step(edit body: Body, cells: [Cell], draft: F64) {
+  claim body.wax.is_only_rearranged(old body.wax)
+
   for at in cells {
     if body.wax.amount(at) == 0 {
       body.warmth[at] = 0

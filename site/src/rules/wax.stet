@@ -42,6 +42,16 @@ pub spec fn Wax.differs_only_at(self, before: Wax, a: Place, b: Place) -> Bool {
   every at in 0..place_count { at == a or at == b or @places[at] == before.places[at] }
 }
 
+// Whether wax has at most moved, melted or set among the cells: none was poured or burned, and none
+// went into or out of a wick.
+pub spec fn Wax.is_only_rearranged(self, before: Wax) -> Bool {
+  @poured == before.poured and @burned == before.burned and @has_same_fibers(before)
+}
+
+pub spec fn Wax.has_same_fibers(self, before: Wax) -> Bool {
+  every at in grid.cell_count..place_count { @places[at] == before.places[at] }
+}
+
 pub fn Wax.new() -> Wax {
   claim result.poured.total == 0
 
