@@ -35,10 +35,16 @@ pub type Studio {
 }
 
 // A finished candle that stands unlit.
-pub fn Studio.new(mold: Mold) -> Studio { Studio { candle: Candle(mold, 1) } }
+pub fn Studio.new(mold: Mold) -> Studio {
+  claim result.candle.body.is_cast_up_to(grid.cell_count, mold)
+
+  Studio { candle: Candle(mold, 1) }
+}
 
 // A candle that fills from the bottom up, and then has each of its wicks lit.
 pub fn Studio.pouring(mold: Mold) -> Studio {
+  claim result.candle.body.is_cast_up_to(grid.cell_count, mold)
+
   Studio { candle: Candle(mold, 1), stage: :pouring(0, mold.height()) }
 }
 

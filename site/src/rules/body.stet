@@ -2,7 +2,7 @@
 import ./blend { Dye }
 import ./grid { Cell, Row }
 import ./mold { Mold }
-import ./wax { Wax, full }
+import ./wax { Wax, full, place_count }
 
 // Warmth is 0 at the room's temperature. A unit of heat warms a full cell by 1.
 pub const melting_point = 1.0
@@ -13,15 +13,42 @@ pub fn Body.new() -> Body {
   Body { wax: Wax(), warmth: List.filled(grid.cell_count, 0.0) }
 }
 
+// Whether the first `count` cells have the mold's wax in them, set, and there's no other wax at
+// all.
+pub spec fn Body.is_cast_up_to(self, count: Int, mold: Mold) -> Bool {
+  @wax.burned.total == 0
+    and (every at in 0..place_count {
+      @wax.liquid(at) == 0 and (at < count or @wax.solid(at) == 0)
+    })
+    and (every at in 0..count {
+      every dye: Dye { @wax.places[at].solid.of(dye) == mold.holds_at(at, dye) }
+    })
+    and (every dye: Dye { @wax.poured.of(dye) == mold.holds_in(count, dye) })
+}
+
 // Fills one row of a mold, and lets it set.
 pub fn Body.cast_row(edit self, mold: Mold, row: Row) {
+  proved require @is_cast_up_to(row * grid.width, mold)
+  claim @is_cast_up_to((row + 1) * grid.width, mold)
+
   for column in 0..grid.width {
+    invariant @is_cast_up_to(row * grid.width + column, mold)
+
     at = grid.cell(column, row)
     if mold.hollow[at] { @cast(at, mold.layers[row]) }
   }
 }
 
 pub fn Body.cast(edit self, at: Cell, dye: Dye) {
+  claim @wax.differs_only_at(old @wax, at, at) and @wax.burned == old @wax.burned
+  claim if old @wax.amount(at) == 0 {
+    @wax.liquid(at) == 0 and every other: Dye {
+      added = if other == dye { full } else { 0 }
+      @wax.places[at].solid.of(other) == added
+        and @wax.poured.of(other) == old @wax.poured.of(other) + added
+    }
+  }
+
   _ = @wax.pour(at, dye, full)
   _ = @wax.freeze(at, full)
 }

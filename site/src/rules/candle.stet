@@ -44,6 +44,22 @@ pub type Candle {
   claim @wicks.size <= max_wicks and every k, wick in @wicks { wick.fibers == grid.cell_count + k }
 
 pub fn Candle.new(mold: Mold, seed: Int) -> Candle {
+  // What's poured is what the mold holds, color by color, and it has all set in its place.
+  claim every dye: Dye {
+    result.body.wax.poured.of(dye) == mold.holds_in(grid.cell_count, dye)
+  }
+
+  claim result.body.is_cast_up_to(grid.cell_count, mold)
+
+  // It has the mold's wicks, unlit, and each stands its own length clear of the wax.
+  claim result.wicks.size == mold.wicks.size and result.steps == 0
+  claim every k, wick in result.wicks {
+    wick.column == mold.wicks[k].column
+      and wick.thickness == mold.wicks[k].thickness
+      and wick.state == :unlit
+      and wick.tip == F32(mold.height_at(wick.column)) + wick.thickness.length
+  }
+
   var body = Body(), wicks = List<Wick>()
   for row in 0..grid.height { body.cast_row(mold, row) }
   for k, plan in mold.wicks {

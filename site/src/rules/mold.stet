@@ -4,7 +4,7 @@ import ./blend { Dye }
 import ./grid { Cell, Column, Row }
 import ./shapes { Scheme, Shape, trio_spacing }
 import ./thickness { Thickness }
-import ./wax { max_wicks }
+import ./wax { full, max_wicks }
 
 // The rows above this are kept clear for the flame.
 pub const tallest = 120
@@ -41,8 +41,21 @@ pub fn Mold.new(shape: Shape, scheme: Scheme, thickness: Thickness) -> Mold {
   mold
 }
 
+// How many specks of a dye the mold has room for in a cell.
+pub spec fn Mold.holds_at(self, at: Cell, dye: Dye) -> Int {
+  if @hollow[at] and @layers[grid.row_of(at)] == dye { full } else { 0 }
+}
+
+// The same, for its first `count` cells together.
+pub spec fn Mold.holds_in(self, count: Int, dye: Dye) -> Int {
+  range_list(0, count).sum(at => @holds_at(at, dye))
+}
+
 // How many rows up the wax will reach in this column.
 pub fn Mold.height_at(self, column: Column) -> Size {
+  claim result <= grid.height and (result == 0 or @hollow[grid.cell(column, result - 1)])
+  claim every row in result..grid.height { not @hollow[grid.cell(column, row)] }
+
   for row in reverse 0..grid.height {
     if @hollow[grid.cell(column, row)] { return row + 1 }
   }

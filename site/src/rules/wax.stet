@@ -53,7 +53,8 @@ pub spec fn Wax.has_same_fibers(self, before: Wax) -> Bool {
 }
 
 pub fn Wax.new() -> Wax {
-  claim result.poured.total == 0
+  claim result.poured.total == 0 and result.burned.total == 0
+  claim every at in 0..place_count { result.amount(at) == 0 }
 
   Wax { places: List.filled(place_count, Contents {}) }
 }
