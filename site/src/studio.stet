@@ -64,6 +64,29 @@ pub fn Studio.pour_level(self) -> Int? {
 pub fn Studio.time(self) -> F32 { F32(@ticks % (3600 * steps_per_second)) / steps_per_second }
 
 pub fn Studio.tick(edit self, settings: Settings, hand: Hand?) {
+  spec is_pressed = hand is some(held) and held.is_pressed
+
+  // Once it's poured, the candle keeps the chosen pace, and a pause changes nothing in it.
+  claim if (old self).pour_level() is none {
+    @candle.steps == old @candle.steps + max(settings.speed, 0)
+  }
+
+  claim if settings.speed == 0 { identical(@candle, old @candle) }
+
+  // Wax is only added while the ladle is held, and then only in the chosen color.
+  claim every dye: Dye {
+    (is_pressed and settings.tool == :ladle and dye == settings.dye)
+      or @candle.body.wax.poured.of(dye) == old @candle.body.wax.poured.of(dye)
+  }
+
+  // Once each wick has had its first match, only the person's match lights one.
+  claim if old @candle.steps >= old @candle.wicks.size * lighting_steps
+      and not (is_pressed and settings.tool == :light) {
+    every k, wick in @candle.wicks {
+      wick.state != :burning or (old @candle.wicks)[k].state == :burning
+    }
+  }
+
   @ticks += 1
   if @stage is :pouring(level, top) {
     @stage = if level < top { :pouring(level + 1, top) } else { :lighting }

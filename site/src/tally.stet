@@ -1,7 +1,7 @@
 // The figures and words that the page shows about a candle.
 import fields
 import ./rules/blend { Blend, Dye }
-import ./rules/wax { Wax, full }
+import ./rules/wax { Wax, full, liquid_in, solid_in }
 import ./rules/flame { height_for }
 import ./rules/wick { Wick }
 
@@ -9,10 +9,29 @@ import ./rules/wick { Wick }
 pub data Account { color: Text, solid: Int, liquid: Int, burned: Int, poured: Int }
 pub Account is fields.Fields
 
+// Whether a row adds up, and has each figure right to within one square millimeter.
+pub spec fn Account.is_true_of(self, wax: Wax, dye: Dye) -> Bool {
+  @color == dye.name
+    and @solid + @liquid + @burned == @poured
+    and (@solid * full - solid_in(wax.places, dye)).abs() < full
+    and (@liquid * full - liquid_in(wax.places, dye)).abs() < full
+    and (@burned * full - wax.burned.of(dye)).abs() < full
+    and (@poured * full - wax.poured.of(dye)).abs() < full
+}
+
 // Counts the wax that's really in the cells, so the table would show it if any went missing.
 pub fn accounts(wax: Wax) -> List<Account> {
+  spec poured_dyes = Dye.all.filter(dye => wax.poured.of(dye) > 0)
+  claim result.size == poured_dyes.size
+  claim every k, dye in poured_dyes { result[k].is_true_of(wax, dye) }
+
   var solid = Blend(), liquid = Blend()
-  for held in wax.places {
+  for at, held in wax.places {
+    invariant every dye: Dye {
+      solid.of(dye) == solid_in(wax.places[..at], dye)
+        and liquid.of(dye) == liquid_in(wax.places[..at], dye)
+    }
+
     if held.solid.total > 0 { solid.add(held.solid) }
     if held.liquid.total > 0 { liquid.add(held.liquid) }
   }
