@@ -42,3 +42,36 @@ test "the flame that's drawn, and its height in words, follow the fuel as that c
 
   expect largest > 10 * smallest
 }
+
+test "five wicks are lit in turn, and burn together beside the match" {
+  set_time_limit(120s)
+  var mold = Mold(:pillar, :sunset, :thick)
+  for (column, thickness) in [(70, Thickness.thin), (80, :medium), (100, :thick), (110, :thin)] {
+    mold.toggle_wick(column, thickness)
+  }
+
+  var studio = Studio.pouring(mold)
+  while studio.pour_level() is not none { studio.tick(Settings {}, none) }
+  for lit in 1..=5 {
+    for _ in 0..2 * steps_per_second { studio.tick(Settings {}, none) }
+    expect studio.candle.wicks.map(wick => wick.state == :burning)
+      == List.filled_by(5, k => k < lit)
+  }
+
+  for _ in 0..20 * steps_per_second {
+    studio.tick(Settings { tool: :light }, Hand { at: vec2(95, 100), is_pressed: true })
+    expect studio.flames().map(flame => flame.root.x) == [90.5, 70.5, 80.5, 100.5, 110.5, 95]
+  }
+
+  studio.tick(Settings { tool: :light }, Hand { at: vec2(95, 100), is_pressed: false })
+  expect studio.flames().size == 5
+}
+
+test "a mold that's been carved to nothing is poured, and its wick never catches" {
+  var mold = Mold(:pillar, :sunset, :thick)
+  mold.reshape(vec2(90, 50), 100, false)
+  var studio = Studio.pouring(mold)
+  for _ in 0..3 * steps_per_second { studio.tick(Settings {}, none) }
+  expect studio.candle.wicks.map(tally.describe) == ["Thick wick: not lit"]
+  expect studio.flames().is_empty() and tally.accounts(studio.candle.body.wax).is_empty()
+}

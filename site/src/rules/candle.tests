@@ -1,3 +1,4 @@
+import shading { vec2 }
 import ./shapes { Shape }
 import ./thickness { Thickness }
 
@@ -9,9 +10,14 @@ fn run(edit candle: Candle, seconds: Int, influence: Influence = Influence {}) {
   for _ in 0..seconds * steps_per_second { candle.step(influence) }
 }
 
-fn lit(shape: Shape, thickness: Thickness) -> Candle {
-  var candle = Candle(Mold(shape, :sunset, thickness), 1)
-  run(edit candle, 2, Influence { match_at: candle.wicks[0].point_at(candle.wicks[0].tip) })
+fn lit(shape: Shape, thickness: Thickness) -> Candle { lit_from(Mold(shape, :sunset, thickness)) }
+
+fn lit_from(mold: Mold) -> Candle {
+  var candle = Candle(mold, 1)
+  for k in 0..candle.wicks.size {
+    run(edit candle, 2, Influence { match_at: candle.wicks[k].point_at(candle.wicks[k].tip) })
+  }
+
   candle
 }
 
@@ -94,4 +100,112 @@ test "a ladle pours into the cell at its spout, and not off the tray or inside t
   expect candle.body.wax.poured.of(:jade) == 0
   candle.step(Influence { ladle: (Vec2 { x: 30.5, y: 50.5 }, :jade) })
   expect candle.body.wax.places[grid.cell(30, 49)].liquid.of(:jade) == 6000
+}
+
+// A pillar with a straight stroke of the 6 mm brush carved out of it.
+fn carved_pillar(thickness: Thickness, from: Vec2, to: Vec2) -> Mold {
+  var mold = Mold(:pillar, :sunset, thickness)
+  for k in 0..=100 { mold.reshape(from.mix(to, F32(k) / 100), 6, false) }
+  mold
+}
+
+// Runs a candle, and expects at every step that no flame lives in deep wax or outgrows its wick.
+fn watch(edit candle: Candle, seconds: Int, influence: Influence = Influence {}) {
+  for _ in 0..seconds * steps_per_second {
+    buried = candle.wicks.map(wick => is_buried(wick, candle))
+    candle.step(influence)
+    for k, wick in candle.wicks {
+      expect not (buried[k] and wick.state == :burning) and wick.fuel <= wick.thickness.thirst
+    }
+  }
+}
+
+// Whether the cell at a wick's tip is full, and so is the one under it.
+fn is_buried(wick: Wick, candle: Candle) -> Bool {
+  at = grid.cell_at(wick.point_at(wick.tip)) else panic("the tip is off the grid")
+  candle.body.wax.room(at) == 0 and candle.body.wax.room(grid.below(at) else at) == 0
+}
+
+test "a flame burns through the roof of a hole in its path, and goes on from the floor" {
+  set_time_limit(240s)
+  thickness = each(Thickness.all)
+
+  // The hole runs from 78 mm up to 90.
+  var candle = lit_from(carved_pillar(thickness, vec2(90.5, 84), vec2(90.5, 84)))
+  expect candle.wicks[0].level > 94
+  watch(edit candle, 60)
+  expect candle.wicks[0].state == :burning and 75 < candle.wicks[0].level < 85
+  expect solid_in(candle, 88, 92, from_row: 86) == 0
+}
+
+test "a top that's cut right off falls down the wick, which is lit and burns back to it" {
+  set_time_limit(240s)
+  thickness = each(Thickness.all)
+
+  // The cut takes out 12 mm.
+  var candle = lit_from(carved_pillar(thickness, vec2(60, 75), vec2(120, 75)))
+  expect candle.wicks[0].state == :burning and 82 < candle.wicks[0].level <= 84
+  expect solid_in(candle, 0, grid.width - 1, from_row: 84) == 0
+  watch(edit candle, 30)
+  wick = candle.wicks[0]
+  expect wick.state == :burning and wick.tip - wick.level < 1.2 * thickness.length
+}
+
+test "a flame goes on below a cut in the side, and only a thick wick's pool drains out there" {
+  set_time_limit(240s)
+  thickness = each(Thickness.medium, Thickness.thick)
+  var candle = lit_from(carved_pillar(thickness, vec2(90, 84), vec2(120, 84)))
+  watch(edit candle, 60)
+  expect candle.wicks[0].state == :burning and candle.wicks[0].level < 80
+  (left, right) = drips(candle)
+  expect if thickness == :thick { right > 30 and right > 10 * left } else { left + right == 0 }
+}
+
+test "a wick whose wax was carved away stands on the tray, and drowns in what its walls shed" {
+  set_time_limit(240s)
+  mold = carved_pillar(:thick, vec2(90.5, 0), vec2(90.5, 100))
+  expect Candle(mold, 1).wicks[0].tip == Thickness.thick.length
+  var candle = lit_from(mold)
+  expect candle.wicks[0].state == :burning
+  watch(edit candle, 10)
+  expect candle.wicks[0].state == :drowned
+}
+
+type Dab =
+  | carve(grid.Column, grid.Row)
+  | build(grid.Column, grid.Row)
+  | wick(grid.Column, Thickness)
+
+type Deed = wait | blow(is_to_left: Bool) | strike(grid.Column, grid.Row) | ladle(grid.Column, Dye)
+type Deeds = List<Deed> where it.size <= 8
+
+test "whatever is made and done, wax is never liquid and cold, and its warmth never runs away" (
+  shape: Shape,
+  dabs: List<Dab>,
+  deeds: Deeds,
+) {
+  set_time_limit(240s)
+  var mold = Mold(shape, :carnival, :thick)
+  for dab in dabs {
+    match dab {
+      :carve(column, row) => mold.reshape(vec2(F32(column), F32(row)), 12, false)
+      :build(column, row) => mold.reshape(vec2(F32(column), F32(row)), 12, true)
+      :wick(column, thickness) => mold.toggle_wick(column, thickness)
+    }
+  }
+
+  var candle = lit_from(mold)
+  for deed in deeds {
+    watch(edit candle, 1, match deed {
+      :wait => Influence {}
+      :blow(is_to_left) => Influence { draft: if is_to_left { -1 } else { 1 } }
+      :strike(column, row) => Influence { match_at: vec2(F32(column), F32(row)) }
+      :ladle(column, dye) => Influence { ladle: (vec2(F32(column), 135), dye) }
+    })
+
+    // A cold cell is left alone, so liquid in one would never flow or set.
+    for at, warmth in candle.body.warmth {
+      expect 0 <= warmth < 10 and (warmth > 0 or candle.body.wax.liquid(at) == 0)
+    }
+  }
 }
