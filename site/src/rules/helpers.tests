@@ -3,6 +3,7 @@ import ./blend { Dye }
 import ./body { Body }
 import ./grid
 import ./wax { full }
+import ./wick { Wick }
 
 // A block of cold wax, from its first column and row up to its last.
 pub fn add_block(edit body: Body, columns: (Int, Int), rows: (Int, Int), dye: Dye = :ivory) {
@@ -18,3 +19,16 @@ pub fn add_liquid(edit body: Body, columns: (Int, Int), rows: (Int, Int), dye: D
 }
 
 pub fn all_liquid(body: Body) -> Int { body.wax.places.sum(held => held.liquid.total) }
+
+// One wick as it is unlit, then burning, and then drowned. Its tip is at 11 mm.
+pub fn life_of_wick() -> (Wick, Wick, Wick) {
+  unlit = Wick(10, :medium, grid.cell_count, 3)
+  var body = Body(), wick = copy unlit
+  add_liquid(edit body, (9, 11), (0, 2), :jade, 2)
+  for _ in 0..5 { wick.step(edit body, true) }
+  burning = wick
+  add_block(edit body, (9, 11), (3, 12))
+  wick.step(edit body, false)
+  expect (burning.state, wick.state) == (:burning, :drowned)
+  (unlit, burning, wick)
+}
