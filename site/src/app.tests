@@ -53,6 +53,10 @@ test "the first screen has a lit candle with its layers and its wick, by a windo
   expect not is_red(seen_at(tab, 62, 27)) and not is_red(seen_at(tab, 90.5, 27))
   expect is_flame(seen_at(tab, 90.5, 112)) and not is_flame(seen_at(tab, 102, 112))
   expect seen_at(tab, 11, 128).b > 150
+
+  // The flame lights the wall near it, and the candle shades the wall beside its foot.
+  expect seen_at(tab, 60, 110).r > seen_at(tab, 160, 110).r + 30
+  expect seen_at(tab, 60, 40).r < 48
 }
 
 fn hold(tab: BrowserTab, x: F32, y: F32) {
@@ -73,11 +77,15 @@ test "blowing from the right leans the flame to the left, and the slider leans i
   hold(tab, 160, 100)
   let_burn(tab, 2s)
   expect seen_at(tab, 78, 106).g > seen_at(tab, 103, 106).g + 40
+  without_curtain = seen_at(tab, -4, 70)
   tab.pointer_up()
   tab.type("Draft", "90")
   let_burn(tab, 2s)
   expect tab.is_visible("Draft: 90% to the right")
   expect seen_at(tab, 103, 106).g > seen_at(tab, 78, 106).g + 40
+
+  // The curtain has blown across the window too.
+  expect seen_at(tab, -4, 70).r > without_curtain.r + 25
 }
 
 test "the match has a flame, and the ladle's wax falls to the tray and joins the table" {
@@ -87,6 +95,7 @@ test "the match has a flame, and the ladle's wax falls to the tray and joins the
   hold(tab, 150, 60)
   look(tab)
   expect is_flame(seen_at(tab, 150.3, 64))
+  expect seen_at(tab, 164, 66).r > seen_at(tab, 164, 72).r + 60
   tab.pointer_up()
 
   tab.click("Ladle")
@@ -95,6 +104,7 @@ test "the match has a flame, and the ladle's wax falls to the tray and joins the
   hold(tab, 150.5, 60)
   let_burn(tab, 3s)
   expect is_green(seen_at(tab, 150.5, 40)) and is_green(seen_at(tab, 153, 0.6))
+  expect is_green(seen_at(tab, 152, 66.5)) and seen_at(tab, 157, 63).r > 120
   expect tab.count(css("tbody tr")) == 6
 }
 
@@ -103,7 +113,9 @@ test "each row of the table adds up, and a pause stops the burning" {
   tab = open_studio()
   tab.click("Pause")
   let_burn(tab, 1s)
+  expect tab.texts(css("thead th")) == ["Wax, mm²", "Solid", "Liquid", "Burned", "Poured"]
   cells = tab.texts(css("tbody td"))
+  expect cells[..5] == ["ivory", "495", "0", "0", "495"]
   expect cells.chunks(5).map(row => "{row[0]} {row[4]}")
     == ["ivory 495", "honey 945", "scarlet 945", "plum 990", "ocean 945"]
   for row in cells.chunks(5) {
@@ -152,4 +164,110 @@ test "a wick that drowns loses its flame, and smokes" {
   expect tab.texts(css(".readout li")) == ["Thin wick: drowned in wax"]
   expect is_green(seen_at(tab, 95, 92))
   expect seen_at(tab, 110, 99).b + 40 < seen_at(tab, 90.5, 99).b < 200
+}
+
+// The dye whose hue is nearest to a color's.
+fn dye_like(color: Rgb) -> Str {
+  swatches = [
+    ("ivory", rgb(246, 236, 216)),
+    ("honey", rgb(247, 179, 43)),
+    ("scarlet", rgb(230, 57, 70)),
+    ("plum", rgb(147, 71, 196)),
+    ("ocean", rgb(43, 134, 230)),
+    ("jade", rgb(47, 196, 154)),
+  ]
+  nearest = swatches.min_by(((_, swatch)) => hue_gap(swatch, color)) else panic("no swatches")
+  nearest.0
+}
+
+fn hue_gap(a: Rgb, b: Rgb) -> Int {
+  gap = a / (a.r + a.g + a.b) - b / (b.r + b.g + b.b)
+  ((gap.r.abs() + gap.g.abs() + gap.b.abs()) * 1000).to_int_clamped(0, 2000)
+}
+
+test "a design shows each layer in its dye, to the millimeter, and is poured from the bottom up" {
+  set_time_limit(480s)
+  tab = open_studio()
+  tab.click("Design")
+  look(tab)
+  expect [5, 16, 27, 37, 48, 59, 69, 80, 91].map(y => dye_like(seen_at(tab, 75, F32(y))))
+    == ["ocean", "plum", "scarlet", "honey", "ivory", "ocean", "plum", "scarlet", "honey"]
+
+  // The wax runs from 68 mm to 113 across, and up to 96, and the work light is on it.
+  expect [67, 69, 112, 114].map(x => is_blue(seen_at(tab, F32(x), 5))) == [false, true, true, false]
+  expect seen_at(tab, 75, 95).r > 190 and seen_at(tab, 75, 97).r < 60
+
+  // By now the wax is in the ivory layer, and its top 7 mm are molten, which is brighter.
+  tab.click("Pour and light")
+  let_burn(tab, 700ms)
+  expect seen_at(tab, 94.5, 120).r > 180 and dye_like(seen_at(tab, 94.5, 120)) == "ivory"
+  expect seen_at(tab, 75, 60).r < 60
+  expect seen_at(tab, 75, 41).r > seen_at(tab, 75, 34).r + 40
+}
+
+test "five wicks and the match each have a flame, drawn as tall as the page says" {
+  set_time_limit(480s)
+  tab = open_studio()
+  tab.set_gpu_drawing(false)
+  columns: [F32; 5] = [90.5, 70.5, 110.5, 80.5, 100.5]
+  tab.click("Design")
+  for x in columns[1..] { use_tool(tab, "Wick", x, 40) }
+  for label in ["Pour and light", "3×", "Match"] { tab.click(label) }
+  tab.type("Draft", "0")
+  wait(6s)
+  tab.click("Pause")
+  hold(tab, 150, 60)
+  let_burn(tab, 500ms)
+  expect is_flame(seen_at(tab, 150, 64))
+
+  news = tab.texts(css(".readout li"))
+  expect news.size == 5
+  for k, x in columns {
+    said = news[k].words().list()[2].to_int() else panic("no flame")
+
+    // About three quarters of a flame is bright, between its blue root and its dim tip.
+    bright = List
+      .filled_by(35, rise => seen_at(tab, x, F32(92 + rise)))
+      .count(color => color.r > 245 and color.g > 215)
+    expect said * 55 <= bright * 100 <= said * 95
+    expect is_red(seen_at(tab, x + 2, 27)) and not is_red(seen_at(tab, x, 27))
+  }
+}
+
+fn table_column(tab: BrowserTab, column: Size) -> List<Int> {
+  tab.texts(css("tbody td")).chunks(5).map(row => row[column].to_int() else panic("not a number"))
+}
+
+test "going back to the design throws away the burning candle, and keeps its hand-made mold" {
+  set_time_limit(480s)
+  tab = open_studio()
+  tab.set_gpu_drawing(false)
+  tab.click("Design")
+
+  // This takes out 108 cells of ivory and 4 of honey, and then dyes 6 rows of 45 from ocean to
+  // jade.
+  use_tool(tab, "Carve", 80, 48)
+  use_tool(tab, "Dye", 80, 5)
+  for _ in 0..2 {
+    tab.click("Pour and light")
+    wait(500ms)
+    expect table_column(tab, 4) == [387, 941, 945, 990, 675, 270]
+    expect table_column(tab, 1) == table_column(tab, 4)
+    wait(4s)
+    expect table_column(tab, 3).sum() > 0
+    tab.click("Design")
+    wait(100ms)
+  }
+}
+
+test "the candle burns on while the GPU is away, and is drawn again when it's back" {
+  set_time_limit(480s)
+  tab = open_studio()
+  tab.set_gpu_drawing(false)
+  burned = table_column(tab, 3).sum()
+  tab.lose_gpu(missing_for: 3s)
+  wait(3s)
+  expect tab.is_visible("This page needs WebGPU.") and table_column(tab, 3).sum() > burned
+  let_burn(tab, 2s)
+  expect not tab.is_visible("This page needs WebGPU.") and is_flame(seen_at(tab, 90.5, 110))
 }
