@@ -201,7 +201,7 @@ test "a design shows each layer in its dye, to the millimeter, and is poured fro
   tab.click("Pour and light")
   let_burn(tab, 700ms)
   expect seen_at(tab, 94.5, 120).r > 180 and dye_like(seen_at(tab, 94.5, 120)) == "ivory"
-  expect seen_at(tab, 75, 60).r < 60
+  expect seen_at(tab, 75, 60).b < 60 and seen_at(tab, 75, 80).r < 60
   expect seen_at(tab, 75, 41).r > seen_at(tab, 75, 34).r + 40
 }
 
