@@ -59,6 +59,15 @@ test "a draft builds drips on the side that it blows toward" {
   expect if draft < 0 { left > 30 and right == 0 } else { right > 30 and left == 0 }
 }
 
+test "a curtain of drips has the colors of two layers set together in its cells" {
+  set_time_limit(240s)
+  var candle = lit(:pillar, :thick)
+  run(edit candle, 80, Influence { draft: 0.6 })
+  curtain = grid.cells_within(vec2(133, 50), 30).filter(at => grid.column_of(at) > right_wall)
+  solids = curtain.map(at => candle.body.wax.places[at].solid)
+  expect solids.count(solid => min(solid.of(:honey), solid.of(:scarlet)) > 2000) > 10
+}
+
 test "a thin wick drowns once its tunnel is deep" {
   set_time_limit(480s)
   var candle = lit(:pillar, :thin)
