@@ -127,6 +127,9 @@ pub fn Studio.flames(self) -> List<Flame> {
   claim every k, wick in fed { result[k].height == height_for(wick.fuel) }
 
   burning = @candle.wicks.filter(wick => wick.state == :burning)
+
+  // A wick has fuel just when it's burning.
+  prove identical(burning, fed)
   var flames = burning.map(wick => flame_on(wick, @influence.draft))
   if @influence.match_at is some(head) { flames.push(match_flame(head, @influence.draft)) }
   flames

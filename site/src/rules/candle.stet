@@ -57,7 +57,7 @@ pub fn Candle.new(mold: Mold, seed: Int) -> Candle {
     wick.column == mold.wicks[k].column
       and wick.thickness == mold.wicks[k].thickness
       and wick.state == :unlit
-      and wick.tip == F32(mold.height_at(wick.column)) + wick.thickness.length
+      and identical(wick.tip, F32(mold.height_at(wick.column)) + wick.thickness.length)
   }
 
   var body = Body(), wicks = List<Wick>()
@@ -130,6 +130,7 @@ pub fn Candle.step(edit self, influence: Influence) {
   }
 
   for k, edit wick in @wicks {
+    // The wicks so far have kept their rule, and nothing has touched the others' fibers.
     invariant every j in 0..k {
       is_kept_by((old @wicks)[j], @wicks[j], influence, old @body.wax, @body.wax)
     }

@@ -78,7 +78,10 @@ pub fn Wick.step(edit self, edit body: Body, has_match: Bool) {
   spec old_foot = (old self).find_foot(old body)
   spec soaked = old body.wax.amount(old @fibers)
   claim @follows(old self, has_match, soaked, body.wax.amount(@fibers))
-  claim @level == F32(grid.row_of(old_foot)) + F32(F64(old body.wax.amount(old_foot)) / full)
+  claim identical(
+    @level,
+    F32(grid.row_of(old_foot)) + F32(F64(old body.wax.amount(old_foot)) / full),
+  )
   claim body.wax.burned.total == old body.wax.burned.total + @fuel
   claim body.wax.poured == old body.wax.poured
 
