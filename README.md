@@ -17,23 +17,55 @@ It needs a browser that has WebGPU.
 
 ## Its rules
 
-These are proved, in site/src/rules/wax.stet and wick.stet:
+These are proved, for every mold and whatever is done to the candle.
+
+**The wax** (wax.stet, candle.stet, studio.stet and tally.stet)
 
 - Solid, liquid and burned wax always add up to what was poured, color by color. Wax that has soaked
   into a wick is counted, and so is wax from the ladle.
 - No cell is ever overfilled, and only liquid wax burns.
-- A flame's fuel in each step is exactly the wax that its wick burns, which is a fixed share of what
-  has climbed into that wick. No more climbs in a step than its thickness allows.
-- A wick burns if, and only if, it has been lit and is neither submerged nor starved. One that's
-  out burns nothing. Measuring how much of a wick stands clear of the wax is only tested.
+- A new candle is just what its mold holds, cell by cell and color by color, all of it solid. It has
+  the mold's wicks, unlit. That the design tools make the right mold is only tested.
+- After that, wax is added only while the ladle is held, in the chosen color. Each step adds a
+  ladleful, or as much as fits in the cell at the spout. Finding that cell is only tested.
+- The wax that burns in a step is exactly the flames' fuel, so none burns without a flame.
+- The table's figures have a row for each color that was poured. Each row adds up, and each figure is
+  right to within 1 mm². Putting them on the page is only tested.
+
+**The wicks** (wick.stet, candle.stet, flame.stet and studio.stet)
+
+- Each wick has fibers of its own, and nothing else puts wax in them or takes it out.
+- A flame's fuel in each step is a fixed share of what has climbed into its wick and is still there.
+  No more climbs in a step than its thickness allows.
+- A wick takes only liquid, from the cells around its foot. A lit one that isn't submerged does take
+  some, if there's more than a trace at its foot and it has room. That it takes enough for a full
+  flame is only tested.
+- A wick burns if, and only if, it was burning or has a match at its tip, and is neither submerged
+  nor starved. One that's out burns nothing. How near the match has to be is only tested.
+- It's starved when it holds too little for the smallest flame. It's submerged when less than a
+  hundredth of its usual length stands clear of the highest wax that it's standing in, which doesn't
+  count a falling drop. How fast its tip burns away is only tested, by how whole candles burn.
+- No wick relights itself. Once the first match has gone down the row, only the person's lights one.
+- Each burning wick has one flame, whose height is worked out from that step's fuel alone, and more
+  fuel makes it taller. Drawing it at that height, and the heat that it throws, are only tested.
+- A pause changes nothing in the candle.
+
+The proofs stop at `Studio`, and say nothing about a step that panics. Indexes and sums that aren't
+proved safe are checked as the page runs.
 
 These are only tested:
 
-- A wick does draw from its pool, and its flame's height follows its fuel.
+- The page hands the person's mold and pointer to the studio, and shows what comes back. Each tool
+  does act, where it's held, and the first match does reach each wick.
 - Heat spreads, wax melts and sets, pools level out and mix, and loose pieces fall.
 - Every ready-made shape catches with every wick, and a taper burns down to the tray and starves.
-- On the pillar, a thin wick tunnels and drowns, a thick one spills, and drips build downwind.
-- The picture shows the layers, wick, flame, drops and smoke where they should be, and the table adds up.
+- On the pillar, a thin wick tunnels and drowns, a thick one spills, and drips build downwind, in
+  mixed colors.
+- A flame goes on through a hole or a cut in its path, and five wicks burn together beside the match.
+- With generated molds and tools, no flame lives in deep wax or outgrows its wick, and warmth never
+  runs away.
+- The picture shows the layers, wicks, flames, tools, drops, smoke and light where they should be, and
+  comes back after the GPU is lost. The tests read chosen pixels, so they don't judge its beauty.
 
 Heat isn't conserved exactly. The rates were chosen to be good to watch, so a candle lasts minutes,
 and won't predict a real one. The shaders have only been run on a software GPU.
