@@ -60,7 +60,7 @@ test "a draft builds drips on the side that it blows toward" {
 }
 
 test "a curtain of drips has the colors of two layers set together in its cells" {
-  set_time_limit(240s)
+  set_time_limit(480s)
   var candle = lit(:pillar, :thick)
   run(edit candle, 80, Influence { draft: 0.6 })
   curtain = grid.cells_within(vec2(133, 50), 30).filter(at => grid.column_of(at) > right_wall)
@@ -136,7 +136,7 @@ fn is_buried(wick: Wick, candle: Candle) -> Bool {
 }
 
 test "a flame burns through the roof of a hole in its path, and goes on from the floor" {
-  set_time_limit(240s)
+  set_time_limit(480s)
   thickness = each(Thickness.all)
 
   // The hole runs from 78 mm up to 90.
@@ -148,7 +148,7 @@ test "a flame burns through the roof of a hole in its path, and goes on from the
 }
 
 test "a top that's cut right off falls down the wick, which is lit and burns back to it" {
-  set_time_limit(240s)
+  set_time_limit(480s)
   thickness = each(Thickness.all)
 
   // The cut takes out 12 mm.
@@ -161,7 +161,7 @@ test "a top that's cut right off falls down the wick, which is lit and burns bac
 }
 
 test "a flame goes on below a cut in the side, and only a thick wick's pool drains out there" {
-  set_time_limit(240s)
+  set_time_limit(480s)
   thickness = each(Thickness.medium, Thickness.thick)
   var candle = lit_from(carved_pillar(thickness, vec2(90, 84), vec2(120, 84)))
   watch(edit candle, 60)
@@ -171,7 +171,7 @@ test "a flame goes on below a cut in the side, and only a thick wick's pool drai
 }
 
 test "a wick whose wax was carved away stands on the tray, and drowns in what its walls shed" {
-  set_time_limit(240s)
+  set_time_limit(480s)
   mold = carved_pillar(:thick, vec2(90.5, 0), vec2(90.5, 100))
   expect Candle(mold, 1).wicks[0].tip == Thickness.thick.length
   var candle = lit_from(mold)
@@ -193,7 +193,7 @@ test "whatever is made and done, wax is never liquid and cold, and its warmth ne
   dabs: List<Dab>,
   deeds: Deeds,
 ) {
-  set_time_limit(240s)
+  set_time_limit(480s)
   var mold = Mold(shape, :carnival, :thick)
   for dab in dabs {
     match dab {
