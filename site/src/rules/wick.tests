@@ -94,3 +94,12 @@ test "a drop that's falling past the tip doesn't drown a flame, but a solid lump
   run(edit wick, edit body, 1)
   expect wick.state == :drowned and wick.level == 48
 }
+
+test "a splash that falls past the tip, high above the pool, doesn't drown a flame" {
+  var (wick, body) = wick_in_pool()
+  run(edit wick, edit body, 5, has_match: true)
+  add_liquid(edit body, (10, 10), (46, 46), :honey, 2)
+  body.pour(grid.cell(10, 47), :honey, full * 995 / 1000, 2)
+  run(edit wick, edit body, 1)
+  expect wick.state == :burning and wick.level < 40
+}
