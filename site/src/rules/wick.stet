@@ -144,10 +144,17 @@ fn Wick.find_foot(self, body: Body) -> Cell {
   grid.cell(@column, 0)
 }
 
-// Whether a cell is half full of solid wax, or has any wax that lies on the tray or on a full cell.
+// Whether a cell is half full of solid wax, or has any wax with no air close under it.
 spec fn has_standing_wax(wax: Wax, at: Cell) -> Bool {
-  wax.solid(at) >= full / 2
-    or (wax.amount(at) > 0 and (at < grid.width or wax.amount(at - grid.width) == full))
+  wax.solid(at) >= full / 2 or (wax.amount(at) > 0 and not has_air_under(wax, at))
+}
+
+// Whether there's room in one of the three cells below, with no solid wax in between.
+spec fn has_air_under(wax: Wax, at: Cell) -> Bool {
+  any depth in 1..=min(3, grid.row_of(at)) {
+    wax.amount(at - depth * grid.width) < full
+      and every nearer in 1..depth { wax.solid(at - nearer * grid.width) < full / 2 }
+  }
 }
 
 // Whether a place is as it was, or is a cell at or just below the foot that has only lost liquid.
