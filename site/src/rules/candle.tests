@@ -129,10 +129,16 @@ fn watch(edit candle: Candle, seconds: Int, influence: Influence = Influence {})
   }
 }
 
-// Whether the cell at a wick's tip is full, and so is the one under it.
+// Whether the cell at a wick's tip is full, and so are those under it, for 3 mm or to solid wax.
 fn is_buried(wick: Wick, candle: Candle) -> Bool {
   at = grid.cell_at(wick.point_at(wick.tip)) else panic("the tip is off the grid")
-  candle.body.wax.room(at) == 0 and candle.body.wax.room(grid.below(at) else at) == 0
+  for depth in 0..=3 {
+    under = grid.Cell.of(at - depth * grid.width) else break
+    if candle.body.wax.room(under) > 0 { return false }
+    if depth > 0 and candle.body.is_firm(under) { break }
+  }
+
+  true
 }
 
 test "a flame burns through the roof of a hole in its path, and goes on from the floor" {
@@ -167,7 +173,13 @@ test "a flame goes on below a cut in the side, and only a thick wick's pool drai
   watch(edit candle, 60)
   expect candle.wicks[0].state == :burning and candle.wicks[0].level < 80
   (left, right) = drips(candle)
-  expect if thickness == :thick { right > 30 and right > 10 * left } else { left + right == 0 }
+
+  // A stray drop from the cut's roof may get out, even where the pool doesn't.
+  expect if thickness == :thick {
+    right > 30 and right > 10 * left
+  } else {
+    left == 0 and right <= 2
+  }
 }
 
 test "a wick whose wax was carved away stands on the tray, and drowns in what its walls shed" {

@@ -1,7 +1,6 @@
 // A wick draws liquid wax up from its foot, and its flame has nothing else to burn.
 import shading { Vec2, vec2 }
 import ./body { Body }
-import ./flow
 import ./grid { Cell, Column }
 import ./thickness { Thickness }
 import ./wax { Place, Wax, full, place_count }
@@ -138,10 +137,21 @@ fn Wick.find_foot(self, body: Body) -> Cell {
 
   for row in reverse 0..=@tip.to_int_clamped(0, grid.height - 1) {
     at = grid.cell(@column, row)
-    if body.is_firm(at) or (body.wax.amount(at) > 0 and flow.is_resting(body, at)) { return at }
+    if body.is_firm(at) or (body.wax.amount(at) > 0 and is_borne_up(body, at)) { return at }
   }
 
   grid.cell(@column, 0)
+}
+
+// A falling splash can fill a cell or two, so one full cell below doesn't show that wax has landed.
+fn is_borne_up(body: Body, at: Cell) -> Bool {
+  for depth in 1..=3 {
+    under = Cell.of(at - depth * grid.width) else break
+    if body.wax.room(under) > 0 { return false }
+    if body.is_firm(under) { break }
+  }
+
+  true
 }
 
 // Whether a cell is half full of solid wax, or has any wax with no air close under it.
