@@ -26,3 +26,11 @@ test "twice the fuel throws twice the heat" {
   (little, much) = (heated_slab(0, fuel: 700).warmth.sum(), heated_slab(0, fuel: 1400).warmth.sum())
   expect little > 0 and (much / little - 2).abs() < 0.001
 }
+
+test "a flame that leans out past the end of the tray still heats its candle" {
+  var body = Body(), rng = random.new(1)
+  add_block(edit body, (150, 180), (0, 49))
+  flame = Flame { root: vec2(176.5, 53), height: 30, lean: lean_in(1) }
+  flame.radiate(edit body, 1500, edit rng)
+  expect flame.heart().x > grid.width and body.warmth.sum() > 0
+}
