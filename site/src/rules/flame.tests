@@ -34,3 +34,26 @@ test "a flame that leans out past the end of the tray still heats its candle" {
   flame.radiate(edit body, 1500, edit rng)
   expect flame.heart().x > grid.width and body.warmth.sum() > 0
 }
+
+type Offset = Int where -20 <= it <= 20
+
+// The warmth that a block 10 mm square gets, from a flame that's this far from its corner.
+fn warmth_of_block(column: Int, row: Int, across: Offset, up: Offset) -> F64 {
+  var body = Body(), rng = random.new(1)
+  add_block(edit body, (column, column + 9), (row, row + 9))
+  flame = Flame { root: vec2(F32(column + across), F32(row + up)) + 0.5, height: 10, lean: 0 }
+  for _ in 0..20 { flame.radiate(edit body, 1000, edit rng) }
+  body.warmth.sum()
+}
+
+test "wax gets the same heat from a flame in a corner of the grid as in its middle" (
+  across: Offset,
+  up: Offset,
+) {
+  in_middle = warmth_of_block(80, 70, across, up)
+  for (column, row) in [(0, 0), (171, 0), (0, 140), (171, 140)] {
+    expect (warmth_of_block(column, row, across, up) - in_middle).abs() < 0.1
+  }
+
+  expect in_middle > 1
+}
