@@ -50,7 +50,8 @@ pub fn Flame.radiate(self, edit body: Body, fuel: Size, edit rng: Rng) {
 fn cast_ray(edit body: Body, from: Vec2, heading: Vec2, heat: F64) {
   var left = heat
   for distance in 0..longest_ray {
-    at = grid.cell_at(from + heading * F32(distance)) else return
+    // A flame can lean out past the grid's edge, and shine back in.
+    at = grid.cell_at(from + heading * F32(distance)) else continue
     if body.wax.amount(at) == 0 { continue }
     body.add_heat(at, left * body.fullness(at))
     if body.wax.room(at) == 0 { return }
