@@ -75,3 +75,27 @@ test "a mold that's been carved to nothing is poured, and its wick never catches
   expect studio.candle.wicks.map(tally.describe) == ["Thick wick: not lit"]
   expect studio.flames().is_empty() and tally.accounts(studio.candle.body.wax).is_empty()
 }
+
+// A pillar 24 mm wide, with one wick, that's been poured and lit.
+fn lit_at(column: grid.Column) -> Studio {
+  var mold = Mold(:pillar, :sunset, :thick)
+  mold.toggle_wick(grid.middle, :thick)
+  mold.reshape(vec2(90, 50), 100, false)
+  for row in 0..12 { mold.reshape(vec2(F32(column), F32(row)), 12, true) }
+  mold.toggle_wick(column, :thick)
+  var studio = Studio.pouring(mold)
+  hold(edit studio, 2, Settings {}, none)
+  studio
+}
+
+fn hold(edit studio: Studio, seconds: Int, settings: Settings, at: Vec2?) {
+  for _ in 0..seconds * steps_per_second {
+    studio.tick(settings, at.map(point => Hand { at: point, is_pressed: true }))
+  }
+}
+
+test "blowing from the left of a candle that stands far to the right leans it to the right" {
+  var studio = lit_at(160)
+  hold(edit studio, 1, Settings { tool: :blow }, vec2(120, 30))
+  expect studio.flames()[0].lean > 0.5
+}
