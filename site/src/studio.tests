@@ -99,3 +99,17 @@ test "blowing from the left of a candle that stands far to the right leans it to
   hold(edit studio, 1, Settings { tool: :blow }, vec2(120, 30))
   expect studio.flames()[0].lean > 0.5
 }
+
+type Reach = Int where 12 <= it <= 200
+
+test "a flame leans away from the hand that blows, wherever its candle stands" (
+  column: grid.Column,
+  reach: Reach,
+  is_from_left: Bool,
+) {
+  set_time_limit(480s)
+  var studio = lit_at(column)
+  away: F32 = if is_from_left { 1 } else { -1 }
+  hold(edit studio, 1, Settings { tool: :blow }, vec2(F32(column) - away * F32(reach), 30))
+  expect studio.flames()[0].lean * away > 0.3
+}
