@@ -96,7 +96,7 @@ pub fn Studio.tick(edit self, settings: Settings, hand: Hand?) {
   var influence = Influence { match_at: @next_to_light() }, wind = settings.breeze
   if hand is some(held) and held.is_pressed {
     match settings.tool {
-      :blow => wind += ((grid.middle - held.at.x) / 40).clamp(-0.9, 0.9)
+      :blow => wind += ((@middle_of_flames() - held.at.x) / 40).clamp(-0.9, 0.9)
       :light => influence.match_at = held.at
       :ladle => influence.ladle = (held.at, settings.dye)
       :build | :carve | :dye | :wick => {}
@@ -112,6 +112,13 @@ fn Studio.next_to_light(self) -> Vec2? {
   if @stage != :lighting { return none }
   wick = try @candle.wicks.get(@candle.steps / lighting_steps)
   wick.point_at(wick.tip)
+}
+
+// There's one draft for all of the flames, so a hand blows toward the middle of them.
+fn Studio.middle_of_flames(self) -> F32 {
+  burning = @candle.wicks.filter(wick => wick.state == :burning)
+  if burning.is_empty() { return grid.middle }
+  F32(burning.sum(wick => wick.column)) / F32(burning.size)
 }
 
 // A draft takes a moment to pick up, and is never quite steady.
