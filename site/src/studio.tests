@@ -113,3 +113,9 @@ test "a flame leans away from the hand that blows, wherever its candle stands" (
   hold(edit studio, 1, Settings { tool: :blow }, vec2(F32(column) - away * F32(reach), 30))
   expect studio.flames()[0].lean * away > 0.3
 }
+
+test "a ladle that's held high above the tray still pours" {
+  var studio = Studio(Mold(:pillar, :sunset, :thick))
+  hold(edit studio, 1, Settings { tool: :ladle, dye: :jade }, vec2(80.5, 160))
+  expect studio.candle.body.wax.poured.of(:jade) > 0
+}
