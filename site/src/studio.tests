@@ -119,3 +119,18 @@ test "a ladle that's held high above the tray still pours" {
   hold(edit studio, 1, Settings { tool: :ladle, dye: :jade }, vec2(80.5, 160))
   expect studio.candle.body.wax.poured.of(:jade) > 0
 }
+
+type Overhead = Int where 100 <= it <= 400
+
+test "from any height over the tray, a ladle is shown pouring into the column under the hand" (
+  column: grid.Column,
+  height: Overhead,
+) {
+  var studio = Studio(Mold(:pillar, :sunset, :thick))
+  hand = Hand { at: vec2(F32(column) + 0.5, F32(height) + 0.5), is_pressed: true }
+  studio.tick(Settings { tool: :ladle, dye: :jade }, hand)
+  (spout, _) = studio.influence.ladle else panic("no ladle")
+  drop = studio.candle.body.wax.places.find_where(held => held.liquid.of(:jade) > 0)
+  expect drop is some(at) and grid.center_of(at) == spout - vec2(0, 1)
+  expect spout.x == hand.at.x and (spout.y == hand.at.y or height >= grid.height)
+}
