@@ -24,6 +24,9 @@ pub data Hand { at: Vec2, is_pressed: Bool }
 
 const lighting_steps = 2 * steps_per_second
 
+// A tall window shows more than the grid, and the ladle can't pour from above that.
+const highest_spout: F32 = F32(grid.height) - 0.5
+
 type Stage = pouring(level: Int, top: Int) | lighting | standing
 
 pub type Studio {
@@ -98,7 +101,8 @@ pub fn Studio.tick(edit self, settings: Settings, hand: Hand?) {
     match settings.tool {
       :blow => wind += ((@middle_of_flames() - held.at.x) / 40).clamp(-0.9, 0.9)
       :light => influence.match_at = held.at
-      :ladle => influence.ladle = (held.at, settings.dye)
+      :ladle =>
+        influence.ladle = (Vec2 { ..held.at, y: min(held.at.y, highest_spout) }, settings.dye)
       :build | :carve | :dye | :wick => {}
     }
   }
