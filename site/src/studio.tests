@@ -134,3 +134,10 @@ test "from any height over the tray, a ladle is shown pouring into the column un
   expect drop is some(at) and grid.center_of(at) == spout - vec2(0, 1)
   expect spout.x == hand.at.x and (spout.y == hand.at.y or height >= grid.height)
 }
+
+test "a pause holds a candle that's still being poured" {
+  var studio = Studio.pouring(Mold(:pillar, :sunset, :thick))
+  hold(edit studio, 1, Settings {}, none)
+  hold(edit studio, 1, Settings { speed: 0 }, none)
+  expect studio.pour_level() == 60
+}
