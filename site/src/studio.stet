@@ -74,7 +74,9 @@ pub fn Studio.tick(edit self, settings: Settings, hand: Hand?) {
     @candle.steps == old @candle.steps + max(settings.speed, 0)
   }
 
-  claim if settings.speed == 0 { identical(@candle, old @candle) }
+  claim if settings.speed == 0 {
+    identical(@candle, old @candle) and @pour_level() == (old self).pour_level()
+  }
 
   // Wax is only added while the ladle is held, and then only in the chosen color.
   claim every dye: Dye {
