@@ -94,7 +94,10 @@ pub fn Studio.tick(edit self, settings: Settings, hand: Hand?) {
 
   @ticks += 1
   if @stage is :pouring(level, top) {
-    @stage = if level < top { :pouring(level + 1, top) } else { :lighting }
+    if settings.speed > 0 {
+      @stage = if level < top { :pouring(level + 1, top) } else { :lighting }
+    }
+
     return
   }
 
