@@ -141,3 +141,10 @@ test "a pause holds a candle that's still being poured" {
   hold(edit studio, 1, Settings { speed: 0 }, none)
   expect studio.pour_level() == 60
 }
+
+test "using the match while a candle is first being lit doesn't leave a wick out" {
+  var studio = Studio.pouring(Mold(:trio, :sunset, :thick))
+  hold(edit studio, 6, Settings { tool: :light }, vec2(10, 140))
+  hold(edit studio, 7, Settings {}, none)
+  expect studio.candle.wicks.all(wick => wick.state == :burning)
+}
