@@ -148,3 +148,18 @@ test "using the match while a candle is first being lit doesn't leave a wick out
   hold(edit studio, 7, Settings {}, none)
   expect studio.candle.wicks.all(wick => wick.state == :burning)
 }
+
+type Speed = Int where 0 <= it <= 8
+type Meddling = List<(Tool, Speed)> where it.size <= 4
+
+test "the first match lights every wick, whatever is done beside the candle meanwhile" (
+  meddling: Meddling,
+) {
+  set_time_limit(480s)
+  var mold = Mold(:trio, :sunset, :thick)
+  for column in [36, 90, 144] { mold.reshape(vec2(F32(column), 60), 50, false) }
+  var studio = Studio.pouring(mold)
+  for (tool, speed) in meddling { hold(edit studio, 1, Settings { tool, speed }, vec2(2, 140)) }
+  hold(edit studio, 7, Settings {}, none)
+  expect studio.candle.wicks.all(wick => wick.state != :unlit)
+}
