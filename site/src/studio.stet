@@ -29,11 +29,13 @@ const highest_spout: F32 = F32(grid.height) - 0.5
 
 type Stage = pouring(level: Int, top: Int) | lighting | standing
 
+// `first_match_steps` counts the steps that the first match has had, to go down the row of wicks.
 pub type Studio {
   pub readonly candle: Candle,
   pub readonly influence: Influence = Influence {},
   pub readonly smoke: Smoke = Smoke(),
   stage: Stage = :standing,
+  first_match_steps: Int = 0,
   ticks: Int = 0,
 }
 
@@ -68,12 +70,17 @@ pub fn Studio.time(self) -> F32 { F32(@ticks % (3600 * steps_per_second)) / step
 
 pub fn Studio.tick(edit self, settings: Settings, hand: Hand?) {
   spec is_pressed = hand is some(held) and held.is_pressed
+  spec holds_match = is_pressed and settings.tool == :light
+  spec pace = max(settings.speed, 0)
 
-  // Once it's poured, the candle keeps the chosen pace, and a pause changes nothing in it.
+  // Once it's poured, the candle keeps the chosen pace. So does the first match, which waits only
+  // while the person has the match.
   claim if (old self).pour_level() is none {
-    @candle.steps == old @candle.steps + max(settings.speed, 0)
+    @candle.steps == old @candle.steps + pace
+      and @first_match_steps == old @first_match_steps + (if holds_match { 0 } else { pace })
   }
 
+  // A pause changes nothing in the candle.
   claim if settings.speed == 0 {
     identical(@candle, old @candle) and @pour_level() == (old self).pour_level()
   }
@@ -85,8 +92,7 @@ pub fn Studio.tick(edit self, settings: Settings, hand: Hand?) {
   }
 
   // Once each wick has had its first match, only the person's match lights one.
-  claim if old @candle.steps >= old @candle.wicks.size * lighting_steps
-      and not (is_pressed and settings.tool == :light) {
+  claim if old @first_match_steps >= old @candle.wicks.size * lighting_steps and not holds_match {
     every k, wick in @candle.wicks {
       wick.state != :burning or (old @candle.wicks)[k].state == :burning
     }
@@ -101,7 +107,7 @@ pub fn Studio.tick(edit self, settings: Settings, hand: Hand?) {
     return
   }
 
-  var influence = Influence { match_at: @next_to_light() }, wind = settings.breeze
+  var influence = Influence {}, wind = settings.breeze
   if hand is some(held) and held.is_pressed {
     match settings.tool {
       :blow => wind += ((@middle_of_flames() - held.at.x) / 40).clamp(-0.9, 0.9)
@@ -112,6 +118,11 @@ pub fn Studio.tick(edit self, settings: Settings, hand: Hand?) {
     }
   }
 
+  if influence.match_at is none {
+    influence.match_at = @next_to_light()
+    @first_match_steps += max(settings.speed, 0)
+  }
+
   @influence = Influence { ..influence, draft: @gusting_toward(wind) }
   for _ in 0..settings.speed { @candle.step(@influence) }
   @smoke.tick(@candle.wicks, @influence.draft, @time())
@@ -119,7 +130,7 @@ pub fn Studio.tick(edit self, settings: Settings, hand: Hand?) {
 
 fn Studio.next_to_light(self) -> Vec2? {
   if @stage != :lighting { return none }
-  wick = try @candle.wicks.get(@candle.steps / lighting_steps)
+  wick = try @candle.wicks.get(@first_match_steps / lighting_steps)
   wick.point_at(wick.tip)
 }
 
