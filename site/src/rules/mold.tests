@@ -34,3 +34,10 @@ test "wicks are set only in wax, up to the limit, and can be pulled out" {
   mold.toggle_wick(92, :thin)
   expect mold.wicks.map(wick => wick.column) == [70, 76, 82, 100]
 }
+
+test "of two wicks that stand close together, the one that's touched is pulled out" {
+  var mold = Mold(:pillar, :sunset, :medium)
+  mold.toggle_wick(95, :thick)
+  mold.toggle_wick(94, :thick)
+  expect mold.wicks.map(wick => wick.column) == [90]
+}
