@@ -90,8 +90,8 @@ pub fn Mold.reshape(edit self, center: Vec2, radius: F32, is_hollow: Bool) {
 
 fn WickPlan.distance_to(self, column: Column) -> Int { (@column - column).abs() }
 
-// Pulls out the wick that's near this column. If there's none, it sets a new one there, as long as
-// there's a wick to spare and wax to hold it.
+// Pulls out the wick that's nearest to this column. If none is near, it sets a new one there, as
+// long as there's a wick to spare and wax to hold it.
 pub fn Mold.toggle_wick(edit self, column: Column, thickness: Thickness) {
   // Only the nearest wick is ever lost.
   claim every wick in old @wicks {
@@ -99,8 +99,9 @@ pub fn Mold.toggle_wick(edit self, column: Column, thickness: Thickness) {
       or every other in old @wicks { wick.distance_to(column) <= other.distance_to(column) }
   }
 
-  if @wicks.find_where(wick => (wick.column - column).abs() < wick_spacing) is some(near) {
-    _ = @wicks.remove(near)
+  nearest = @wicks.min_by(wick => wick.distance_to(column))
+  if nearest is some(touched) and touched.distance_to(column) < wick_spacing {
+    @wicks.retain(wick => wick != touched)
   } else if @wicks.size < max_wicks and @height_at(column) > 0 {
     @wicks.push(WickPlan { column, thickness })
   }
