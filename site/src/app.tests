@@ -271,3 +271,30 @@ test "the candle burns on while the GPU is away, and is drawn again when it's ba
   let_burn(tab, 2s)
   expect not tab.is_visible("This page needs WebGPU.") and is_flame(seen_at(tab, 90.5, 110))
 }
+
+// With no GPU the page is much quicker to test, and its table still tells what a design holds.
+fn open_design() -> BrowserTab {
+  tab = open_blank_tab()
+  tab.resize(1000, 700)
+  tab.visit("/")
+  tab.click("Design")
+  tab
+}
+
+// Pours the design, to read how much of each color it has and which wicks.
+fn contents_of_design(tab: BrowserTab) -> (List<Int>, List<Text>) {
+  tab.click("Pour and light")
+  wait(300ms)
+  contents = (table_column(tab, 4), tab.texts(css(".readout li")))
+  tab.click("Design")
+  contents
+}
+
+test "a hand-made mold isn't lost for good by a click on a shape" {
+  set_time_limit(480s)
+  tab = open_design()
+  use_tool(tab, "Carve", 80, 48)
+  tab.click("Pillar")
+  tab.click("Undo")
+  expect contents_of_design(tab).0 == [387, 941, 945, 990, 945]
+}
