@@ -298,3 +298,41 @@ test "a hand-made mold isn't lost for good by a click on a shape" {
   tab.click("Undo")
   expect contents_of_design(tab).0 == [387, 941, 945, 990, 945]
 }
+
+// One of each way to change a design.
+fn change_design(tab: BrowserTab, way: Size) {
+  match way {
+    0 => use_tool(tab, "Build", 115, 40)
+    1 => use_tool(tab, "Carve", 80, 48)
+    2 => use_tool(tab, "Dye", 80, 5)
+    3 => use_tool(tab, "Wick", 105, 40)
+    4 => tab.click("Thin")
+    5 => tab.click("Candy")
+    else => tab.click("Orb")
+  }
+}
+
+const ways_to_change = 7
+
+test "each change to a design is one step back with Undo, and one forward with Redo" {
+  set_time_limit(480s)
+  tab = open_design()
+  var versions: List<(List<Int>, List<Text>)> = [contents_of_design(tab)]
+  for way in 0..ways_to_change {
+    change_design(tab, way)
+    contents = contents_of_design(tab)
+    expect not versions.has(contents)
+    versions.push(contents)
+  }
+
+  for way in reverse 0..ways_to_change {
+    tab.click("Undo")
+    expect contents_of_design(tab) == versions[way]
+  }
+
+  expect tab.is_disabled("Undo") and tab.attribute("Pillar", "aria-pressed") == "true"
+  for way in 0..ways_to_change {
+    tab.click("Redo")
+    expect contents_of_design(tab) == versions[way + 1]
+  }
+}
