@@ -21,11 +21,17 @@ fn follow(event: PointerEvent, is_pressed: Bool) {
   size = vec2(F32(max(event.width, 1.0)), F32(max(event.height, 1.0)))
   view = scene.camera(size.x / size.y)
   at = view.top_left + vec2(F32(event.x), F32(event.y)) / size * view.size
-  if is_pressed {
-    design.touch(at, controls.settings.tool, controls.settings.dye, @hand?.is_pressed != true)
+  move_hand(Hand { at, is_pressed })
+}
+
+fn move_hand(moved: Hand?) {
+  if moved is some(held) and held.is_pressed {
+    design.touch(held.at, controls.settings.tool, controls.settings.dye, @hand?.is_pressed != true)
+  } else {
+    design.end_stroke()
   }
 
-  @hand = Hand { at, is_pressed }
+  @hand = moved
 }
 
 // A browser may take its GPU away, as after a long sleep, and then have none for a while.
@@ -85,8 +91,8 @@ view Page() {
       on.pointerdown={follow(event, event.button == 0)}
       on.pointermove={follow(event, @hand?.is_pressed == true)}
       on.pointerup={follow(event, false)}
-      on.pointercancel={@hand = none}
-      on.pointerleave={@hand = none}
+      on.pointercancel={move_hand(none)}
+      on.pointerleave={move_hand(none)}
     ></canvas>
     if @has_gpu == false { <p role="alert">"This page needs WebGPU."</p> }
     <Controls/>

@@ -1,6 +1,6 @@
 // The panel beside the picture, and the choices that are made in it.
 import widgets/tabs
-import ./design { Presets }
+import ./design { Presets, UndoAndRedo }
 import ./readout { Readout }
 import ./rules/blend { Dye }
 import ./studio { Settings, Tool }
@@ -55,6 +55,7 @@ view Designing() {
   <Presets/>
   <h2>"By hand"</h2>
   <Tools tools={[Tool.build, Tool.carve, Tool.dye, Tool.wick]}/>
+  <UndoAndRedo/>
   <button class="primary" on.click={switch_to(:burn)}>"Pour and light"</button>
 }
 

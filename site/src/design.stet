@@ -1,4 +1,5 @@
 // The mold that the person is working on, and the controls that start a new one.
+import extra/undo
 import shading { Vec2 }
 import ./rules/blend { Dye }
 import ./rules/grid
@@ -10,45 +11,74 @@ import ./studio { Tool }
 const brush_radius: F32 = 6
 const layer_reach: F32 = 3
 
-var shape = Shape.pillar
-var scheme = Scheme.sunset
-var thickness = Thickness.thick
+// A mold, and the ready-made choices that were last made for it.
+data Design { shape: Shape, scheme: Scheme, thickness: Thickness, mold: Mold }
 
-pub var current = Mold(:pillar, :sunset, :thick)
+fn Design.new(shape: Shape, scheme: Scheme, thickness: Thickness) -> Design {
+  Design { shape, scheme, thickness, mold: Mold(shape, scheme, thickness) }
+}
+
+var design = Design(:pillar, :sunset, :thick)
+var history = undo.History<Design>.new()
+
+// The mold partway through a stroke, which is kept as one change when it ends.
+var sketch: Mold? = none
+
+pub live current = @sketch else @design.mold
+
+// Every change goes through here, so that any of them can be undone.
+fn keep(take changed: Design) {
+  if changed == @design { return }
+  @history.record(@design)
+  @design = changed
+}
 
 // `is_new_press` is false for the rest of a drag.
 pub fn touch(at: Vec2, tool: Tool, dye: Dye, is_new_press: Bool) {
+  var mold = copy @current
   match tool {
-    :build | :carve => @current.reshape(at, brush_radius, tool == :build)
-    :dye => @current.dye_layer(at.y, layer_reach, dye)
+    :build | :carve => mold.reshape(at, brush_radius, tool == :build)
+    :dye => mold.dye_layer(at.y, layer_reach, dye)
     :wick if is_new_press => {
       cell = grid.cell_at(at) else return
-      @current.toggle_wick(grid.column_of(cell), @thickness)
+      mold.toggle_wick(grid.column_of(cell), @design.thickness)
     }
     else => return
   }
+
+  @sketch = mold
 }
 
-fn choose_shape(choice: Shape) {
-  @shape = choice
-  @current = Mold(choice, @scheme, @thickness)
+pub fn end_stroke() {
+  if @sketch.take() is some(mold) { keep(Design { ..@design, mold }) }
 }
 
-fn choose_scheme(choice: Scheme) {
-  @scheme = choice
-  @current.apply_scheme(choice)
+fn choose_shape(shape: Shape) { keep(Design(shape, @design.scheme, @design.thickness)) }
+
+fn choose_scheme(scheme: Scheme) {
+  var changed = Design { ..@design, scheme }
+  changed.mold.apply_scheme(scheme)
+  keep(changed)
 }
 
-fn choose_thickness(choice: Thickness) {
-  @thickness = choice
-  @current.set_thickness(choice)
+fn choose_thickness(thickness: Thickness) {
+  var changed = Design { ..@design, thickness }
+  changed.mold.set_thickness(thickness)
+  keep(changed)
+}
+
+pub view UndoAndRedo() {
+  <div class="choices">
+    <button disabled={not @history.can_undo()} on.click={@history.undo(edit @design)}>"Undo"</button>
+    <button disabled={not @history.can_redo()} on.click={@history.redo(edit @design)}>"Redo"</button>
+  </div>
 }
 
 pub view Presets() {
   <h2>"Shape"</h2>
   <div class="choices" role="group" aria-label="Shapes">
     for choice in Shape.all {
-      <button aria-pressed={@shape == choice} on.click={choose_shape(choice)}>
+      <button aria-pressed={@design.shape == choice} on.click={choose_shape(choice)}>
         {choice.label}
       </button>
     }
@@ -56,7 +86,7 @@ pub view Presets() {
   <h2>"Layers"</h2>
   <div class="choices" role="group" aria-label="Color schemes">
     for choice in Scheme.all {
-      <button aria-pressed={@scheme == choice} on.click={choose_scheme(choice)}>
+      <button aria-pressed={@design.scheme == choice} on.click={choose_scheme(choice)}>
         {choice.label}
       </button>
     }
@@ -64,7 +94,7 @@ pub view Presets() {
   <h2>"Wicks"</h2>
   <div class="choices" role="group" aria-label="Thickness">
     for choice in Thickness.all {
-      <button aria-pressed={@thickness == choice} on.click={choose_thickness(choice)}>
+      <button aria-pressed={@design.thickness == choice} on.click={choose_thickness(choice)}>
         {choice.label}
       </button>
     }
