@@ -336,3 +336,13 @@ test "each change to a design is one step back with Undo, and one forward with R
     expect contents_of_design(tab) == versions[way + 1]
   }
 }
+
+test "a hand-made mold is still there after a reload, and is the candle that's alight" {
+  set_time_limit(480s)
+  tab = open_design()
+  use_tool(tab, "Carve", 80, 48)
+  tab.reload()
+  wait(100ms)
+  expect table_column(tab, 4) == [387, 941, 945, 990, 945]
+  expect tab.has_text(css(".readout li"), " mm flame")
+}
