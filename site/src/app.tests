@@ -346,3 +346,20 @@ test "a hand-made mold is still there after a reload, and is the candle that's a
   expect table_column(tab, 4) == [387, 941, 945, 990, 945]
   expect tab.has_text(css(".readout li"), " mm flame")
 }
+
+test "each change to a design outlasts a reload, and so does an Undo" {
+  set_time_limit(480s)
+  tab = open_design()
+  for way in 0..=ways_to_change {
+    if way < ways_to_change {
+      change_design(tab, way)
+    } else {
+      for label in ["Taper", "Undo"] { tab.click(label) }
+    }
+
+    before = (contents_of_design(tab), tab.texts(css("[aria-pressed=true]")))
+    tab.reload()
+    tab.click("Design")
+    expect (contents_of_design(tab), tab.texts(css("[aria-pressed=true]"))) == before
+  }
+}
