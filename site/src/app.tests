@@ -363,3 +363,22 @@ test "each change to a design outlasts a reload, and so does an Undo" {
     expect (contents_of_design(tab), tab.texts(css("[aria-pressed=true]"))) == before
   }
 }
+
+test "two tabs share one design, and neither undoes the other's work" {
+  set_time_limit(480s)
+  (first, second) = (open_design(), open_design())
+  first.click("Candy")
+  wait(100ms)
+  second.click("Orb")
+  wait(100ms)
+  expect first.texts(css("[aria-pressed=true]"))[..2] == ["Orb", "Candy"]
+  expect first.is_disabled("Undo") and second.is_enabled("Undo")
+}
+
+test "a design can still be changed when the browser has no room to save it" {
+  set_time_limit(480s)
+  tab = open_design()
+  tab.set_storage_full(true)
+  use_tool(tab, "Carve", 80, 48)
+  expect contents_of_design(tab).0 == [387, 941, 945, 990, 945]
+}

@@ -1,6 +1,8 @@
 // The mold that the person is working on, and the controls that start a new one.
 import extra/undo
+import json { Json }
 import shading { Vec2 }
+import storage
 import ./rules/blend { Dye }
 import ./rules/grid
 import ./rules/mold { Mold }
@@ -13,24 +15,38 @@ const layer_reach: F32 = 3
 
 // A mold, and the ready-made choices that were last made for it.
 data Design { shape: Shape, scheme: Scheme, thickness: Thickness, mold: Mold }
+Design is Json
 
 fn Design.new(shape: Shape, scheme: Scheme, thickness: Thickness) -> Design {
   Design { shape, scheme, thickness, mold: Mold(shape, scheme, thickness) }
 }
 
-var design = Design(:pillar, :sunset, :thick)
 var history = undo.History<Design>.new()
+
+// Every tab shares the design, so Undo mustn't reach back past another one's work.
+live saved = storage.slot("design", Design(:pillar, :sunset, :thick), area: :unsent, on.outside_change: @history.clear())
+live design = @saved.value
 
 // The mold partway through a stroke, which is kept as one change when it ends.
 var sketch: Mold? = none
 
 pub live current = @sketch else @design.mold
 
-// Every change goes through here, so that any of them can be undone.
+// Every change goes through here, so that it's saved and can be undone.
 fn keep(take changed: Design) {
   if changed == @design { return }
   @history.record(@design)
-  @design = changed
+  @saved.set(changed)
+}
+
+fn undo_change() {
+  var shown = copy @design
+  if @history.undo(edit shown) { @saved.set(shown) }
+}
+
+fn redo_change() {
+  var shown = copy @design
+  if @history.redo(edit shown) { @saved.set(shown) }
 }
 
 // `is_new_press` is false for the rest of a drag.
@@ -69,8 +85,8 @@ fn choose_thickness(thickness: Thickness) {
 
 pub view UndoAndRedo() {
   <div class="choices">
-    <button disabled={not @history.can_undo()} on.click={@history.undo(edit @design)}>"Undo"</button>
-    <button disabled={not @history.can_redo()} on.click={@history.redo(edit @design)}>"Redo"</button>
+    <button disabled={not @history.can_undo()} on.click={undo_change()}>"Undo"</button>
+    <button disabled={not @history.can_redo()} on.click={redo_change()}>"Redo"</button>
   </div>
 }
 

@@ -1,4 +1,5 @@
 // A candle's design. It holds no wax, so it can be changed freely and poured again and again.
+import json { Json }
 import shading { Vec2 }
 import ./blend { Dye }
 import ./grid { Cell, Column, Row }
@@ -13,6 +14,7 @@ pub const tallest = 120
 const wick_spacing = 5
 
 pub data WickPlan { column: Column, thickness: Thickness }
+pub WickPlan is Json
 
 // `hollow` says which cells the wax will fill, and `layers` has the dye for each row.
 pub type Mold {
@@ -20,10 +22,15 @@ pub type Mold {
   pub readonly layers: List<Dye>,
   pub readonly wicks: List<WickPlan>,
 } where hollow.size == grid.cell_count and layers.size == grid.height and wicks.size <= max_wicks
+  // There's always room for a flame. A saved mold is checked for that as it's read.
+  claim every at in tallest * grid.width..grid.cell_count { not @hollow[at] }
+
+pub Mold is Json
 
 pub fn Mold.new(shape: Shape, scheme: Scheme, thickness: Thickness) -> Mold {
   hollow = List.filled_by(grid.cell_count, at => {
-    shape.has(F64(grid.column_of(at) - grid.middle), F64(grid.row_of(at)) + 0.5)
+    grid.row_of(at) < tallest
+      and shape.has(F64(grid.column_of(at) - grid.middle), F64(grid.row_of(at)) + 0.5)
   })
 
   wicks: List<WickPlan> = if shape == :trio {

@@ -1,3 +1,4 @@
+import json
 import shading { vec2 }
 
 test "every shape stands on the tray, leaves room for a flame, and has wax for its wicks" {
@@ -40,4 +41,11 @@ test "of two wicks that stand close together, the one that's touched is pulled o
   mold.toggle_wick(95, :thick)
   mold.toggle_wick(94, :thick)
   expect mold.wicks.map(wick => wick.column) == [90]
+}
+
+test "a saved mold reads back, unless it's been damaged so as to leave no room for a flame" {
+  mold = Mold(:trio, :candy, :thin)
+  saved = json.encode(mold)
+  expect json.try_decode<Mold>(saved) == mold
+  expect json.try_decode<Mold>(saved.replace("false]", "true]")) is none
 }
