@@ -382,3 +382,27 @@ test "a design can still be changed when the browser has no room to save it" {
   use_tool(tab, "Carve", 80, 48)
   expect contents_of_design(tab).0 == [387, 941, 945, 990, 945]
 }
+
+fn put_finger(tab: BrowserTab, finger: Int, x: F32, y: F32) {
+  (across, down) = pixel_for(tab, x, y)
+  tab.finger_down(css("canvas"), across, down, finger: finger)
+}
+
+fn slide_finger(tab: BrowserTab, finger: Int, x: F32, y: F32) {
+  (across, down) = pixel_for(tab, x, y)
+  tab.finger_move(css("canvas"), across, down, finger: finger)
+}
+
+test "a stroke goes on after a second finger has brushed the screen" {
+  set_time_limit(480s)
+  tab = open_design()
+  tab.click("Dye")
+  put_finger(tab, 1, 80, 5)
+  put_finger(tab, 2, 20, 130)
+  tab.finger_up(finger: 2)
+  slide_finger(tab, 1, 80, 17)
+  tab.finger_up(finger: 1)
+
+  // That's 18 rows of jade, of 45 cells each.
+  expect contents_of_design(tab).0.last() == 810
+}
