@@ -406,3 +406,27 @@ test "a stroke goes on after a second finger has brushed the screen" {
   // That's 18 rows of jade, of 45 cells each.
   expect contents_of_design(tab).0.last() == 810
 }
+
+test "with any design tool, a second finger changes nothing about the first one's stroke" {
+  set_time_limit(480s)
+  tab = open_design()
+  for tool in ["Build", "Carve", "Dye", "Wick"] {
+    tab.click(tool)
+    var results = List<(List<Int>, List<Text>)>()
+    for has_second in [false, true] {
+      put_finger(tab, 1, 110, 20)
+      if has_second {
+        put_finger(tab, 2, 70, 70)
+        slide_finger(tab, 2, 70, 80)
+        tab.finger_up(finger: 2)
+      }
+
+      slide_finger(tab, 1, 110, 40)
+      tab.finger_up(finger: 1)
+      results.push(contents_of_design(tab))
+      for label in ["Undo", tool] { tab.click(label) }
+    }
+
+    expect results[1] == results[0]
+  }
+}
