@@ -2,37 +2,19 @@
 import browser
 import gpu
 import graphics
-import shading { vec2 }
 import ./controls { Controls }
 import ./design
+import ./hand
 import ./picture/scene
 import ./readout
 import ./rules/candle { steps_per_second }
-import ./studio { Hand, Studio }
+import ./studio { Studio }
 
 const tick_ms = 1000.0 / steps_per_second
 const readout_ms = 250.0
 
 var screen: HTMLCanvasElement? = none
 var has_gpu: Bool? = none
-var hand: Hand? = none
-
-fn follow(event: PointerEvent, is_pressed: Bool) {
-  size = vec2(F32(max(event.width, 1.0)), F32(max(event.height, 1.0)))
-  view = scene.camera(size.x / size.y)
-  at = view.top_left + vec2(F32(event.x), F32(event.y)) / size * view.size
-  move_hand(Hand { at, is_pressed })
-}
-
-fn move_hand(moved: Hand?) {
-  if moved is some(held) and held.is_pressed {
-    design.touch(held.at, controls.settings.tool, controls.settings.dye, @hand?.is_pressed != true)
-  } else {
-    design.end_stroke()
-  }
-
-  @hand = moved
-}
 
 // A browser may take its GPU away, as after a long sleep, and then have none for a while.
 task find_gpu {
@@ -66,7 +48,7 @@ task play {
     unspent = min(unspent + now - last_frame, 4.25 * tick_ms)
     last_frame = now
     while unspent >= tick_ms {
-      studio.tick(controls.settings, @hand)
+      studio.tick(controls.settings, hand.current)
       unspent -= tick_ms
     }
 
@@ -88,11 +70,11 @@ view Page() {
       role="img"
       aria-label="A layered candle, cut in half"
       on.mount={@screen = element}
-      on.pointerdown={follow(event, event.button == 0)}
-      on.pointermove={follow(event, @hand?.is_pressed == true)}
-      on.pointerup={follow(event, false)}
-      on.pointercancel={move_hand(none)}
-      on.pointerleave={move_hand(none)}
+      on.pointerdown={hand.press(event)}
+      on.pointermove={hand.drag(event)}
+      on.pointerup={hand.release(event)}
+      on.pointercancel={hand.release(event)}
+      on.pointerleave={hand.release(event)}
     ></canvas>
     if @has_gpu == false { <p role="alert">"This page needs WebGPU."</p> }
     <Controls/>
