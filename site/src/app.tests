@@ -1,4 +1,4 @@
-import shading { Rgb, rgb, vec2 }
+import shading { Rgb, Vec2, rgb, vec2 }
 import test_tabs { BrowserTab, css, open_blank_tab, wait }
 
 with test_tabs
@@ -429,4 +429,26 @@ test "with any design tool, a second finger changes nothing about the first one'
 
     expect results[1] == results[0]
   }
+}
+
+// Drags the pointer in a straight line, which the page hears of in this many moves.
+fn stroke(tab: BrowserTab, from: Vec2, to: Vec2, moves: Int) {
+  hold(tab, from.x, from.y)
+  for move in 1..=moves {
+    at = from.mix(to, F32(move) / F32(moves))
+    (across, down) = pixel_for(tab, at.x, at.y)
+    tab.point_at(css("canvas"), across, down)
+  }
+
+  tab.pointer_up()
+}
+
+test "a quick stroke cuts right across the candle" {
+  set_time_limit(480s)
+  tab = open_design()
+  tab.click("Carve")
+  stroke(tab, vec2(60, 48), vec2(120, 48), 1)
+
+  // All of the ivory has gone, and a row of honey.
+  expect contents_of_design(tab).0 == [900, 945, 990, 945]
 }
