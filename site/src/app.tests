@@ -452,3 +452,21 @@ test "a quick stroke cuts right across the candle" {
   // All of the ivory has gone, and a row of honey.
   expect contents_of_design(tab).0 == [900, 945, 990, 945]
 }
+
+test "with any design tool, a quick stroke does just what a slow one does" {
+  set_time_limit(480s)
+  tab = open_design()
+  for tool in ["Build", "Carve", "Dye", "Wick"] {
+    for (from, to) in [(vec2(110, 20), vec2(110, 80)), (vec2(100, 30), vec2(40, 30))] {
+      var results = List<(List<Int>, List<Text>)>()
+      for moves in [1, 60] {
+        tab.click(tool)
+        stroke(tab, from, to, moves)
+        results.push(contents_of_design(tab))
+        tab.click("Undo")
+      }
+
+      expect results[0] == results[1]
+    }
+  }
+}
