@@ -49,13 +49,14 @@ fn redo_change() {
   if @history.redo(edit shown) { @saved.set(shown) }
 }
 
-// `is_new_press` is false for the rest of a drag.
-pub fn touch(at: Vec2, tool: Tool, dye: Dye, is_new_press: Bool) {
+// `last` is where the stroke was before this, unless it has just begun.
+pub fn touch(last: Vec2?, at: Vec2, tool: Tool, dye: Dye) {
   var mold = copy @current
+  path = points_along(last else at, at)
   match tool {
-    :build | :carve => mold.reshape(at, brush_radius, tool == :build)
-    :dye => mold.dye_layer(at.y, layer_reach, dye)
-    :wick if is_new_press => {
+    :build | :carve => for point in path { mold.reshape(point, brush_radius, tool == :build) }
+    :dye => for point in path { mold.dye_layer(point.y, layer_reach, dye) }
+    :wick if last is none => {
       cell = grid.cell_at(at) else return
       mold.toggle_wick(grid.column_of(cell), @design.thickness)
     }
@@ -63,6 +64,12 @@ pub fn touch(at: Vec2, tool: Tool, dye: Dye, is_new_press: Bool) {
   }
 
   @sketch = mold
+}
+
+// A browser reports only a few places in a quick stroke. These fill it in, a millimeter apart.
+fn points_along(from: Vec2, to: Vec2) -> List<Vec2> {
+  count = max((to - from).length().ceil().to_int() else panic("a pointer is somewhere"), 1)
+  List.filled_by(count, k => from.mix(to, F32(k + 1) / F32(count)))
 }
 
 pub fn end_stroke() {

@@ -13,11 +13,11 @@ pub live current = @grip.map(held => Hand { at: held.at, is_pressed: true })
 
 pub fn press(event: PointerEvent) {
   if event.button != 0 or (@grip is some(held) and held.pointer != event.id) { return }
-  hold(event, is_new_press: true)
+  hold(event, none)
 }
 
 pub fn drag(event: PointerEvent) {
-  if @grip?.pointer == event.id { hold(event, is_new_press: false) }
+  if @grip?.pointer == event.id { hold(event, @grip?.at) }
 }
 
 pub fn release(event: PointerEvent) {
@@ -26,9 +26,9 @@ pub fn release(event: PointerEvent) {
   @grip = none
 }
 
-fn hold(event: PointerEvent, is_new_press: Bool) {
+fn hold(event: PointerEvent, last: Vec2?) {
   at = place_of(event)
-  design.touch(at, controls.settings.tool, controls.settings.dye, is_new_press)
+  design.touch(last, at, controls.settings.tool, controls.settings.dye)
   @grip = Grip { pointer: event.id, at }
 }
 
