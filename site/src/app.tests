@@ -470,3 +470,19 @@ test "with any design tool, a quick stroke does just what a slow one does" {
     }
   }
 }
+
+test "the Trio's three wicks aren't shown as all being thick" {
+  set_time_limit(480s)
+  tab = open_design()
+  expect tab.attribute("Thick", "aria-pressed") == "true"
+  tab.click("Trio")
+  expect tab.attribute("Thick", "aria-pressed") == "false"
+}
+
+test "a thin wick can be set beside a thick one" {
+  set_time_limit(480s)
+  tab = open_design()
+  tab.click("Wick")
+  use_tool(tab, "Thin, for the next wick", 105, 40)
+  expect contents_of_design(tab).1 == ["Thick wick: not lit", "Thin wick: not lit"]
+}
