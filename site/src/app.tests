@@ -486,3 +486,19 @@ test "a thin wick can be set beside a thick one" {
   use_tool(tab, "Thin, for the next wick", 105, 40)
   expect contents_of_design(tab).1 == ["Thick wick: not lit", "Thin wick: not lit"]
 }
+
+test "each wick keeps the size that it was set with, and a size shows only if all have it" {
+  set_time_limit(480s)
+  tab = open_design()
+  sizes = ["Thin", "Medium", "Thick"]
+  for first in sizes {
+    for next in sizes {
+      for label in [first, "Pillar", "Wick"] { tab.click(label) }
+      use_tool(tab, "{next}, for the next wick", 105, 40)
+      expect contents_of_design(tab).1 == ["{first} wick: not lit", "{next} wick: not lit"]
+      for size in sizes {
+        expect tab.attribute(size, "aria-pressed") == "{size == first and size == next}"
+      }
+    }
+  }
+}
