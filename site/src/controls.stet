@@ -1,6 +1,6 @@
 // The panel beside the picture, and the choices that are made in it.
 import widgets/tabs
-import ./design { Presets, UndoAndRedo }
+import ./design { NextWick, Presets, UndoAndRedo }
 import ./readout { Readout }
 import ./rules/blend { Dye }
 import ./studio { Settings, Tool }
@@ -95,6 +95,7 @@ view Tools(tools: [Tool]) {
     }
   </div>
   <p class="hint">{@tool.hint}</p>
+  if @tool == :wick { <NextWick/> }
   if @tool is :ladle | :dye {
     <div class="choices" role="group" aria-label="Color">
       for choice in Dye.all {

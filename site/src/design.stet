@@ -13,12 +13,16 @@ import ./studio { Tool }
 const brush_radius: F32 = 6
 const layer_reach: F32 = 3
 
-// A mold, and the ready-made choices that were last made for it.
+// A mold, the shape and scheme that it started from, and the thickness for its next wick.
 data Design { shape: Shape, scheme: Scheme, thickness: Thickness, mold: Mold }
 Design is Json
 
 fn Design.new(shape: Shape, scheme: Scheme, thickness: Thickness) -> Design {
   Design { shape, scheme, thickness, mold: Mold(shape, scheme, thickness) }
+}
+
+fn Design.has_only(self, thickness: Thickness) -> Bool {
+  not @mold.wicks.is_empty() and @mold.wicks.all(wick => wick.thickness == thickness)
 }
 
 var history = undo.History<Design>.new()
@@ -114,11 +118,25 @@ pub view Presets() {
       </button>
     }
   </div>
-  <h2>"Wicks"</h2>
+  <h2>"All wicks"</h2>
   <div class="choices" role="group" aria-label="Thickness">
     for choice in Thickness.all {
-      <button aria-pressed={@design.thickness == choice} on.click={choose_thickness(choice)}>
+      <button aria-pressed={@design.has_only(choice)} on.click={choose_thickness(choice)}>
         {choice.label}
+      </button>
+    }
+  </div>
+}
+
+pub view NextWick() {
+  <div class="choices" role="group" aria-label="Next wick">
+    for thickness in Thickness.all {
+      <button
+        aria-label="{thickness.label}, for the next wick"
+        aria-pressed={@design.thickness == thickness}
+        on.click={keep(Design { ..@design, thickness })}
+      >
+        {thickness.label}
       </button>
     }
   </div>
