@@ -502,3 +502,20 @@ test "each wick keeps the size that it was set with, and a size shows only if al
     }
   }
 }
+
+test "a look at the Design tab doesn't throw away the burning candle" {
+  set_time_limit(480s)
+  tab = open_design()
+  for label in ["Pour and light", "8×"] { tab.click(label) }
+  wait(3s)
+  tab.click("Pause")
+  wait(300ms)
+  before = tab.screen()
+  expect table_column(tab, 3).sum() > 0
+  for key in ["left", "right"] {
+    tab.press_in(css("[role=tab][aria-selected=true]"), key)
+    wait(300ms)
+  }
+
+  expect tab.screen() == before
+}
