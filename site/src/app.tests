@@ -519,3 +519,32 @@ test "a look at the Design tab doesn't throw away the burning candle" {
 
   expect tab.screen() == before
 }
+
+test "a candle is set aside during a design, and replaced only to pour one again or a changed one" {
+  set_time_limit(480s)
+  tab = open_design()
+  for (labels, is_kept) in [
+    (["Burn"][..], true),
+    (["Pillar", "Carve", "Burn"][..], true),
+    (["Orb", "Undo", "Burn"][..], true),
+    (["Pour and light"][..], false),
+    (["Orb", "Burn"][..], false),
+  ] {
+    for label in ["Pour and light", "3×"] { tab.click(label) }
+    wait(3s)
+    tab.click("Pause")
+    wait(300ms)
+    burned = table_column(tab, 3)
+    expect burned.sum() > 0
+    tab.click("Design")
+    for label in labels {
+      wait(100ms)
+      tab.click(label)
+    }
+
+    wait(50ms)
+    expect if is_kept { table_column(tab, 3) == burned } else { table_column(tab, 3).sum() == 0 }
+    expect tab.attribute(if is_kept { "Pause" } else { "1×" }, "aria-pressed") == "true"
+    tab.click("Design")
+  }
+}
