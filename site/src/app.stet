@@ -33,16 +33,23 @@ task find_gpu {
 task play {
   run while @screen is some(canvas)
 
-  var mold = design.current, mode = controls.mode
-  var studio = Studio.alight(mold), next_readout = 0.0
-  var last_frame = await Window.next_frame(), unspent = tick_ms / 4
+  var pour_number = controls.pour.number, bench = Studio.alight(controls.pour.mold)
+  var previewed = design.current, preview = Studio(previewed)
+  var last_frame = await Window.next_frame(), unspent = tick_ms / 4, next_readout = 0.0
   loop {
     now = await Window.next_frame()
 
-    if mode != controls.mode or (mode == :design and mold != design.current) {
-      (mold, mode) = (design.current, controls.mode)
-      studio = if mode == :design { Studio(mold) } else { Studio.pouring(mold) }
+    is_designing = controls.mode == :design
+    if is_designing and previewed != design.current {
+      (previewed, preview) = (design.current, Studio(design.current))
     }
+
+    if pour_number != controls.pour.number {
+      (pour_number, bench) = (controls.pour.number, Studio.pouring(controls.pour.mold))
+      next_readout = now
+    }
+
+    edit studio = if is_designing { preview } else { bench }
 
     // A hidden tab gets no frames, so the gap is limited.
     unspent = min(unspent + now - last_frame, 4.25 * tick_ms)
@@ -52,14 +59,14 @@ task play {
       unspent -= tick_ms
     }
 
-    if now >= next_readout {
+    if now >= next_readout and not is_designing {
       readout.update(studio.candle)
       next_readout = now + readout_ms
     }
 
     if @has_gpu == true {
       graphics.resize_to_display(canvas, most_pixels: 2_500_000)
-      scene.draw(studio, canvas, mode == :design)
+      scene.draw(studio, canvas, is_designing)
     }
   }
 }

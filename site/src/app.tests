@@ -238,7 +238,7 @@ fn table_column(tab: BrowserTab, column: Size) -> List<Int> {
   tab.texts(css("tbody td")).chunks(5).map(row => row[column].to_int() else panic("not a number"))
 }
 
-test "going back to the design throws away the burning candle, and keeps its hand-made mold" {
+test "pouring again starts a new candle from the same hand-made mold" {
   set_time_limit(480s)
   tab = open_studio()
   tab.set_gpu_drawing(false)

@@ -3,6 +3,7 @@ import widgets/tabs
 import ./design { NextWick, Presets, UndoAndRedo }
 import ./readout { Readout }
 import ./rules/blend { Dye }
+import ./rules/mold { Mold }
 import ./studio { Settings, Tool }
 
 pub table Mode | label: Str {
@@ -10,7 +11,11 @@ pub table Mode | label: Str {
   burn         | "Burn"
 }
 
+// The candle on the bench: how many were poured before it, and from what mold.
+pub data Pour { number: Int, mold: Mold }
+
 pub var mode = Mode.burn
+pub var pour = Pour { number: 0, mold: design.current }
 
 var tool = Tool.blow
 var dye = Dye.jade
@@ -21,16 +26,29 @@ pub live settings = Settings {
   tool: @tool,
   dye: @dye,
   breeze: F32(@breeze_percent) / 100,
-  speed: @speed,
+  // Time stands still in a design, so that a piece that isn't yet joined on doesn't fall.
+  speed: if @mode == :design { 0 } else { @speed },
 }
 
 fn switch_to(choice: Mode) {
   if choice == @mode { return }
   @mode = choice
-
-  // Time stands still in a design, so that a piece that isn't yet joined on doesn't fall.
-  @speed = if choice == :design { 0 } else { 1 }
   @tool = if choice == :design { :build } else { :blow }
+}
+
+// The candle waits during a design, and goes on afterward unless the mold has changed.
+fn choose_tab(choice: Mode) {
+  if @mode == :design and choice == :burn and design.current != @pour.mold {
+    pour_and_light()
+  } else {
+    switch_to(choice)
+  }
+}
+
+fn pour_and_light() {
+  @pour = Pour { number: @pour.number + 1, mold: design.current }
+  @speed = 1
+  switch_to(:burn)
 }
 
 pub view Controls() {
@@ -41,7 +59,7 @@ pub view Controls() {
       aria-label="Mode"
       items={Mode.all}
       selected={@mode}
-      on.select={switch_to(value)}
+      on.select={choose_tab(value)}
     >
       view label(choice) { {choice.label} }
     </tabs.Tabs>
@@ -56,7 +74,7 @@ view Designing() {
   <h2>"By hand"</h2>
   <Tools tools={[Tool.build, Tool.carve, Tool.dye, Tool.wick]}/>
   <UndoAndRedo/>
-  <button class="primary" on.click={switch_to(:burn)}>"Pour and light"</button>
+  <button class="primary" on.click={pour_and_light()}>"Pour and light"</button>
 }
 
 view Burning() {
