@@ -548,3 +548,28 @@ test "a candle is set aside during a design, and replaced only to pour one again
     tab.click("Design")
   }
 }
+
+// Tabs to the picture, and moves the hand by whole millimeters from where it starts.
+fn aim_by_keys(tab: BrowserTab, across: Int, up: Int) {
+  tab.focus(css("[role=tab][aria-selected=true]"))
+  tab.press("shift+tab")
+  expect tab.is_focused(css("canvas"))
+  move_by_keys(tab, across, up)
+}
+
+fn move_by_keys(tab: BrowserTab, across: Int, up: Int) {
+  for (distance, key) in [(across, "right"), (-across, "left"), (up, "up"), (-up, "down")] {
+    if distance <= 0 { continue }
+    for _ in 0..distance / 10 { tab.press("shift+{key}") }
+    for _ in 0..distance % 10 { tab.press(key) }
+  }
+}
+
+test "a mold can be carved with only a keyboard" {
+  set_time_limit(480s)
+  tab = open_design()
+  tab.press_in("Carve", "enter")
+  aim_by_keys(tab, 0, -52)
+  tab.press("space")
+  expect contents_of_design(tab).0 == [384, 944, 945, 990, 944]
+}
