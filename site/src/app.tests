@@ -573,3 +573,37 @@ test "a mold can be carved with only a keyboard" {
   tab.press("space")
   expect contents_of_design(tab).0 == [384, 944, 945, 990, 944]
 }
+
+test "every tool does the same by the keyboard as by the pointer" {
+  set_time_limit(480s)
+  for tool in studio.Tool.all {
+    var results = List<Text>()
+    for way in ["not at all", "pointer", "keyboard"] {
+      tab = open_blank_tab(browser: "{tool.name} {way}")
+      tab.resize(1000, 700)
+      tab.visit("/")
+      is_for_design = tool is :build | :carve | :dye | :wick
+      if is_for_design { tab.click("Design") }
+      tab.click(tool.label)
+      if way == "pointer" {
+        hold(tab, 110.5, 97.5)
+        (across, down) = pixel_for(tab, 110.5, 99.5)
+        tab.point_at(css("canvas"), across, down)
+      } else if way == "keyboard" {
+        aim_by_keys(tab, 20, -3)
+        tab.key_down("space")
+        move_by_keys(tab, 0, 2)
+      }
+
+      wait(1s)
+      if way == "pointer" { tab.pointer_up() } else if way == "keyboard" { tab.key_up("space") }
+      wait(1s)
+      if is_for_design { tab.click("Pour and light") }
+      wait(300ms)
+      results.push((tab.texts(css(".readout li")) + tab.texts(css("tbody td"))).join(" "))
+      tab.close()
+    }
+
+    expect results[2] == results[1] and results[1] != results[0]
+  }
+}
