@@ -7,6 +7,8 @@ body { margin: 0; }
 main { display: grid; grid-template: 100dvh / minmax(0, 1fr) 350px; color: #eadfd2; background: #16110f; }
 canvas { width: 100%; height: 100%; touch-action: none; cursor: crosshair; }
 main > [role="alert"] { position: absolute; margin: 2rem; }
+canvas:focus-visible { outline-offset: -3px; }
+#keys { position: absolute; top: 12px; left: 12px; margin: 0; padding: 6px 10px; font-size: 12px; background: #16110fd0; pointer-events: none; }
 
 aside, [role="tabpanel"] { display: flex; flex-direction: column; gap: 12px; }
 aside { padding: 20px; overflow-y: auto; border-left: 1px solid #33271f; }

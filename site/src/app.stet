@@ -66,7 +66,7 @@ task play {
 
     if @has_gpu == true {
       graphics.resize_to_display(canvas, most_pixels: 2_500_000)
-      scene.draw(studio, canvas, is_designing)
+      scene.draw(studio, canvas, is_designing, hand.crosshair)
     }
   }
 }
@@ -74,15 +74,23 @@ task play {
 view Page() {
   <main class="dark">
     <canvas
-      role="img"
+      role="application"
+      tabindex="0"
+      aria-describedby="keys"
       aria-label="A layered candle, cut in half"
       on.mount={@screen = element}
-      on.pointerdown={hand.press(event)}
-      on.pointermove={hand.drag(event)}
-      on.pointerup={hand.release(event)}
-      on.pointercancel={hand.release(event)}
-      on.pointerleave={hand.release(event)}
+      on.pointerdown={hand.press_pointer(event)}
+      on.pointermove={hand.move_pointer(event)}
+      on.pointerup={hand.lift_pointer(event)}
+      on.pointercancel={hand.lift_pointer(event)}
+      on.pointerleave={hand.lift_pointer(event)}
+      on.keydown={hand.press_key(event)}
+      on.keyup={hand.lift_key(event)}
+      on.blur={hand.put_keys_away()}
     ></canvas>
+    <p id="keys" hidden={hand.crosshair is none}>
+      "The arrow keys move the tool, and faster with Shift. Hold Space to use it."
+    </p>
     if @has_gpu == false { <p role="alert">"This page needs WebGPU."</p> }
     <Controls/>
   </main>

@@ -574,36 +574,61 @@ test "a mold can be carved with only a keyboard" {
   expect contents_of_design(tab).0 == [384, 944, 945, 990, 944]
 }
 
-test "every tool does the same by the keyboard as by the pointer" {
+test "each design tool does the same by the keyboard as by the pointer" {
   set_time_limit(480s)
-  for tool in studio.Tool.all {
-    var results = List<Text>()
-    for way in ["not at all", "pointer", "keyboard"] {
-      tab = open_blank_tab(browser: "{tool.name} {way}")
-      tab.resize(1000, 700)
-      tab.visit("/")
-      is_for_design = tool is :build | :carve | :dye | :wick
-      if is_for_design { tab.click("Design") }
-      tab.click(tool.label)
-      if way == "pointer" {
-        hold(tab, 110.5, 97.5)
-        (across, down) = pixel_for(tab, 110.5, 99.5)
-        tab.point_at(css("canvas"), across, down)
-      } else if way == "keyboard" {
-        aim_by_keys(tab, 20, -3)
-        tab.key_down("space")
-        move_by_keys(tab, 0, 2)
-      }
+  tab = open_design()
+  untouched = contents_of_design(tab)
+  aim_by_keys(tab, 20, -3)
+  for tool in ["Build", "Carve", "Dye", "Wick"] {
+    tab.click(tool)
+    stroke(tab, vec2(110.5, 97.5), vec2(110.5, 99.5), 2)
+    by_pointer = contents_of_design(tab)
+    for label in ["Undo", tool] { tab.click(label) }
 
-      wait(1s)
-      if way == "pointer" { tab.pointer_up() } else if way == "keyboard" { tab.key_up("space") }
-      wait(1s)
-      if is_for_design { tab.click("Pour and light") }
-      wait(300ms)
-      results.push((tab.texts(css(".readout li")) + tab.texts(css("tbody td"))).join(" "))
-      tab.close()
-    }
-
-    expect results[2] == results[1] and results[1] != results[0]
+    aim_by_keys(tab, 0, 0)
+    tab.key_down("space")
+    move_by_keys(tab, 0, 2)
+    tab.key_up("space")
+    move_by_keys(tab, 0, -2)
+    expect contents_of_design(tab) == by_pointer and by_pointer != untouched
+    tab.click("Undo")
   }
+}
+
+test "the keyboard can blow on a flame, and melt wax with the match" {
+  set_time_limit(480s)
+  tab = open_studio()
+  tab.set_gpu_drawing(false)
+  aim_by_keys(tab, 70, 0)
+  tab.key_down("space")
+  let_burn(tab, 2s)
+  expect seen_at(tab, 78, 106).g > seen_at(tab, 103, 106).g + 40
+  tab.set_gpu_drawing(false)
+  tab.key_up("space")
+
+  // The ivory layer is halfway down, far from the flame.
+  tab.click("Match")
+  aim_by_keys(tab, -50, -54)
+  expect table_column(tab, 2)[0] == 0
+  tab.key_down("space")
+  wait(1s)
+  expect table_column(tab, 2)[0] > 0
+}
+
+test "the keyboard's hand is shown, holds the ladle, and lets go when the focus leaves the picture" {
+  set_time_limit(480s)
+  tab = open_studio()
+  tab.set_gpu_drawing(false)
+  tab.click("Ladle")
+  aim_by_keys(tab, 60, -40)
+  look(tab)
+  expect tab.is_visible(css("#keys")) and seen_at(tab, 147.5, 60.5).b > 180
+  tab.key_down("space")
+  let_burn(tab, 300ms)
+  tab.press("tab")
+  let_burn(tab, 300ms)
+  poured = table_column(tab, 4)
+  let_burn(tab, 500ms)
+  expect poured.size == 6 and table_column(tab, 4) == poured
+  expect not tab.is_visible(css("#keys")) and seen_at(tab, 147.5, 60.5).b < 100
 }

@@ -24,7 +24,7 @@ pub fn camera(aspect: F32) -> Camera2d {
   Camera2d { top_left: vec2(90.5, 67) - size / 2, size }
 }
 
-pub fn draw(studio: Studio, canvas: HTMLCanvasElement, has_work_light: Bool) {
+pub fn draw(studio: Studio, canvas: HTMLCanvasElement, has_work_light: Bool, crosshair: Vec2?) {
   ambient = if has_work_light { work_light } else { night }
   wax = Cutaway(studio.candle.body, studio.pour_level())
   flames = studio.flames().map(flame => fire.flickering(flame, studio.time()))
@@ -43,7 +43,7 @@ pub fn draw(studio: Studio, canvas: HTMLCanvasElement, has_work_light: Bool) {
 
   scene = frame.render_to_texture(frame.width, frame.height, transparent, (edit pass) => {
     pass.camera = view
-    draw_solids(edit pass, studio, wax, LightMap { texture: traced, view, ambient })
+    draw_solids(edit pass, studio, wax, LightMap { texture: traced, view, ambient }, crosshair)
     draw_smoke(edit pass, studio.smoke.puffs)
     draw_flames(edit pass, flames, studio.time())
   })
@@ -57,7 +57,7 @@ pub fn draw(studio: Studio, canvas: HTMLCanvasElement, has_work_light: Bool) {
   }))
 }
 
-fn draw_solids(edit pass: RenderPass, studio: Studio, wax: Cutaway, lights: LightMap) {
+fn draw_solids(edit pass: RenderPass, studio: Studio, wax: Cutaway, lights: LightMap, crosshair: Vec2?) {
   (time, draft) = (studio.time(), studio.influence.draft)
   pass.fill(pixel => {
     (at, light) = (pixel.position_2d(), lights.at(pixel.position_2d()))
@@ -66,7 +66,7 @@ fn draw_solids(edit pass: RenderPass, studio: Studio, wax: Cutaway, lights: Ligh
   })
 
   pass.draw_quads(
-    gpu.Buffer.of(strokes_in(studio)),
+    gpu.Buffer.of(strokes_in(studio, crosshair)),
     :alpha,
     stroke => stroke.quad(),
     (pixel, stroke) => {
@@ -75,12 +75,13 @@ fn draw_solids(edit pass: RenderPass, studio: Studio, wax: Cutaway, lights: Ligh
   )
 }
 
-fn strokes_in(studio: Studio) -> List<Stroke> {
+fn strokes_in(studio: Studio, crosshair: Vec2?) -> List<Stroke> {
   var all = studio.candle.wicks.flat_map(wick => strokes.of_wick(wick))
   all.append(strokes.of_drops(studio.candle.body))
   if studio.influence.match_at is some(head) { all.append(strokes.of_match(head)) }
   if studio.influence.ladle is some((spout, dye)) { all.append(strokes.of_ladle(spout, dye)) }
   if studio.pour_level() is some(level) { all.append(strokes.of_pour(studio.candle.body, level)) }
+  if crosshair is some(at) { all.append(strokes.of_crosshair(at)) }
   all
 }
 

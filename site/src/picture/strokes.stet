@@ -1,5 +1,5 @@
 // Everything that's drawn as a line with round ends: wicks, the tools and drops of wax.
-import shading { Quad, Rgb, Rgba, Vec2, black, rgb, saturate, smoothstep, vec2 }
+import shading { Quad, Rgb, Rgba, Vec2, black, rgb, saturate, smoothstep, vec2, white }
 import ../rules/blend { Dye }
 import ../rules/body { Body }
 import ../rules/flow
@@ -107,6 +107,13 @@ pub fn of_ladle(spout: Vec2, dye: Dye) -> List<Stroke> {
       glow: wax * 0.4,
     },
   ]
+}
+
+// It's white with a dark edge, so that it shows on any wax.
+pub fn of_crosshair(at: Vec2) -> List<Stroke> {
+  arms = [vec2(4, 0), vec2(0, 4)]
+  arms.map(arm => Stroke { from: at - arm, to: at + arm, radius: 0.8, color: black })
+    + arms.map(arm => Stroke { from: at - arm, to: at + arm, radius: 0.4, color: black, glow: white })
 }
 
 // The stream that fills a mold has the color of the layer that it has reached.
