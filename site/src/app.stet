@@ -55,7 +55,7 @@ task play {
     unspent = min(unspent + now - last_frame, 4.25 * tick_ms)
     last_frame = now
     while unspent >= tick_ms {
-      studio.tick(controls.settings, hand.current)
+      studio.tick(controls.settings, hand.pressed_at)
       unspent -= tick_ms
     }
 

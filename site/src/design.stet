@@ -1,8 +1,8 @@
 // The mold that the person is working on, and the controls that start a new one.
-import extra/undo
 import json { Json }
 import shading { Vec2 }
 import storage
+import extra/undo
 import ./rules/blend { Dye }
 import ./rules/grid
 import ./rules/mold { Mold }
@@ -28,7 +28,13 @@ fn Design.has_only(self, thickness: Thickness) -> Bool {
 var history = undo.History<Design>.new()
 
 // Every tab shares the design, so Undo mustn't reach back past another one's work.
-live saved = storage.slot("design", Design(:pillar, :sunset, :thick), area: :unsent, on.outside_change: @history.clear())
+live saved = storage.slot(
+  "design",
+  Design(:pillar, :sunset, :thick),
+  area: :unsent,
+  on.outside_change: @history.clear(),
+)
+
 live design = @saved.value
 
 // The mold partway through a stroke, which is kept as one change when it ends.

@@ -5,7 +5,6 @@ import ./controls
 import ./design
 import ./picture/scene
 import ./rules/grid
-import ./studio { Hand }
 
 type Holder = pointer(id: Int) | keyboard
 
@@ -15,7 +14,7 @@ var grip: Grip? = none
 var aim = grid.center_of(grid.cell(grid.middle, 100))
 var is_using_keys = false
 
-pub live current = @grip.map(held => Hand { at: held.at, is_pressed: true })
+pub live pressed_at = @grip?.at
 
 // Where the keyboard's hand is, while that's in use.
 pub live crosshair: Vec2? = if @is_using_keys { @aim } else { none }

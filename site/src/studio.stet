@@ -20,8 +20,6 @@ pub table Tool | label: Str | hint: Str {
 // `breeze` is the steady draft, from -1 to 1. `speed` is how many steps the candle takes in a tick.
 pub data Settings { tool: Tool = :blow, dye: Dye = :jade, breeze: F32 = 0, speed: Int = 1 }
 
-pub data Hand { at: Vec2, is_pressed: Bool }
-
 const lighting_steps = 2 * steps_per_second
 
 // A tall window shows more than the grid, and the ladle can't pour from above that.
@@ -68,8 +66,9 @@ pub fn Studio.pour_level(self) -> Int? {
 // Seconds, for things that only sway and flicker. It wraps each hour, to stay precise.
 pub fn Studio.time(self) -> F32 { F32(@ticks % (3600 * steps_per_second)) / steps_per_second }
 
-pub fn Studio.tick(edit self, settings: Settings, hand: Hand?) {
-  spec is_pressed = hand is some(held) and held.is_pressed
+// `hand` is where the person is pressing, if they are.
+pub fn Studio.tick(edit self, settings: Settings, hand: Vec2?) {
+  spec is_pressed = hand is not none
   spec holds_match = is_pressed and settings.tool == :light
   spec pace = max(settings.speed, 0)
 
@@ -108,12 +107,11 @@ pub fn Studio.tick(edit self, settings: Settings, hand: Hand?) {
   }
 
   var influence = Influence {}, wind = settings.breeze
-  if hand is some(held) and held.is_pressed {
+  if hand is some(at) {
     match settings.tool {
-      :blow => wind += ((@middle_of_flames() - held.at.x) / 40).clamp(-0.9, 0.9)
-      :light => influence.match_at = held.at
-      :ladle =>
-        influence.ladle = (Vec2 { ..held.at, y: min(held.at.y, highest_spout) }, settings.dye)
+      :blow => wind += ((@middle_of_flames() - at.x) / 40).clamp(-0.9, 0.9)
+      :light => influence.match_at = at
+      :ladle => influence.ladle = (Vec2 { ..at, y: min(at.y, highest_spout) }, settings.dye)
       :build | :carve | :dye | :wick => {}
     }
   }

@@ -14,9 +14,7 @@ test "the tools can be used at the edges of the tray, beyond them, and inside th
   var studio = Studio.alight(Mold(:trio, :candy, :medium))
   for tool in Tool.all {
     for at in [vec2(0, 0), vec2(180.9, 149.9), vec2(-300, 40), vec2(90, -20), vec2(90, 30)] {
-      for _ in 0..60 {
-        studio.tick(Settings { tool, breeze: 1 }, Hand { at, is_pressed: true })
-      }
+      for _ in 0..60 { studio.tick(Settings { tool, breeze: 1 }, at) }
 
       expect studio.influence.draft.abs() <= 1
     }
@@ -59,11 +57,11 @@ test "five wicks are lit in turn, and burn together beside the match" {
   }
 
   for _ in 0..20 * steps_per_second {
-    studio.tick(Settings { tool: :light }, Hand { at: vec2(95, 100), is_pressed: true })
+    studio.tick(Settings { tool: :light }, vec2(95, 100))
     expect studio.flames().map(flame => flame.root.x) == [90.5, 70.5, 80.5, 100.5, 110.5, 95]
   }
 
-  studio.tick(Settings { tool: :light }, Hand { at: vec2(95, 100), is_pressed: false })
+  studio.tick(Settings { tool: :light }, none)
   expect studio.flames().size == 5
 }
 
@@ -89,9 +87,7 @@ fn lit_at(column: grid.Column) -> Studio {
 }
 
 fn hold(edit studio: Studio, seconds: Int, settings: Settings, at: Vec2?) {
-  for _ in 0..seconds * steps_per_second {
-    studio.tick(settings, at.map(point => Hand { at: point, is_pressed: true }))
-  }
+  for _ in 0..seconds * steps_per_second { studio.tick(settings, at) }
 }
 
 test "blowing from the left of a candle that stands far to the right leans it to the right" {
@@ -127,12 +123,12 @@ test "from any height over the tray, a ladle is shown pouring into the column un
   height: Overhead,
 ) {
   var studio = Studio(Mold(:pillar, :sunset, :thick))
-  hand = Hand { at: vec2(F32(column) + 0.5, F32(height) + 0.5), is_pressed: true }
+  hand = vec2(F32(column) + 0.5, F32(height) + 0.5)
   studio.tick(Settings { tool: :ladle, dye: :jade }, hand)
   (spout, _) = studio.influence.ladle else panic("no ladle")
   drop = studio.candle.body.wax.places.find_where(held => held.liquid.of(:jade) > 0)
   expect drop is some(at) and grid.center_of(at) == spout - vec2(0, 1)
-  expect spout.x == hand.at.x and (spout.y == hand.at.y or height >= grid.height)
+  expect spout.x == hand.x and (spout.y == hand.y or height >= grid.height)
 }
 
 test "a pause holds a candle that's still being poured" {

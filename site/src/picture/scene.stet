@@ -57,7 +57,13 @@ pub fn draw(studio: Studio, canvas: HTMLCanvasElement, has_work_light: Bool, cro
   }))
 }
 
-fn draw_solids(edit pass: RenderPass, studio: Studio, wax: Cutaway, lights: LightMap, crosshair: Vec2?) {
+fn draw_solids(
+  edit pass: RenderPass,
+  studio: Studio,
+  wax: Cutaway,
+  lights: LightMap,
+  crosshair: Vec2?,
+) {
   (time, draft) = (studio.time(), studio.influence.draft)
   pass.fill(pixel => {
     (at, light) = (pixel.position_2d(), lights.at(pixel.position_2d()))

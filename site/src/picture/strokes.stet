@@ -113,7 +113,13 @@ pub fn of_ladle(spout: Vec2, dye: Dye) -> List<Stroke> {
 pub fn of_crosshair(at: Vec2) -> List<Stroke> {
   arms = [vec2(4, 0), vec2(0, 4)]
   arms.map(arm => Stroke { from: at - arm, to: at + arm, radius: 0.8, color: black })
-    + arms.map(arm => Stroke { from: at - arm, to: at + arm, radius: 0.4, color: black, glow: white })
+    + arms.map(arm => Stroke {
+      from: at - arm,
+      to: at + arm,
+      radius: 0.4,
+      color: black,
+      glow: white,
+    })
 }
 
 // The stream that fills a mold has the color of the layer that it has reached.
