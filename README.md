@@ -5,15 +5,34 @@ from it, and what spills freezes on its way down. A thin wick digs a tunnel and 
 a thick one breaches the wall.
 
 - **Design it.** Start from one of eight shapes, build and carve it by hand, dye its layers, and set
-  up to five wicks. Going back to the design throws away the burning candle, and keeps its mold.
+  up to five wicks of any sizes. The browser saves the design, and its tabs share it. Undo goes back
+  as far as the last reload, or the last change from another tab.
 - **Burn it.** Set a draft or blow on it, to lean the flame and build drips on one side. Relight it
-  or melt it with a match, dribble more wax from a ladle, and pause or hurry the clock.
+  or melt it with a match, dribble more wax from a ladle, and pause or hurry the clock. The candle waits
+  while you look at the design. "Pour and light" replaces it, and so does the Burn tab if the mold
+  has changed.
+
+To use a tool by keyboard, tab to the picture, aim with the arrow keys and hold Space.
 
 It needs a browser that has WebGPU.
 
     stet run      # serves it at http://127.0.0.1:8080
     stet test
     stet prove
+
+## Questions for the owner
+
+The spec doesn't settle these.
+
+- **Should a burning candle outlast a reload?** Only its design is saved, so its drips are lost.
+- **Should wax that only passes a wick's tip put it out?** A falling splash doesn't. But a solid
+  crumb does, and so does a gush more than 3 mm long, even far above the pool. The wick then reads
+  "drowned in wax", and a match relights it. The alternative is to count only wax that has landed.
+- **May a tunnel drown a wick by charring it?** The pool doesn't rise. In a tunnel that's 24 mm deep,
+  with walls within 16 mm, any wick's tip burns down at a fixed rate, which only a larger flame
+  outruns. The alternative is a pool that rises as the walls melt in.
+- **Should wax run off the ends of the tray?** They act as unseen walls, which keeps every speck in
+  the table. The alternative is a column for spilled wax.
 
 ## Its rules
 
@@ -44,11 +63,18 @@ These are proved, for every mold and whatever is done to the candle.
   nor starved. One that's out burns nothing. How near the match has to be is only tested.
 - It's starved when it holds too little for the smallest flame. It's submerged when less than a
   hundredth of its usual length stands clear of the highest wax that it's standing in, which doesn't
-  count a falling drop. How fast its tip burns away is only tested, by how whole candles burn.
-- No wick relights itself. Once the first match has gone down the row, only the person's lights one.
+  count liquid with air in the 3 mm under it. How fast its tip burns away is only tested, by how whole candles burn.
+- No wick relights itself. The first match has two seconds for each wick, and waits while the person
+  is using the match. After that, only the person's lights one.
 - Each burning wick has one flame, whose height is worked out from that step's fuel alone, and more
   fuel makes it taller. Drawing it at that height, and the heat that it throws, are only tested.
-- A pause changes nothing in the candle.
+- A pause changes nothing in the candle, and holds the pouring.
+
+**The mold** (mold.stet)
+
+- Its wax is never more than 120 mm tall, and a saved one that's taller is refused.
+- A touch of the Wick tool never pulls out any wick but the nearest. That it does pull that one out
+  is only tested.
 
 The proofs stop at `Studio`, and say nothing about a step that panics. Indexes and sums that aren't
 proved safe are checked as the page runs.
@@ -56,7 +82,10 @@ proved safe are checked as the page runs.
 These are only tested:
 
 - The page hands the person's mold and pointer to the studio, and shows what comes back. Each tool
-  does act, where it's held, and the first match does reach each wick.
+  does act, where it's held, by pointer or keyboard, and the first match does reach each wick.
+- A quick stroke does what a slow one does, and a second finger changes nothing.
+- Each change to a design can be undone and redone, and outlasts a reload.
+- A flame leans away from the hand that blows, and throws the same heat anywhere on the tray.
 - Heat spreads, wax melts and sets, pools level out and mix, and loose pieces fall.
 - Every ready-made shape catches with every wick, and a taper burns down to the tray and starves.
 - On the pillar, a thin wick tunnels and drowns, a thick one spills, and drips build downwind, in
@@ -74,6 +103,8 @@ and won't predict a real one. The shaders have only been run on a software GPU.
 
 In site/src, rules/ is the simulation, which runs on the CPU: start at candle.stet. picture/ draws
 it: start at scene.stet. studio.stet applies the person's tools, and the other files are the page.
+saved/ records the layout of a saved design, so run `stet accept` after changing that.
 
-The page uses Stet's look, tabs and data table. It leaves out tooltips, since each tool's hint is always
-in view, toasts, since each wick's state is too, and shortcuts, since there are so few commands.
+The page uses Stet's look, tabs, data table and undo. It leaves out tooltips, since each tool's hint is
+always in view, toasts, since each wick's state is too, and shortcuts, since there are so few commands
+and it doesn't follow a key that's held.
