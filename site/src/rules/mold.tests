@@ -43,9 +43,10 @@ test "of two wicks that stand close together, the one that's touched is pulled o
   expect mold.wicks.map(wick => wick.column) == [90]
 }
 
-test "a saved mold reads back, unless it's been damaged so as to leave no room for a flame" {
+test "a saved mold reads back, unless it's the wrong size or leaves no room for a flame" {
   mold = Mold(:trio, :candy, :thin)
   saved = json.encode(mold)
   expect json.try_decode<Mold>(saved) == mold
   expect json.try_decode<Mold>(saved.replace("false]", "true]")) is none
+  expect json.try_decode<Mold>(saved.replace(",false]", "]")) is none
 }
