@@ -1,3 +1,4 @@
+import ./rules/helpers { air_along, air_crossed }
 import ./rules/shapes { Shape }
 import ./rules/thickness { Thickness }
 import ./tally
@@ -63,6 +64,20 @@ test "five wicks are lit in turn, and burn together beside the match" {
 
   studio.tick(Settings { tool: :light }, none)
   expect studio.flames().size == 5
+}
+
+test "a flame that burns low beside a candle isn't lifted or drowned by the drips above it" {
+  set_time_limit(480s)
+  (shape, breeze) = each((Shape.spruce, F32(0)), (Shape.hourglass, F32(-1)))
+  var mold = Mold(shape, :sunset, :thick)
+  for column in [62, 75, 105, 118] { mold.toggle_wick(column, :thick) }
+  var studio = Studio.pouring(mold)
+  while studio.pour_level() is not none { studio.tick(Settings { breeze }, none) }
+  for _ in 0..90 * steps_per_second {
+    before = studio.candle.wicks.map(wick => (wick, air_along(wick, studio.candle.body)))
+    studio.tick(Settings { breeze }, none)
+    for k, (wick, air) in before { expect air_crossed(air, wick, studio.candle.wicks[k]) <= 2 }
+  }
 }
 
 test "a mold that's been carved to nothing is poured, and its wick never catches" {

@@ -83,16 +83,12 @@ test "a starved wick stays out when the liquid comes back, until a match lights 
   expect wick.state == :burning
 }
 
-test "a drop that's falling past the tip doesn't drown a flame, but a solid lump there does" {
+test "a drop that's falling past the tip doesn't drown a flame" {
   var (wick, body) = wick_in_pool()
   run(edit wick, edit body, 5, has_match: true)
   add_liquid(edit body, (10, 10), (47, 47), :honey, 2)
   run(edit wick, edit body, 1)
   expect wick.state == :burning and wick.level < 40
-
-  add_block(edit body, (10, 10), (47, 47))
-  run(edit wick, edit body, 1)
-  expect wick.state == :drowned and wick.level == 48
 }
 
 test "a splash that falls past the tip, high above the pool, doesn't drown a flame" {
@@ -102,4 +98,25 @@ test "a splash that falls past the tip, high above the pool, doesn't drown a fla
   body.pour(grid.cell(10, 47), :honey, full * 995 / 1000, 2)
   run(edit wick, edit body, 1)
   expect wick.state == :burning and wick.level < 40
+}
+
+type Hanging = crumb | gush | ledge
+
+test "wax on the wick above the pool doesn't drown a flame, lift it or feed it" {
+  var (wick, body) = wick_in_pool()
+  run(edit wick, edit body, 5, has_match: true)
+  match each(Hanging.all) {
+    :crumb => add_block(edit body, (10, 10), (47, 47), :honey)
+    :gush => add_liquid(edit body, (10, 10), (44, 47), :honey, 2)
+    :ledge => {
+      add_block(edit body, (14, 16), (0, 49), :honey)
+      add_block(edit body, (9, 13), (44, 49), :honey)
+    }
+  }
+
+  for _ in 0..20 {
+    run(edit wick, edit body, 1)
+    expect wick.state == :burning and wick.level <= 40
+    expect body.wax.places[wick.fibers].liquid.of(:honey) + body.wax.burned.of(:honey) == 0
+  }
 }
