@@ -1,4 +1,5 @@
 import shading { vec2 }
+import ./helpers { air_along, air_crossed }
 import ./shapes { Shape }
 import ./thickness { Thickness }
 
@@ -118,12 +119,15 @@ fn carved_pillar(thickness: Thickness, from: Vec2, to: Vec2) -> Mold {
   mold
 }
 
-// Runs a candle, and expects at every step that no flame lives in deep wax or outgrows its wick.
+// Runs a candle, and expects at every step that no flame leaves its pool, lives deep in it or
+// outgrows its wick.
 fn watch(edit candle: Candle, seconds: Int, influence: Influence = Influence {}) {
   for _ in 0..seconds * steps_per_second {
     buried = candle.wicks.map(wick => is_buried(wick, candle))
+    before = candle.wicks.map(wick => (wick, air_along(wick, candle.body)))
     candle.step(influence)
     for k, wick in candle.wicks {
+      expect air_crossed(before[k].1, before[k].0, wick) <= 2
       expect not (buried[k] and wick.state == :burning) and wick.fuel <= wick.thickness.thirst
     }
   }

@@ -1,7 +1,7 @@
 // A wick draws liquid wax up from its foot, and its flame has nothing else to burn.
 import shading { Vec2, vec2 }
 import ./body { Body }
-import ./grid { Cell, Column }
+import ./grid { Cell, Column, Row }
 import ./thickness { Thickness }
 import ./wax { Place, Wax, full, place_count }
 
@@ -14,6 +14,9 @@ const climb_steps = 24
 // A flame can't live on fewer specks a step than this.
 pub const least_fuel = 40
 
+// Wax that lands on a pool seldom fills every chink, so a millimeter of air doesn't part the two.
+const widest_chink = full
+
 const tunnel_depth = 24
 const tunnel_radius = 16
 
@@ -21,7 +24,8 @@ const tunnel_radius = 16
 pub type Fibers = Int where grid.cell_count <= it < place_count
 
 // `tip` and `level` are the heights of the wick's end and of the wax that it stands in. `fuel` is
-// how many specks its flame burned in the last step.
+// how many specks its flame burned in the last step, and `foot_row` is the row that it then stood
+// in.
 pub type Wick {
   pub readonly column: Column,
   pub readonly thickness: Thickness,
@@ -30,6 +34,7 @@ pub type Wick {
   pub readonly level: F32,
   pub readonly state: State = :unlit,
   pub readonly fuel: Size = 0,
+  foot_row: Row = 0,
 }
   claim if @state == :burning { @fuel >= least_fuel } else { @fuel == 0 }
 
@@ -81,8 +86,14 @@ pub fn Wick.step(edit self, edit body: Body, has_match: Bool) {
     @level,
     F32(grid.row_of(old_foot)) + F32(F64(old body.wax.amount(old_foot)) / full),
   )
+  claim @foot_row == grid.row_of(old_foot)
   claim body.wax.burned.total == old body.wax.burned.total + @fuel
   claim body.wax.poured == old body.wax.poured
+
+  // A flame never rises across more than a millimeter of air, to stand in wax, drink it or drown.
+  claim if old @state == :burning {
+    air_between(old body.wax, @column, old @foot_row, @foot_row) <= full
+  }
 
   // A wick that's out stays out until a match comes, and keeps its length.
   claim if old @state != :burning and not has_match { @state == old @state }
@@ -100,7 +111,8 @@ pub fn Wick.step(edit self, edit body: Body, has_match: Bool) {
   }
 
   foot = @find_foot(body)
-  @level = F32(grid.row_of(foot)) + F32(body.fullness(foot))
+  @foot_row = grid.row_of(foot)
+  @level = F32(@foot_row) + F32(body.fullness(foot))
   bare_percent = ((@tip - @level) / @thickness.length * 100).to_int_clamped(0, 300)
   prove foot == old_foot
   prove (bare_percent == 0) == (old self).is_submerged_at(@level)
@@ -130,10 +142,8 @@ fn has_wall_near(body: Body, at: Cell, side: Int) -> Bool {
 fn Wick.find_foot(self, body: Body) -> Cell {
   spec tip_row = @tip.to_int_clamped(0, grid.height - 1)
   claim grid.column_of(result) == @column and grid.row_of(result) <= tip_row
-  claim grid.row_of(result) == 0 or has_standing_wax(body.wax, result)
-  claim every row in grid.row_of(result) + 1..=tip_row {
-    not has_standing_wax(body.wax, grid.cell(@column, row))
-  }
+  claim grid.row_of(result) == 0 or @can_stand_in(body.wax, grid.row_of(result))
+  claim every row in grid.row_of(result) + 1..=tip_row { not @can_stand_in(body.wax, row) }
 
   for row in reverse 0..=@tip.to_int_clamped(0, grid.height - 1) {
     at = grid.cell(@column, row)
@@ -152,6 +162,25 @@ fn is_borne_up(body: Body, at: Cell) -> Bool {
   }
 
   true
+}
+
+// A wick that's out can stand in any wax that has landed, but a flame only in its own pool.
+spec fn Wick.can_stand_in(self, wax: Wax, row: Row) -> Bool {
+  has_standing_wax(wax, grid.cell(@column, row)) and (@state != :burning or @is_in_pool(wax, row))
+}
+
+// Whether a row is joined, without a break, to the tray or to wax that's no higher than the foot
+// was.
+spec fn Wick.is_in_pool(self, wax: Wax, row: Row) -> Bool {
+  any base in 0..=@foot_row {
+    (base == 0 or has_standing_wax(wax, grid.cell(@column, base)))
+      and air_between(wax, @column, base, row) <= widest_chink
+  }
+}
+
+// The room in a column's cells, from row `low` up to just under row `high`.
+spec fn air_between(wax: Wax, column: Column, low: Row, high: Row) -> Int {
+  range_list(low, high).sum(row => wax.room(grid.cell(column, row)))
 }
 
 // Whether a cell is half full of solid wax, or has any wax with no air close under it.

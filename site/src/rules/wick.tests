@@ -100,6 +100,48 @@ test "a splash that falls past the tip, high above the pool, doesn't drown a fla
   expect wick.state == :burning and wick.level < 40
 }
 
+test "a flame drowns when its pool is filled past the tip without a break, with liquid or solid" {
+  var (wick, body) = wick_in_pool()
+  run(edit wick, edit body, 5, has_match: true)
+  if each(false, true) {
+    add_liquid(edit body, (9, 11), (40, 48), :honey, 2)
+  } else {
+    add_block(edit body, (9, 11), (40, 48), :honey)
+  }
+
+  run(edit wick, edit body, 1)
+  expect wick.state == :drowned
+}
+
+test "a flame rises across a millimeter of air, and no more" {
+  var (wick, body) = wick_in_pool()
+  feast(edit wick, edit body)
+  (gap_specks, state) = each((full, State.drowned), (full + 1, State.burning))
+  body.pour(grid.cell(10, 40), :honey, 2 * full - gap_specks, 2)
+  add_block(edit body, (10, 10), (42, 48))
+  run(edit wick, edit body, 1)
+  expect wick.state == state
+}
+
+test "a wick that's out is covered by a crumb at its tip, so a match can't light it" {
+  var (wick, body) = wick_in_pool()
+  add_block(edit body, (10, 10), (47, 47))
+  run(edit wick, edit body, 20, has_match: true)
+  expect wick.state == :unlit and wick.level == 48
+}
+
+test "a flame follows its pool down as it drains, and leaves a ledge that it stood under" {
+  var (wick, body) = wick_in_pool()
+  feast(edit wick, edit body)
+  add_block(edit body, (10, 10), (43, 43))
+  for row in reverse 30..40 {
+    body.flow(grid.cell(10, row), grid.cell(50, row), full)
+    add_liquid(edit body, (10, 10), (10, row - 1), :jade, 2)
+    run(edit wick, edit body, 1)
+    expect wick.state == :burning and wick.level == F32(row)
+  }
+}
+
 type Hanging = crumb | gush | ledge
 
 test "wax on the wick above the pool doesn't drown a flame, lift it or feed it" {
