@@ -20,21 +20,15 @@ It needs a browser that has WebGPU.
     stet test
     stet prove
 
-## Questions for the owner
-
-The spec doesn't settle these.
-
-- **Should a burning candle outlast a reload?** Only its design is saved, so its drips are lost.
-- **Should wax that only passes a wick's tip put it out?** A falling splash doesn't. But a solid
-  crumb does, and so does a gush more than 3 mm long, even far above the pool. The wick then reads
-  "drowned in wax", and a match relights it. The alternative is to count only wax that has landed.
-- **May a tunnel drown a wick by charring it?** The pool doesn't rise. In a tunnel that's 24 mm deep,
-  with walls within 16 mm, any wick's tip burns down at a fixed rate, which only a larger flame
-  outruns. The alternative is a pool that rises as the walls melt in.
-- **Should wax run off the ends of the tray?** They act as unseen walls, which keeps every speck in
-  the table. The alternative is a column for spilled wax.
-
 ## Its rules
+
+- Only the design outlasts a reload. The burning candle and Undo's history don't.
+- A flame stands in its own pool, and drowns only when that covers its tip. Wax that passes the tip, or
+  hangs on the wick with air under it, doesn't drown the flame, lift it or feed it. A break of up to
+  1 mm is disregarded.
+- A deep, narrow tunnel drowns a wick by charring it. Where there are walls on both sides, 24 mm tall
+  and within 16 mm, the tip burns down at a fixed rate, which only a larger flame outruns.
+- The tray's ends hold the wax in.
 
 These are proved, for every mold and whatever is done to the candle.
 
@@ -62,8 +56,12 @@ These are proved, for every mold and whatever is done to the candle.
 - A wick burns if, and only if, it was burning or has a match at its tip, and is neither submerged
   nor starved. One that's out burns nothing. How near the match has to be is only tested.
 - It's starved when it holds too little for the smallest flame. It's submerged when less than a
-  hundredth of its usual length stands clear of the highest wax that it's standing in, which doesn't
-  count liquid with air in the 3 mm under it. How fast its tip burns away is only tested, by how whole candles burn.
+  hundredth of its usual length stands clear of the wax at its foot. How fast its tip burns away is
+  only tested, by how whole candles burn.
+- The foot of a wick that's out is the highest wax on it, which doesn't count liquid with air in the
+  3 mm under it. A burning wick's is the highest such wax in its own pool. That's the wax at or below
+  its last foot, and whatever lies on that with no more than 1 mm of air between. So a flame follows
+  its pool down, and never rises across more than 1 mm of air in a step.
 - No wick relights itself. The first match has two seconds for each wick, and waits while the person
   is using the match. After that, only the person's lights one.
 - Each burning wick has one flame, whose height is worked out from that step's fuel alone, and more
@@ -91,8 +89,8 @@ These are only tested:
 - On the pillar, a thin wick tunnels and drowns, a thick one spills, and drips build downwind, in
   mixed colors.
 - A flame goes on through a hole or a cut in its path, and five wicks burn together beside the match.
-- With generated molds and tools, no flame lives in deep wax or outgrows its wick, and warmth never
-  runs away.
+- With generated molds and tools, no flame leaves its pool, lives deep in it or outgrows its wick, and
+  warmth never runs away.
 - The picture shows the layers, wicks, flames, tools, drops, smoke and light where they should be, and
   comes back after the GPU is lost. The tests read chosen pixels, so they don't judge its beauty.
 

@@ -1,5 +1,5 @@
 import shading { vec2 }
-import ./helpers { air_along, air_crossed }
+import ./helpers { air_along, air_crossed, row_under }
 import ./shapes { Shape }
 import ./thickness { Thickness }
 
@@ -133,13 +133,15 @@ fn watch(edit candle: Candle, seconds: Int, influence: Influence = Influence {})
   }
 }
 
-// Whether the cell at a wick's tip is full, and so are those under it, for 3 mm or to solid wax.
+// Whether the cells are full from a wick's tip down to its flame's pool, if it has a flame, and on
+// for 3 mm or to solid wax.
 fn is_buried(wick: Wick, candle: Candle) -> Bool {
   at = grid.cell_at(wick.point_at(wick.tip)) else panic("the tip is off the grid")
-  for depth in 0..=3 {
+  to_pool = if wick.state == :burning { grid.row_of(at) - row_under(wick.level) } else { 0 }
+  for depth in 0..=to_pool + 3 {
     under = grid.Cell.of(at - depth * grid.width) else break
     if candle.body.wax.room(under) > 0 { return false }
-    if depth > 0 and candle.body.is_firm(under) { break }
+    if depth > to_pool and candle.body.is_firm(under) { break }
   }
 
   true

@@ -138,19 +138,51 @@ fn has_wall_near(body: Body, at: Cell, side: Int) -> Bool {
   false
 }
 
-// The highest cell of wax on the wick. A drop that's only falling past doesn't count.
+// The top cell of the wax that the wick stands in.
 fn Wick.find_foot(self, body: Body) -> Cell {
   spec tip_row = @tip.to_int_clamped(0, grid.height - 1)
   claim grid.column_of(result) == @column and grid.row_of(result) <= tip_row
   claim grid.row_of(result) == 0 or @can_stand_in(body.wax, grid.row_of(result))
   claim every row in grid.row_of(result) + 1..=tip_row { not @can_stand_in(body.wax, row) }
 
-  for row in reverse 0..=@tip.to_int_clamped(0, grid.height - 1) {
-    at = grid.cell(@column, row)
-    if body.is_firm(at) or (body.wax.amount(at) > 0 and is_borne_up(body, at)) { return at }
+  var top: Row = @tip.to_int_clamped(0, grid.height - 1)
+  if @state == :burning {
+    // The pool may have sunk since the last step, and wax may have built up on it.
+    pool = highest_standing(body, @column, min(@foot_row, top))
+    top = last_before_break(body, @column, pool, top)
   }
 
-  grid.cell(@column, 0)
+  grid.cell(@column, highest_standing(body, @column, top))
+}
+
+// The highest row of wax in a column, up to `top`. A drop that's only falling past doesn't count.
+fn highest_standing(body: Body, column: Column, top: Row) -> Row {
+  claim result <= top and (result == 0 or has_standing_wax(body.wax, grid.cell(column, result)))
+  claim every row in result + 1..=top { not has_standing_wax(body.wax, grid.cell(column, row)) }
+
+  for row in reverse 0..=top {
+    at = grid.cell(column, row)
+    if body.is_firm(at) or (body.wax.amount(at) > 0 and is_borne_up(body, at)) { return row }
+  }
+
+  0
+}
+
+// The highest row, up to `top`, that has no more than a chink of air between it and row `pool`.
+fn last_before_break(body: Body, column: Column, pool: Row, top: Row) -> Row {
+  proved require pool <= top
+  claim pool <= result <= top
+  claim every row in pool..=top {
+    (row <= result) == (air_between(body.wax, column, pool, row) <= widest_chink)
+  }
+
+  var air = 0
+  for row in pool..top {
+    air += body.wax.room(grid.cell(column, row))
+    if air > widest_chink { return row }
+  }
+
+  top
 }
 
 // A falling splash can fill a cell or two, so one full cell below doesn't show that wax has landed.
