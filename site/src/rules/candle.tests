@@ -72,7 +72,38 @@ test "a curtain of drips has the colors of two layers set together in its cells"
 test "a thin wick drowns once its tunnel is deep" {
   set_time_limit(480s)
   var candle = lit(:pillar, :thin)
-  run(edit candle, 340)
+  run(edit candle, 260)
+  expect candle.wicks[0].state == :burning
+  run(edit candle, 10)
+  expect candle.wicks[0].state == :drowned
+}
+
+// A lit pillar with a thin wick, from which all that's above 60 mm in these columns was carved.
+fn lit_in_notch(first: Int, last: Int) -> Candle {
+  var mold = Mold(:pillar, :sunset, :thin)
+  for row in 60..96 {
+    for column in first..=last {
+      mold.reshape(grid.center_of(grid.cell(column, row)), 0.5, false)
+    }
+  }
+
+  lit_from(mold)
+}
+
+test "a single tall wall, on either side, doesn't char a wick's tip" {
+  set_time_limit(480s)
+  (first, last) = each((80, right_wall), (left_wall, 100))
+  var candle = lit_in_notch(first, last)
+  run(edit candle, 60)
+  wick = candle.wicks[0]
+  expect wick.state == :burning and 4.5 < wick.tip - wick.level < 5.5
+}
+
+test "two tall walls char a wick's tip until it drowns" {
+  set_time_limit(480s)
+  var candle = lit_in_notch(80, 100)
+  expect candle.wicks[0].state == :burning
+  run(edit candle, 38)
   expect candle.wicks[0].state == :drowned
 }
 
