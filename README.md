@@ -84,7 +84,8 @@ These are only tested:
 - A quick stroke does what a slow one does, and a second finger changes nothing.
 - Each change to a design can be undone and redone, and outlasts a reload.
 - A flame leans away from the hand that blows, and throws the same heat anywhere on the tray.
-- Heat spreads, wax melts and sets, pools level out and mix, and loose pieces fall.
+- Heat spreads, wax melts and sets, pools level out and mix, and loose pieces fall. A drip clings to
+  a wall, and creeps back to it under a ledge, on the left as on the right.
 - Every ready-made shape catches with every wick, and a taper burns down to the tray and starves.
 - On the pillar, a thin wick tunnels and drowns, a thick one spills, and drips build downwind, in
   mixed colors.

@@ -55,11 +55,12 @@ test "a small spill runs down a cold wall, and freezes before it reaches the tra
   expect all_liquid(body) == 0 and 10 < grid.row_of(lowest) < 85
 }
 
-test "a bead under an overhang creeps back to the wall before it runs down" {
+test "a bead under an overhang, on either side, creeps back to the wall before it runs down" {
+  (wall, ledge, end, face) = each(((10, 20), (21, 30), 31, 21), ((30, 40), (20, 29), 19, 29))
   var body = Body()
-  add_block(edit body, (10, 20), (0, 30))
-  add_block(edit body, (21, 30), (30, 30))
-  body.pour(grid.cell(31, 30), :jade, full / 2, 1.3)
+  add_block(edit body, wall, (0, 30))
+  add_block(edit body, ledge, (30, 30))
+  body.pour(grid.cell(end, 30), :jade, full / 2, 1.3)
   run(edit body, 200)
-  expect body.wax.liquid(grid.cell(21, 25)) == trail
+  expect body.wax.liquid(grid.cell(face, 25)) == trail
 }
