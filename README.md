@@ -89,7 +89,8 @@ These are only tested:
 - Every ready-made shape catches with every wick, and a taper burns down to the tray and starves.
 - On the pillar, a thin wick tunnels and drowns, a thick one spills, and drips build downwind, in
   mixed colors.
-- Two tall walls char a tip down to its pool, and a single one doesn't.
+- Two tall walls char a tip down to its pool, and a single one doesn't. A flame dwindles as its tip
+  nears the wax.
 - A flame goes on through a hole or a cut in its path, and five wicks burn together beside the match.
 - With generated molds and tools, no flame leaves its pool, lives deep in it or outgrows its wick, and
   warmth never runs away.

@@ -99,12 +99,17 @@ test "a single tall wall, on either side, doesn't char a wick's tip" {
   expect wick.state == :burning and 4.5 < wick.tip - wick.level < 5.5
 }
 
-test "two tall walls char a wick's tip until it drowns" {
+test "two tall walls char a wick's tip until it drowns, and its flame dwindles first" {
   set_time_limit(480s)
   var candle = lit_in_notch(80, 100)
-  expect candle.wicks[0].state == :burning
-  run(edit candle, 38)
-  expect candle.wicks[0].state == :drowned
+  var heights = List<F32>()
+  while candle.wicks[0].state == :burning and candle.steps < 40 * steps_per_second {
+    heights.push(flame_on(candle.wicks[0], 0).height)
+    candle.step(Influence {})
+  }
+
+  expect candle.wicks[0].state == :drowned and heights[0] > 12
+  expect heights[heights.size - 2 * steps_per_second..].all(height => height < 10)
 }
 
 test "wax from a ladle is counted as poured, and can drown a wick" {

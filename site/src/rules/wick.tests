@@ -43,6 +43,25 @@ test "with plenty to drink, a flame grows to what its wick can draw" {
   expect thickness.thirst - 5 <= wick.fuel <= thickness.thirst
 }
 
+test "a flame is smaller for each millimeter that its pool rises toward the tip" {
+  thickness = each(Thickness.all)
+  var (wick, body) = wick_in_pool(thickness)
+  feast(edit wick, edit body)
+  var top = 40
+  while F32(top + 1) < wick.tip {
+    fuel = copy wick.fuel
+    for _ in 0..200 {
+      add_liquid(edit body, (9, 11), (37, top), :jade, 2)
+      run(edit wick, edit body, 1)
+    }
+
+    expect wick.state == :burning and wick.fuel < fuel - 20
+    top += 1
+  }
+
+  expect wick.fuel < thickness.thirst / 2
+}
+
 test "a flame dwindles and starves when the liquid runs out" {
   var (wick, body) = wick_in_pool()
   feast(edit wick, edit body)
