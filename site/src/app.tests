@@ -1,4 +1,4 @@
-import shading { Rgb, Vec2, rgb, vec2 }
+import shading { Rgb, Vec2, rgb, saturate, vec2 }
 import test_tabs { BrowserTab, css, open_blank_tab, wait }
 
 with test_tabs
@@ -203,6 +203,51 @@ test "a design shows each layer in its dye, to the millimeter, and is poured fro
   expect seen_at(tab, 94.5, 120).r > 180 and dye_like(seen_at(tab, 94.5, 120)) == "ivory"
   expect seen_at(tab, 75, 60).b < 60 and seen_at(tab, 75, 80).r < 60
   expect seen_at(tab, 75, 41).r > seen_at(tab, 75, 34).r + 40
+}
+
+// Where a side of the candle is drawn, if that's within 1.5 mm of `x`, and how wide its blur is.
+fn side_near(tab: BrowserTab, x: F32, y: F32) -> (F32, F32) {
+  across = pixel_for(tab, x, y).0
+  pixel = F32(1 / (pixel_for(tab, x + 1, y).0 - across))
+  center = x + F32(across.floor() + 0.5 - across) * pixel
+  outward = if x < 90 { -pixel } else { pixel }
+  lights = List.filled_by(11, k => {
+    color = seen_at(tab, center + outward * F32(k - 5), y)
+    max(color.r, max(color.g, color.b))
+  })
+
+  // The wax's rim is shaded, so a pixel that's most of the way to its brightness is all wax.
+  covers = lights.map(light => saturate((light - lights[10]) / (lights[0] - lights[10]) / 0.8))
+  (center + outward * (covers.sum() - 5.5), F32(covers.count(cover => 0.1 < cover < 0.9)) * pixel)
+}
+
+test "each side of a taper is drawn as one slope, and a pillar's as upright and sharp" {
+  set_time_limit(480s)
+  tab = open_studio()
+  tab.set_gpu_drawing(false)
+  tab.click("Design")
+
+  // Half of each one's width at the tray, and how much of that it loses in each millimeter up.
+  for (shape, top, half_width, slope) in [
+    ("Pillar", 96, 22.5, 0.0),
+    ("Taper", 116, 16.5, 9.0 / 116),
+  ] {
+    tab.click(shape)
+    look(tab)
+    tab.set_gpu_drawing(false)
+    for side in [F32(-1), 1] {
+      var offsets = List<F32>()
+      for row in 2..top - 1 by 4 {
+        x = 90.5 + side * F32(half_width - slope * F64(row))
+        (drawn, blur) = side_near(tab, x, F32(row))
+        expect blur < 0.4
+        offsets.push((drawn - x) * side)
+      }
+
+      expect offsets.all(offset => 0.1 < offset < 0.8)
+      expect (offsets.max() else 0) - (offsets.min() else 0) < 0.35
+    }
+  }
 }
 
 test "five wicks and the match each have a flame, drawn as tall as the page says" {
