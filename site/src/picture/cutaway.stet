@@ -16,10 +16,9 @@ pub data Cutaway { color: Texture, state: Texture }
 // While a candle is being poured, it's shown only up to `pour_level`, and looks molten near there.
 pub fn Cutaway.new(body: Body, pour_level: Int?) -> Cutaway {
   var color = blank_cells(), state = blank_cells()
-  for at in 0..grid.cell_count {
-    if body.wax.amount(at) == 0 { continue }
+  for at, fullness in shown_fullness(body) {
+    if fullness == 0 { continue }
     held = body.wax.places[at]
-    fullness = F32(body.fullness(at))
     warmth = saturate(F32(body.warmth[at]) / 2)
     color[at] = (colors.mixed(held.solid, held.liquid).opaque() * fullness).to_bytes()
     state[at] = rgba(F32(held.liquid.total) / full, warmth * fullness, 0, 1).to_bytes()
@@ -31,6 +30,11 @@ pub fn Cutaway.new(body: Body, pour_level: Int?) -> Cutaway {
   }
 
   Cutaway { color: texture_of(color), state: texture_of(state) }
+}
+
+// How full each cell is drawn, from 0 to 1.
+fn shown_fullness(body: Body) -> List<F32> {
+  List.filled_by(grid.cell_count, at => F32(body.fullness(at)))
 }
 
 pub fn blank_cells() -> List<u32> { List.filled(grid.cell_count, u32(0)) }
