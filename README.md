@@ -29,6 +29,8 @@ It needs a browser that has WebGPU.
 - A deep, narrow tunnel drowns a wick by charring it. Where there are walls on both sides, 24 mm tall
   and within 16 mm, the tip burns down at a fixed rate, which only a larger flame outruns.
 - The tray's ends hold the wax in.
+- A slope is drawn smooth, within 1 mm of where its wax is. Upright sides, corners and drips are drawn
+  as they are, and so is a lone ledge, or a wall that's under 3 mm thick.
 
 These are proved, for every mold and whatever is done to the candle.
 
@@ -94,6 +96,8 @@ These are only tested:
 - A flame goes on through a hole or a cut in its path, and five wicks burn together beside the match.
 - With generated molds and tools, no flame leaves its pool, lives deep in it or outgrows its wick, and
   warmth never runs away.
+- A straight slope is drawn straight, whichever way it faces, and only the outermost millimeter of
+  wax is ever drawn differently. An upright wall isn't, and nor is a drip up to 7 mm long.
 - The picture shows the layers, wicks, flames, tools, drops, smoke and light where they should be, and
   comes back after the GPU is lost. The tests read chosen pixels, so they don't judge its beauty.
 

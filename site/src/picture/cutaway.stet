@@ -6,6 +6,7 @@ import ../rules/grid
 import ../rules/wax { full }
 import ./colors { firelight }
 import ./lighting { Light }
+import ./slopes
 
 const extent = vec2(grid.width, grid.height)
 
@@ -34,7 +35,8 @@ pub fn Cutaway.new(body: Body, pour_level: Int?) -> Cutaway {
 
 // How full each cell is drawn, from 0 to 1.
 fn shown_fullness(body: Body) -> List<F32> {
-  List.filled_by(grid.cell_count, at => F32(body.fullness(at)))
+  shaved = slopes.shavings(body)
+  List.filled_by(grid.cell_count, at => F32(body.fullness(at)) - shaved[at])
 }
 
 pub fn blank_cells() -> List<u32> { List.filled(grid.cell_count, u32(0)) }
