@@ -128,6 +128,15 @@ test "a candle burns right down to the tray, and starves there" {
   expect candle.wicks[0].state == :starved and candle.wicks[0].level < 2
 }
 
+test "a hungry flame that bores down a narrow top isn't shut in by the wax that runs in after it" {
+  set_time_limit(480s)
+  shape = each(Shape.spruce, Shape.taper)
+  draft: F32 = each(0, 0.2, -0.5)
+  var candle = lit(shape, :thick)
+  watch(edit candle, 60, Influence { draft })
+  expect candle.wicks[0].state == :burning
+}
+
 test "a match lights only the wick whose tip is within 9 mm of it" {
   (offset, catches) = each((8.5, true), (-8.5, true), (9.5, false), (-9.5, false))
   var candle = Candle(Mold(:trio, :sunset, :medium), 1)
