@@ -25,7 +25,7 @@ It needs a browser that has WebGPU.
 - Only the design outlasts a reload. The burning candle and Undo's history don't.
 - A flame stands in its own pool, and drowns only when that covers its tip. Wax that passes the tip, or
   hangs on the wick with air under it, doesn't drown the flame, lift it or feed it. A break of up to
-  1 mm is disregarded.
+  2 mm is disregarded. The wick's heat still melts wax that sets on it close above the pool.
 - A deep, narrow tunnel drowns a wick by charring it. Where there are walls on both sides, 24 mm tall
   and within 16 mm, the tip burns down at a fixed rate, which only a larger flame outruns.
 - The tray's ends hold the wax in.
@@ -62,8 +62,8 @@ These are proved, for every mold and whatever is done to the candle.
   only tested, by how whole candles burn.
 - The foot of a wick that's out is the highest wax on it, which doesn't count liquid with air in the
   3 mm under it. A burning wick's is the highest such wax in its own pool. That's the wax at or below
-  its last foot, and whatever lies on that with no more than 1 mm of air between. So a flame follows
-  its pool down, and never rises across more than 1 mm of air in a step.
+  its last foot, and whatever lies on that with no more than 2 mm of air between. So a flame follows
+  its pool down, and never rises across more than 2 mm of air in a step.
 - No wick relights itself. The first match has two seconds for each wick, and waits while the person
   is using the match. After that, only the person's lights one.
 - Each burning wick has one flame, whose height is worked out from that step's fuel alone, and more
@@ -94,6 +94,7 @@ These are only tested:
 - Two tall walls char a tip down to its pool, and a single one doesn't. A flame dwindles as its tip
   nears the wax.
 - A flame goes on through a hole or a cut in its path, and five wicks burn together beside the match.
+  One that bores down the Spruce or the Taper isn't shut in by the wax that follows it.
 - With generated molds and tools, no flame leaves its pool, lives deep in it or outgrows its wick, and
   warmth never runs away.
 - A straight slope is drawn straight, whichever way it faces, and only the outermost millimeter of

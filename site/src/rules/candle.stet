@@ -167,7 +167,18 @@ fn burn(edit wick: Wick, edit body: Body, influence: Influence, edit rng: Rng) {
 
   is_near_wax = wick.tip - wick.level < wick.thickness.length * 1.4
   if has_match or (wick.fuel > 0 and (is_near_wax or wick.fuel < hungry_fuel)) {
+    melt_plug(wick, edit body)
     melt_foot(wick, edit body)
+  }
+}
+
+// Wax can set across the shaft that a hungry flame bores, and would shut it in. The heat that runs
+// down the wick passes through that on its way.
+fn melt_plug(wick: Wick, edit body: Body) {
+  top = min(wick.tip, wick.level + wick.thickness.length).to_int_clamped(0, grid.height - 1)
+  for row in wick.level.ceil().to_int_clamped(0, grid.height)..=top {
+    at = grid.cell(wick.column, row)
+    if body.is_firm(at) { body.add_heat(at, heat_down_wick) }
   }
 }
 

@@ -20,17 +20,15 @@ pub fn add_liquid(edit body: Body, columns: (Int, Int), rows: (Int, Int), dye: D
 
 pub fn all_liquid(body: Body) -> Int { body.wax.places.sum(held => held.liquid.total) }
 
-// The millimeters of air in each cell that a wick runs through, from the tray up.
-pub fn air_along(wick: Wick, body: Body) -> List<F64> {
-  List.filled_by(grid.height, row => 1 - body.fullness(grid.cell(wick.column, row)))
+// The room in each cell that a wick runs through, from the tray up.
+pub fn air_along(wick: Wick, body: Body) -> List<Int> {
+  List.filled_by(grid.height, row => body.wax.room(grid.cell(wick.column, row)))
 }
 
-// How much of that air a flame rose across in a step, whether it then burned on or drowned.
-pub fn air_crossed(air: [F64], before: Wick, after: Wick) -> F64 {
+// How many millimeters of that air a flame rose across in a step, whether it then burned on or drowned.
+pub fn air_crossed(air: [Int], before: Wick, after: Wick) -> F64 {
   if before.state != :burning or after.level <= before.level { return 0 }
-  var crossed = 0.0
-  for row in row_under(before.level)..row_under(after.level) { crossed += air[row] }
-  crossed
+  F64(air[row_under(before.level)..row_under(after.level)].sum()) / full
 }
 
 pub fn row_under(level: F32) -> Int { (level.ceil() - 1).to_int_clamped(0, grid.height - 1) }

@@ -14,8 +14,8 @@ const climb_steps = 24
 // A flame can't live on fewer specks a step than this.
 pub const least_fuel = 40
 
-// Wax that lands on a pool seldom fills every chink, so a millimeter of air doesn't part the two.
-const widest_chink = full
+// Wax that lands on a pool seldom fills every chink, so 2 mm of air doesn't part the two.
+const widest_chink = 2 * full
 
 const tunnel_depth = 24
 const tunnel_radius = 16
@@ -90,9 +90,9 @@ pub fn Wick.step(edit self, edit body: Body, has_match: Bool) {
   claim body.wax.burned.total == old body.wax.burned.total + @fuel
   claim body.wax.poured == old body.wax.poured
 
-  // A flame never rises across more than a millimeter of air, to stand in wax, drink it or drown.
+  // A flame never rises across more than 2 mm of air, to stand in wax, drink it or drown.
   claim if old @state == :burning {
-    air_between(old body.wax, @column, old @foot_row, @foot_row) <= full
+    air_between(old body.wax, @column, old @foot_row, @foot_row) <= 2 * full
   }
 
   // A wick that's out stays out until a match comes, and keeps its length.

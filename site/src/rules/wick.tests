@@ -132,12 +132,12 @@ test "a flame drowns when its pool is filled past the tip without a break, with 
   expect wick.state == :drowned
 }
 
-test "a flame rises across a millimeter of air, and no more" {
+test "a flame rises across 2 mm of air, and no more" {
   var (wick, body) = wick_in_pool()
   feast(edit wick, edit body)
-  (gap_specks, state) = each((full, State.drowned), (full + 1, State.burning))
-  body.pour(grid.cell(10, 40), :honey, 2 * full - gap_specks, 2)
-  add_block(edit body, (10, 10), (42, 48))
+  (gap_specks, state) = each((2 * full, State.drowned), (2 * full + 1, State.burning))
+  body.pour(grid.cell(10, 40), :honey, 3 * full - gap_specks, 2)
+  add_block(edit body, (10, 10), (43, 48))
   run(edit wick, edit body, 1)
   expect wick.state == state
 }
