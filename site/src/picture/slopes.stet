@@ -43,14 +43,19 @@ fn is_inside(body: Body, at: Cell) -> Bool {
 }
 
 fn Spot.moved(self, on: Int, out: Int) -> Spot {
-  Spot { ..self, column: @column + on * @on.0 + out * @out.0, row: @row + on * @on.1 + out * @out.1 }
+  Spot {
+    ..self,
+    column: @column + on * @on.0 + out * @out.0,
+    row: @row + on * @on.1 + out * @out.1,
+  }
 }
 
 fn Spot.cell(self) -> Cell? { grid.cell(try Column.of(@column), try Row.of(@row)) }
 
 fn Spot.is_solid(self, body: Body) -> Bool { body.wax.solid(@cell() else return false) == full }
 
-// Whether it's solid wax that faces the air. A thin wall or an icicle has none to spare for shaving.
+// Whether it's solid wax that faces the air. A thin wall or an icicle has none to spare for
+// shaving.
 fn Spot.is_bare(self, body: Body) -> Bool {
   body.wax.amount(@moved(0, 1).cell() else return false) < film
     and [0, -1, -2].all(out => @moved(0, out).is_solid(body))

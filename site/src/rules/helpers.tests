@@ -25,7 +25,8 @@ pub fn air_along(wick: Wick, body: Body) -> List<Int> {
   List.filled_by(grid.height, row => body.wax.room(grid.cell(wick.column, row)))
 }
 
-// How many millimeters of that air a flame rose across in a step, whether it then burned on or drowned.
+// How many millimeters of that air a flame rose across in a step, whether it then burned on or
+// drowned.
 pub fn air_crossed(air: [Int], before: Wick, after: Wick) -> F64 {
   if before.state != :burning or after.level <= before.level { return 0 }
   F64(air[row_under(before.level)..row_under(after.level)].sum()) / full
