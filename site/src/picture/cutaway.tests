@@ -68,6 +68,14 @@ test "a wall between a puddle and a melted rim is drawn upright" {
   expect_drawn_as_it_is(body)
 }
 
+test "a lone ledge is drawn as it is, and so is a thin wall that leans" {
+  var body = Body()
+  add_block(edit body, (10, 30), (0, 19))
+  add_block(edit body, (11, 29), (20, 39))
+  for k in 0..6 { add_block(edit body, (60 + k, 61 + k), (5 * k, 5 * k + 4)) }
+  expect_drawn_as_it_is(body)
+}
+
 fn cast_from(mold: Mold) -> Body {
   var body = Body()
   for row in 0..grid.height { body.cast_row(mold, row) }

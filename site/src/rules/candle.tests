@@ -13,8 +13,8 @@ fn run(edit candle: Candle, seconds: Int, influence: Influence = Influence {}) {
 
 fn lit(shape: Shape, thickness: Thickness) -> Candle { lit_from(Mold(shape, :sunset, thickness)) }
 
-fn lit_from(mold: Mold) -> Candle {
-  var candle = Candle(mold, 1)
+fn lit_from(mold: Mold, seed: Int = 1) -> Candle {
+  var candle = Candle(mold, seed)
   for k in 0..candle.wicks.size {
     run(edit candle, 2, Influence { match_at: candle.wicks[k].point_at(candle.wicks[k].tip) })
   }
@@ -132,7 +132,7 @@ test "a hungry flame that bores down a narrow top isn't shut in by the wax that 
   set_time_limit(480s)
   shape = each(Shape.spruce, Shape.taper)
   draft: F32 = each(0, 0.2, -0.5)
-  var candle = lit(shape, :thick)
+  var candle = lit_from(Mold(shape, :sunset, :thick), seed: each(1, 2, 3))
   watch(edit candle, 60, Influence { draft })
   expect candle.wicks[0].state == :burning
 }
