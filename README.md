@@ -9,10 +9,14 @@ a thick one breaches the wall.
   as far as the last reload, or the last change from another tab.
 - **Burn it.** Set a draft or blow on it, to lean the flame and build drips on one side. Relight it
   or melt it with a match, dribble more wax from a ladle, and pause or hurry the clock. The candle waits
-  while you look at the design. "Pour and light" replaces it, and so does the Burn tab if the mold
-  has changed.
+  while you look at the design or the trials. "Pour and light" replaces it, and so does the Burn tab
+  if you've changed the mold.
+- **Compare burns.** The Burn tab reports the burn time, where the wax went and the deepest tunnel.
+  The Trials tab logs the latest 20 burns, and brings back the design of any of them. "Try all three
+  wicks" burns the design unseen with thin, medium and thick wicks, while you carry on.
 
-To use a tool by keyboard, tab to the picture, aim with the arrow keys and hold Space.
+To use a tool by keyboard, tab to the picture, aim with the arrow keys and hold Space. Among the tabs,
+Home and End go between Design and Trials without passing Burn, which would pour a changed mold.
 
 It needs a browser that has WebGPU.
 
@@ -22,7 +26,8 @@ It needs a browser that has WebGPU.
 
 ## Its rules
 
-- Only the design outlasts a reload. The burning candle and Undo's history don't.
+- Only the design and the log outlast a reload. The burning candle, a wick test and Undo's history
+  don't.
 - A flame stands in its own pool, and drowns only when that covers its tip. Wax that passes the tip, or
   hangs on the wick with air under it, doesn't drown the flame, lift it or feed it. A break of up to
   2 mm is disregarded. The wick's heat still melts wax that sets on it close above the pool.
@@ -31,6 +36,28 @@ It needs a browser that has WebGPU.
 - The tray's ends hold the wax in.
 - A slope is drawn smooth, within 1 mm of where its wax is. Upright sides, corners and drips are drawn
   as they are, and so is a lone ledge, or a wall that's under 3 mm thick.
+
+**Trials**
+
+- Two trials of one design in one draft have exactly the same report, unless one is by hand or stopped.
+  Gusts and the first match go by the candle's time, so speed and pauses make no difference. During a
+  pause a flame still leans in the draft, but that's only for show.
+- Burn time is the candle's time during which any wick burned. Burned, Spilled and Left add up to 100,
+  and each is within 1 of the truth. Spilled wax is in any cell that the mold didn't fill, even a hole
+  that was carved inside it.
+- A tunnel's depth is measured as it is for charring: from a burning wick's pool up to a cell that's at
+  least half solid on each side, within 16 mm.
+- Each pour that has wax and a wick is a trial. It's logged when the first match is done and no wick
+  burns, even if none ever caught. A new pour logs it as stopped, if it has had a flame and hasn't ended.
+- A trial's time starts once its mold is full, and the draft that's set then is the one that it began
+  in. It's by hand if a tool is held, or the draft is different, at any step of its time.
+- A relit trial brings its entry up to date when it next ends or is stopped. The entry keeps its place
+  in the log, and one that was deleted or pushed out doesn't come back.
+- A wick test stops a burn after 30 minutes of the candle's time.
+- Reading the log or running a wick test never changes the design or the candle. So going from Burn to
+  Trials and back pours nothing, even if another browser tab has changed the design.
+- The log is stored apart from the design, and can't take its room. If it can't be saved, the page
+  says so.
 
 These are proved, for every mold and whatever is done to the candle.
 
