@@ -28,12 +28,15 @@ const highest_spout: F32 = F32(grid.height) - 0.5
 type Stage = pouring(level: Int, top: Int) | lighting | standing
 
 // `first_match_steps` counts the steps that the first match has had, to go down the row of wicks.
+// `draft` is the one in the candle's last step. `influence` has the one that's shown, which goes on
+// gusting during a pause.
 pub type Studio {
   pub readonly candle: Candle,
   pub readonly influence: Influence = Influence {},
   pub readonly smoke: Smoke = Smoke(),
   stage: Stage = :standing,
   first_match_steps: Int = 0,
+  draft: F32 = 0,
   ticks: Int = 0,
 }
 
@@ -63,8 +66,11 @@ pub fn Studio.pour_level(self) -> Int? {
   if @stage is :pouring(level, _) { level } else { none }
 }
 
-// Seconds, for things that only sway and flicker. It wraps each hour, to stay precise.
-pub fn Studio.time(self) -> F32 { F32(@ticks % (3600 * steps_per_second)) / steps_per_second }
+// Seconds, for things that only sway and flicker.
+pub fn Studio.time(self) -> F32 { seconds_in(@ticks) }
+
+// It wraps each hour, to stay precise.
+fn seconds_in(steps: Int) -> F32 { F32(steps % (3600 * steps_per_second)) / steps_per_second }
 
 // `hand` is where the person is pressing, if they are.
 pub fn Studio.tick(edit self, settings: Settings, hand: Vec2?) {
@@ -106,7 +112,31 @@ pub fn Studio.tick(edit self, settings: Settings, hand: Vec2?) {
     return
   }
 
-  var influence = Influence {}, wind = settings.breeze
+  if settings.speed == 0 {
+    @influence = @influence_after(@influence.draft, @ticks, settings, hand)
+  }
+
+  for _ in 0..settings.speed { @step(settings, hand) }
+  @smoke.tick(@candle.wicks, @influence.draft, @time())
+}
+
+// All that reaches the candle goes by its own clock, so that it burns the same at any speed.
+fn Studio.step(edit self, settings: Settings, hand: Vec2?) {
+  @influence = @influence_after(@draft, @candle.steps, settings, hand)
+  @draft = @influence.draft
+  if hand is none or settings.tool != :light { @first_match_steps += 1 }
+  @candle.step(@influence)
+}
+
+// What's done to the candle next, if `draft` was blowing until `clock`, which counts steps.
+fn Studio.influence_after(
+  self,
+  draft: F32,
+  clock: Int,
+  settings: Settings,
+  hand: Vec2?,
+) -> Influence {
+  var influence = Influence { match_at: @next_to_light() }, wind = settings.breeze
   if hand is some(at) {
     match settings.tool {
       :blow => wind += ((@middle_of_flames() - at.x) / 40).clamp(-0.9, 0.9)
@@ -116,14 +146,7 @@ pub fn Studio.tick(edit self, settings: Settings, hand: Vec2?) {
     }
   }
 
-  if influence.match_at is none {
-    influence.match_at = @next_to_light()
-    @first_match_steps += max(settings.speed, 0)
-  }
-
-  @influence = Influence { ..influence, draft: @gusting_toward(wind) }
-  for _ in 0..settings.speed { @candle.step(@influence) }
-  @smoke.tick(@candle.wicks, @influence.draft, @time())
+  Influence { ..influence, draft: gusting(draft, wind, seconds_in(clock)) }
 }
 
 fn Studio.next_to_light(self) -> Vec2? {
@@ -140,9 +163,9 @@ fn Studio.middle_of_flames(self) -> F32 {
 }
 
 // A draft takes a moment to pick up, and is never quite steady.
-fn Studio.gusting_toward(self, wind: F32) -> F32 {
-  gust = (wind * (0.7 + 0.6 * noise(vec2(@time() * 0.6, 0)))).clamp(-1, 1)
-  @influence.draft + (gust - @influence.draft) * 0.06
+fn gusting(draft: F32, wind: F32, time: F32) -> F32 {
+  gust = (wind * (0.7 + 0.6 * noise(vec2(time * 0.6, 0)))).clamp(-1, 1)
+  draft + (gust - draft) * 0.06
 }
 
 pub fn Studio.flames(self) -> List<Flame> {

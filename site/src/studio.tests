@@ -1,4 +1,4 @@
-import ./rules/helpers { air_along, air_crossed }
+import ./rules/helpers { air_along, air_crossed, all_liquid }
 import ./rules/shapes { Shape }
 import ./rules/thickness { Thickness }
 import ./tally
@@ -173,4 +173,57 @@ test "the first match lights every wick, whatever is done beside the candle mean
   for (tool, speed) in meddling { hold(edit studio, 1, Settings { tool, speed }, vec2(2, 140)) }
   hold(edit studio, 7, Settings {}, none)
   expect studio.candle.wicks.all(wick => wick.state != :unlit)
+}
+
+// The figures are from before gusts and the first match went by the candle's time.
+test "in still air, a candle burns at every speed as it always did at 1×" {
+  set_time_limit(120s)
+  speed = each(1, 3, 8)
+  var studio = Studio.pouring(Mold(:trio, :sunset, :thick))
+  while studio.candle.steps < 30 * steps_per_second { studio.tick(Settings { speed }, none) }
+  expect studio.candle.body.wax.burned.total == 4_383_150
+  expect all_liquid(studio.candle.body) == 618_307
+}
+
+type Breeze = Int where -10 <= it <= 10
+type Ticks = Int where 1 <= it <= 30
+type Pace = run(Speed, Ticks) | pause(Tool, Breeze, Ticks)
+type Paces = List<Pace> where it.size <= 8
+
+test "a candle in a draft burns the same at any speeds, whatever is done in its pauses" (
+  tenths: Breeze,
+  paces: Paces,
+) {
+  set_time_limit(480s)
+  (mold, breeze) = (Mold(:trio, :sunset, :thick), F32(tenths) / 10)
+  var steady = Studio.pouring(mold), uneven = Studio.pouring(mold)
+  for _ in 0..70 { uneven.tick(Settings { breeze }, none) }
+  for pace in paces + [Pace.run(8, 30)] {
+    match pace {
+      :run(speed, ticks) => for _ in 0..ticks { uneven.tick(Settings { breeze, speed }, none) }
+      :pause(tool, other, ticks) => for _ in 0..ticks {
+        uneven.tick(Settings { tool, breeze: F32(other) / 10, speed: 0 }, vec2(40, 84))
+      }
+    }
+  }
+
+  while steady.candle.steps < uneven.candle.steps { steady.tick(Settings { breeze }, none) }
+  expect steady.candle.body == uneven.candle.body and steady.candle.wicks == uneven.candle.wicks
+}
+
+test "a draft gusts well above and below its setting, and averages out near it" {
+  var studio = Studio(Mold(:pillar, :sunset, :thick)), drafts = List<F32>()
+  for _ in 0..60 {
+    hold(edit studio, 1, Settings { breeze: 0.5 }, none)
+    drafts.push(studio.influence.draft)
+  }
+
+  expect drafts.all(draft => 0.3 < draft < 0.65) and 0.47 < drafts.sum() / 60 < 0.53
+  expect drafts.any(draft => draft < 0.42) and drafts.any(draft => draft > 0.58)
+}
+
+test "a paused flame still leans away from the hand that blows" {
+  var studio = lit_at(160)
+  hold(edit studio, 1, Settings { tool: :blow, speed: 0 }, vec2(120, 30))
+  expect studio.flames()[0].lean > 0.5
 }
