@@ -25,6 +25,9 @@ h2 { margin: 4px 0 -6px; font: 600 11px var(--font-sans); letter-spacing: 0.1em;
 
 .readout ul { margin: 4px 0 8px; padding: 0; list-style: none; font: italic 17px/1.4 var(--font-heading); color: #f7cf94; }
 .readout :is(th, td) { height: auto; padding: 5px 4px; font-size: 12px; white-space: nowrap; }
+.report { display: flex; justify-content: space-between; gap: 8px; margin: 0 0 12px; }
+.report dt { font-size: 11px; color: #b09c88; }
+.report dd { margin: 0; font-size: 17px; font-variant-numeric: tabular-nums; }
 .dot { display: inline-block; width: 10px; height: 10px; margin-right: 6px; border-radius: 50%; background: var(--dye); }
 
 /* These match the dyes in src/picture/colors.stet. */

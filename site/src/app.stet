@@ -60,7 +60,7 @@ task play {
     }
 
     if now >= next_readout and not is_designing {
-      readout.update(studio.candle)
+      readout.update(studio)
       next_readout = now + readout_ms
     }
 

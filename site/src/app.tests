@@ -677,3 +677,34 @@ test "the keyboard's hand is shown, holds the ladle, and lets go when the focus 
   expect poured.size == 6 and table_column(tab, 4) == poured
   expect not tab.is_visible(css("#keys")) and seen_at(tab, 147.5, 60.5).b < 100
 }
+
+fn report_on(tab: BrowserTab) -> List<Text> { tab.texts(css(".report dd")) }
+
+test "the report counts ladled wax as poured, and as spilled if it's outside the mold" {
+  set_time_limit(480s)
+  tab = open_design()
+  use_tool(tab, "Wick", 90, 40)
+  tab.click("Pour and light")
+  wait(3s)
+  expect tab.texts(css(".report dt"))
+    == ["Burn time", "Burned", "Spilled", "Left", "Deepest tunnel"]
+  expect report_on(tab) == ["0:00", "0%", "0%", "100%", "0 mm"]
+
+  // The ladle pours 36 mm² in a second, so this is 480.
+  tab.click("Ladle")
+  hold(tab, 20, 60)
+  wait(13_333ms)
+  tab.pointer_up()
+  wait(1s)
+  expect report_on(tab) == ["0:00", "0%", "10%", "90%", "0 mm"]
+}
+
+test "with no wax, the report has dashes" {
+  set_time_limit(480s)
+  tab = open_design()
+  tab.click("Carve")
+  for x in 70..=110 by 10 { stroke(tab, vec2(F32(x), 0), vec2(F32(x), 100), 1) }
+  tab.click("Pour and light")
+  wait(3s)
+  expect report_on(tab) == ["0:00", "–", "–", "–", "0 mm"]
+}

@@ -1,15 +1,19 @@
-// What the page says about the candle: how each wick is doing, and where the wax has gone.
+// What the page says about the candle: how each wick is doing, its report, and where the wax has
+// gone.
 import extra/data_table
 import ./rules/blend { Dye }
-import ./rules/candle { Candle }
-import ./tally { Account }
+import ./rules/report { Report }
+import ./studio { Studio }
+import ./tally { Account, Figure }
 
 var wick_news: List<Text> = []
+var report = Report {}
 var accounts: List<Account> = []
 
-pub fn update(candle: Candle) {
-  @wick_news = candle.wicks.map(tally.describe)
-  @accounts = tally.accounts(candle.body.wax)
+pub fn update(studio: Studio) {
+  @wick_news = studio.candle.wicks.map(tally.describe)
+  @report = studio.trial.report(studio.candle)
+  @accounts = tally.accounts(studio.candle.body.wax)
 }
 
 pub view Readout() {
@@ -26,6 +30,11 @@ pub view Readout() {
     <ul>
       for k, news in @wick_news key k { <li>{news}</li> }
     </ul>
+    <dl class="report">
+      for figure in Figure.all {
+        <div><dt>{figure.label}</dt><dd>{figure.text_in(@report)}</dd></div>
+      }
+    </dl>
     <data_table.Table table={@ledger} label="Where the wax is" cards={false}>
       view cell(account, field) {
         if field == "color" and Dye.from_name(account.color) is some(dye) {

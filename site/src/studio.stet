@@ -6,6 +6,7 @@ import ./rules/candle { Candle, Influence, flame_on, match_flame, steps_per_seco
 import ./rules/flame { Flame, height_for }
 import ./rules/grid
 import ./rules/mold { Mold }
+import ./rules/trial { Trial }
 
 pub table Tool | label: Str | hint: Str {
   blow         | "Blow"     | "Hold beside the candle to blow on it from that side."
@@ -32,6 +33,7 @@ type Stage = pouring(level: Int, top: Int) | lighting | standing
 // gusting during a pause.
 pub type Studio {
   pub readonly candle: Candle,
+  pub readonly trial: Trial,
   pub readonly influence: Influence = Influence {},
   pub readonly smoke: Smoke = Smoke(),
   stage: Stage = :standing,
@@ -44,19 +46,19 @@ pub type Studio {
 pub fn Studio.new(mold: Mold) -> Studio {
   claim result.candle.body.is_cast_up_to(grid.cell_count, mold)
 
-  Studio { candle: Candle(mold, 1) }
+  Studio { candle: Candle(mold, 1), trial: Trial(mold) }
 }
 
 // A candle that fills from the bottom up, and then has each of its wicks lit.
 pub fn Studio.pouring(mold: Mold) -> Studio {
   claim result.candle.body.is_cast_up_to(grid.cell_count, mold)
 
-  Studio { candle: Candle(mold, 1), stage: :pouring(0, mold.height()) }
+  Studio { candle: Candle(mold, 1), trial: Trial(mold), stage: :pouring(0, mold.height()) }
 }
 
 // The first candle is already alight, so that there's something to watch at once.
 pub fn Studio.alight(mold: Mold) -> Studio {
-  var studio = Studio { candle: Candle(mold, 1), stage: :lighting }
+  var studio = Studio { candle: Candle(mold, 1), trial: Trial(mold), stage: :lighting }
   for _ in 0..8 * steps_per_second { studio.tick(Settings {}, none) }
   studio
 }
@@ -126,6 +128,7 @@ fn Studio.step(edit self, settings: Settings, hand: Vec2?) {
   @draft = @influence.draft
   if hand is none or settings.tool != :light { @first_match_steps += 1 }
   @candle.step(@influence)
+  @trial.watch(@candle)
 }
 
 // What's done to the candle next, if `draft` was blowing until `clock`, which counts steps.

@@ -1,6 +1,8 @@
 // The figures and words that the page shows about a candle.
 import fields
 import ./rules/blend { Blend, Dye }
+import ./rules/candle { steps_per_second }
+import ./rules/report { Report }
 import ./rules/wax { Wax, full, liquid_in, solid_in }
 import ./rules/flame { height_for }
 import ./rules/wick { Wick }
@@ -69,6 +71,39 @@ pub fn describe(wick: Wick) -> Text {
 
   "{wick.thickness.label} wick: {news}"
 }
+
+// As m:ss, rounded down.
+pub fn clock(steps: Size) -> Text {
+  seconds = steps / steps_per_second
+  "{seconds / 60}:{(seconds % 60).zero_pad(2)}"
+}
+
+test clock {
+  0       => "0:00"
+  3599    => "0:59"
+  3600    => "1:00"
+  219_900 => "61:05"
+}
+
+pub table Figure | label: Str {
+  time           | "Burn time"
+  burned         | "Burned"
+  spilled        | "Spilled"
+  left           | "Left"
+  tunnel         | "Deepest tunnel"
+}
+
+pub fn Figure.text_in(self, report: Report) -> Text {
+  match self {
+    :time => clock(report.burn_steps)
+    :burned => percent(report.shares?.burned)
+    :spilled => percent(report.shares?.spilled)
+    :left => percent(report.shares?.left)
+    :tunnel => "{report.deepest_tunnel} mm"
+  }
+}
+
+fn percent(share: Int?) -> Text { "{share else return "–"}%" }
 
 test "each color that was poured has its own account" {
   var wax = Wax()

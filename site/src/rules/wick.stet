@@ -118,15 +118,28 @@ pub fn Wick.step(edit self, edit body: Body, has_match: Bool) {
   prove (bare_percent == 0) == (old self).is_submerged_at(@level)
   @feed(edit body.wax, foot, bare_percent, has_match)
 
-  // Wax can only climb so far, and the dry tip above that burns away, faster if it's long.
-  if @state == :burning and (bare_percent > 100 or @is_deep_in_tunnel(body)) {
+  // Wax can only climb so far, and the dry tip above that burns away, faster if it's long. A deep,
+  // narrow tunnel traps heat, which chars the tip faster than a small flame lowers its pool.
+  if @state == :burning and (bare_percent > 100 or @has_walls_at(body, tunnel_depth)) {
     @tip -= 0.004 + 0.0002 * F32(max(bare_percent - 135, 0))
   }
 }
 
-// A deep, narrow tunnel traps heat, which chars the tip faster than a small flame lowers its pool.
-fn Wick.is_deep_in_tunnel(self, body: Body) -> Bool {
-  overhead = grid.cell_at(@point_at(@level + tunnel_depth)) else return false
+// How many millimeters deep its tunnel is, or `least` if that's more, which saves looking lower.
+pub fn Wick.tunnel(self, body: Body, least: Size = 0) -> Size {
+  claim result == least or (result > least and @has_walls_at(body, result))
+  claim every height in result + 1..grid.height - @foot_row { not @has_walls_at(body, height) }
+
+  for height in reverse least + 1..grid.height - @foot_row {
+    if @has_walls_at(body, height) { return height }
+  }
+
+  least
+}
+
+// Whether there's solid wax near it on both sides, at this height above its pool.
+fn Wick.has_walls_at(self, body: Body, height: Int) -> Bool {
+  overhead = grid.cell_at(@point_at(@level + F32(height))) else return false
   [-1, 1].all(side => has_wall_near(body, overhead, side))
 }
 

@@ -181,3 +181,21 @@ test "wax on the wick above the pool doesn't drown a flame, lift it or feed it" 
     expect body.wax.places[wick.fibers].liquid.of(:honey) + body.wax.burned.of(:honey) == 0
   }
 }
+
+test "a tunnel is as deep as its lower wall, counting only solid wax within 16 mm" {
+  (distance, depth) = each((16, 20), (17, 0))
+  side = each(-1, 1)
+  var body = Body()
+  (near, far) = (50 - 3 * side, 50 + distance * side)
+  add_block(edit body, (near, near), (0, 149))
+  add_block(edit body, (far, far), (0, 30))
+  add_liquid(edit body, (far, far), (31, 40), :jade, 2)
+  wick = Wick(50, :thin, grid.cell_count, 10.5)
+  expect wick.tunnel(body) == depth and wick.tunnel(body, least: 25) == 25
+}
+
+test "a tunnel's walls count up to the top of the grid, and above a gap" {
+  var body = Body()
+  for column in [40, 60] { add_block(edit body, (column, column), (149, 149)) }
+  expect Wick(50, :thin, grid.cell_count, 0).tunnel(body) == 149
+}
