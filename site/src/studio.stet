@@ -128,7 +128,8 @@ fn Studio.step(edit self, settings: Settings, hand: Vec2?) {
   @draft = @influence.draft
   if hand is none or settings.tool != :light { @first_match_steps += 1 }
   @candle.step(@influence)
-  @trial.watch(@candle)
+  is_match_done = @first_match_steps >= @candle.wicks.size * lighting_steps
+  @trial.watch(@candle, settings.breeze, hand is not none, is_match_done)
 }
 
 // What's done to the candle next, if `draft` was blowing until `clock`, which counts steps.

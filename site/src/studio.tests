@@ -1,6 +1,8 @@
 import ./rules/helpers { air_along, air_crossed, all_liquid }
+import ./rules/report { Shares }
 import ./rules/shapes { Shape }
 import ./rules/thickness { Thickness }
+import ./rules/trial { Outcome, WickEnd }
 import ./tally
 
 test "every shape catches with every wick, and stays alight" {
@@ -209,6 +211,7 @@ test "a candle in a draft burns the same at any speeds, whatever is done in its 
 
   while steady.candle.steps < uneven.candle.steps { steady.tick(Settings { breeze }, none) }
   expect steady.candle.body == uneven.candle.body and steady.candle.wicks == uneven.candle.wicks
+  expect steady.trial == uneven.trial and not uneven.trial.is_by_hand
 }
 
 test "a draft gusts well above and below its setting, and averages out near it" {
@@ -226,4 +229,77 @@ test "a paused flame still leans away from the hand that blows" {
   var studio = lit_at(160)
   hold(edit studio, 1, Settings { tool: :blow, speed: 0 }, vec2(120, 30))
   expect studio.flames()[0].lean > 0.5
+}
+
+fn poured(shape: Shape, thickness: Thickness) -> Studio {
+  var studio = Studio.pouring(Mold(shape, :sunset, thickness))
+  while studio.pour_level() is not none { studio.tick(Settings {}, none) }
+  studio
+}
+
+fn burn_out(edit studio: Studio, settings: Settings = Settings {}) -> Outcome {
+  while not studio.trial.is_over { studio.tick(settings, none) }
+  studio.trial.ending else panic("it's over")
+}
+
+test "a trial is by hand if a tool is held, or the draft is changed, for even one step" {
+  (settings, hand) = each<(Settings, Vec2?)>(
+    (Settings { tool: :blow }, vec2(2, 140)),
+    (Settings { tool: :light }, vec2(2, 140)),
+    (Settings { tool: :ladle }, vec2(2, 140)),
+    (Settings { breeze: 0.1 }, none),
+  )
+  var studio = poured(:orb, :thin)
+  studio.tick(Settings {}, none)
+  expect not studio.trial.is_by_hand
+  studio.tick(settings, hand)
+  studio.tick(Settings {}, none)
+  expect studio.trial.is_by_hand and studio.trial.breeze == 0
+}
+
+test "a trial begins in the draft that's set when its mold is full" {
+  var studio = Studio.pouring(Mold(:pillar, :sunset, :thick))
+  hold(edit studio, 1, Settings { breeze: 0.2 }, vec2(2, 140))
+  hold(edit studio, 1, Settings { breeze: -0.6 }, none)
+  expect studio.candle.steps > 0 and studio.trial.breeze == -0.6 and not studio.trial.is_by_hand
+}
+
+test "a trial can be stopped only once it has had a flame" {
+  var studio = poured(:pillar, :thick)
+  studio.tick(Settings {}, none)
+  expect studio.trial.stopped(studio.candle) is none
+  hold(edit studio, 3, Settings {}, none)
+  outcome = studio.trial.stopped(studio.candle) else panic("no outcome")
+  expect outcome.is_stopped and outcome.wicks == [WickEnd { thickness: :thick, state: :burning }]
+}
+
+test "a trial whose wick never catches ends with the first match" {
+  var mold = Mold(:pillar, :sunset, :thin)
+  mold.reshape(vec2(90, 50), 100, false)
+  mold.reshape(vec2(20, 0), 6, true)
+  var studio = Studio.pouring(mold)
+  outcome = burn_out(edit studio)
+  expect studio.candle.steps == 2 * steps_per_second and outcome.report.burn_steps == 0
+  expect outcome.report.shares == Shares { burned: 0, spilled: 0, left: 100 }
+  expect outcome.wicks == [WickEnd { thickness: :thin, state: :unlit }]
+}
+
+test "a taper that has starved keeps its ending, until it's relit by hand and ends again" {
+  set_time_limit(480s)
+  var studio = poured(:taper, :thick)
+  first = burn_out(edit studio, Settings { speed: 8 })
+  expect tally.clock(first.report.burn_steps) == "6:27" and first.wicks[0].state == :starved
+  expect not first.is_by_hand and not first.is_stopped
+
+  hold(edit studio, 3, Settings { tool: :ladle }, vec2(90.5, 30))
+  expect studio.trial.ending == first and studio.trial.burn_steps == first.report.burn_steps
+  expect studio.trial.stopped(studio.candle) is none
+  wick = studio.candle.wicks[0]
+  hold(edit studio, 3, Settings { tool: :light }, wick.point_at(wick.tip))
+  expect studio.trial.stopped(studio.candle)?.is_stopped == true
+
+  hold(edit studio, 30, Settings {}, none)
+  second = studio.trial.ending else panic("no ending")
+  expect studio.trial.is_over and second.wicks[0].state == :starved
+  expect second.is_by_hand and second.report.burn_steps > first.report.burn_steps
 }
