@@ -5,6 +5,7 @@
 body { margin: 0; }
 
 main { display: grid; grid-template: 100dvh / minmax(0, 1fr) 350px; color: #eadfd2; background: #16110f; }
+main.comparing { grid-template-columns: minmax(0, 1fr) min(820px, 80%); }
 canvas { width: 100%; height: 100%; touch-action: none; cursor: crosshair; }
 main > [role="alert"] { position: absolute; margin: 2rem; }
 canvas:focus-visible { outline-offset: -3px; }
@@ -30,6 +31,10 @@ h2 { margin: 4px 0 -6px; font: 600 11px var(--font-sans); letter-spacing: 0.1em;
 .report dd { margin: 0; font-size: 17px; font-variant-numeric: tabular-nums; }
 .dot { display: inline-block; width: 10px; height: 10px; margin-right: 6px; border-radius: 50%; background: var(--dye); }
 
+.trials :is(th, td) { height: auto; padding: 6px; font-size: 12px; }
+.trials th { white-space: normal; vertical-align: bottom; }
+.trials .badge { display: block; width: fit-content; margin-block: 2px; }
+
 /* These match the dyes in src/picture/colors.stet. */
 .dye-ivory { --dye: #f6ecd8; }
 .dye-honey { --dye: #f7b32b; }
@@ -40,6 +45,7 @@ h2 { margin: 4px 0 -6px; font: 600 11px var(--font-sans); letter-spacing: 0.1em;
 
 @media (max-width: 760px) and (orientation: portrait) {
   main { grid-template: 52dvh 48dvh / minmax(0, 1fr); }
+  main.comparing { grid-template: 24dvh 76dvh / minmax(0, 1fr); }
   aside { padding: 14px; border-left: 0; }
   h1 { font-size: 20px; }
 }

@@ -9,6 +9,7 @@ import ./picture/scene
 import ./readout
 import ./rules/candle { steps_per_second }
 import ./studio { Studio }
+import ./trial_log { Clerk }
 
 const tick_ms = 1000.0 / steps_per_second
 const readout_ms = 250.0
@@ -33,23 +34,29 @@ task find_gpu {
 task play {
   run while @screen is some(canvas)
 
-  var pour_number = controls.pour.number, bench = Studio.alight(controls.pour.mold)
+  var pour_number = controls.pour.number, bench = Studio.alight(controls.pour.design.mold)
+
+  // The candle that's alight when the page opens isn't a trial.
+  var clerk: Clerk? = none
   var previewed = design.current, preview = Studio(previewed)
   var last_frame = await Window.next_frame(), unspent = tick_ms / 4, next_readout = 0.0
   loop {
     now = await Window.next_frame()
 
-    is_designing = controls.mode == :design
-    if is_designing and previewed != design.current {
+    shows_design = controls.mode != :burn
+    if shows_design and previewed != design.current {
       (previewed, preview) = (design.current, Studio(design.current))
     }
 
     if pour_number != controls.pour.number {
-      (pour_number, bench) = (controls.pour.number, Studio.pouring(controls.pour.mold))
+      if edit clerk is some(last) { last.log(bench.trial.stopped(bench.candle)) }
+      poured = controls.pour.design
+      (pour_number, bench) = (controls.pour.number, Studio.pouring(poured.mold))
+      clerk = if poured.mold.has_wax_and_wick() { Clerk(poured) } else { none }
       next_readout = now
     }
 
-    edit studio = if is_designing { preview } else { bench }
+    edit studio = if shows_design { preview } else { bench }
 
     // A hidden tab gets no frames, so the gap is limited.
     unspent = min(unspent + now - last_frame, 4.25 * tick_ms)
@@ -59,20 +66,22 @@ task play {
       unspent -= tick_ms
     }
 
-    if now >= next_readout and not is_designing {
+    if now >= next_readout and not shows_design {
       readout.update(studio)
       next_readout = now + readout_ms
     }
 
     if @has_gpu == true {
       graphics.resize_to_display(canvas, most_pixels: 2_500_000)
-      scene.draw(studio, canvas, is_designing, hand.crosshair)
+      scene.draw(studio, canvas, shows_design, hand.crosshair)
     }
+
+    if edit clerk is some(own) { own.log(bench.trial.ending) }
   }
 }
 
 view Page() {
-  <main class="dark">
+  <main class="dark" class.comparing={controls.mode == :trials}>
     <canvas
       role="application"
       tabindex="0"

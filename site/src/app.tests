@@ -1,5 +1,5 @@
 import shading { Rgb, Vec2, rgb, saturate, vec2 }
-import test_tabs { BrowserTab, css, open_blank_tab, wait }
+import test_tabs { BrowserTab, becomes_true, css, open_blank_tab, wait }
 
 with test_tabs
 
@@ -707,4 +707,152 @@ test "with no wax, the report has dashes" {
   tab.click("Pour and light")
   wait(3s)
   expect report_on(tab) == ["0:00", "–", "–", "–", "0 mm"]
+}
+
+// Each row of the log, without its buttons. This leaves the Trials tab open.
+fn log_in(tab: BrowserTab) -> List<Text> {
+  tab.click("Trials")
+  wait(100ms)
+  rows = tab.texts(css(".trials tbody tr:has(button)"))
+  rows.map(row => row.replace("Use this design", "").replace("Delete", "").trim())
+}
+
+fn click_in_row(tab: BrowserTab, row: Int, label: Str) {
+  tab.click(css(".trials tbody tr:nth-child({row}) button", text: label))
+}
+
+fn pour_again(tab: BrowserTab) {
+  for label in ["Design", "Pour and light"] { tab.click(label) }
+}
+
+fn burn_until(tab: BrowserTab, time: Str) {
+  expect becomes_true(2m, () => report_on(tab)[0] == time)
+}
+
+test "a new pour logs a trial as stopped, but only once it has had a flame" {
+  set_time_limit(480s)
+  tab = open_design()
+  tab.click("Pour and light")
+  wait(500ms)
+  pour_again(tab)
+  expect log_in(tab).is_empty() and tab.has_text(css(".trials"), "No trials yet.")
+
+  tab.click("Burn")
+  burn_until(tab, "1:00")
+  tab.click("Pause")
+  wait(300ms)
+  entry = "Thick, burning 20% to the right {report_on(tab).join(" ")} stopped"
+  pour_again(tab)
+  wait(4s)
+  expect log_in(tab) == [entry]
+  tab.click("Burn")
+  tab.reload()
+  expect log_in(tab) == [entry]
+}
+
+test "a pour with no wick, or with no wax, isn't logged" {
+  set_time_limit(480s)
+  tab = open_design()
+  use_tool(tab, "Wick", 90, 40)
+  tab.click("Pour and light")
+  wait(5s)
+  for label in ["Design", "Undo", "Carve"] { tab.click(label) }
+  for x in 70..=110 by 10 { stroke(tab, vec2(F32(x), 0), vec2(F32(x), 100), 1) }
+  tab.click("Pour and light")
+  wait(5s)
+  pour_again(tab)
+  expect log_in(tab).is_empty()
+}
+
+// Leaves only the pillar's bottom 2 mm, which a thick wick soon burns through.
+fn carve_to_stub(tab: BrowserTab) {
+  tab.click("Carve")
+  for y in 8..=98 by 10 { stroke(tab, vec2(60, F32(y)), vec2(120, F32(y)), 1) }
+}
+
+fn burn_until_out(tab: BrowserTab) {
+  tab.click("8×")
+  expect becomes_true(10s, () => tab.has_text(css(".readout"), " mm flame"))
+  expect becomes_true(3m, () => not tab.has_text(css(".readout"), " mm flame"))
+  tab.click("1×")
+}
+
+fn relight(tab: BrowserTab) {
+  for (tool, height) in [("Ladle", 30), ("Match", 8)] {
+    tab.click(tool)
+    hold(tab, 90.5, F32(height))
+    wait(3s)
+    tab.pointer_up()
+  }
+
+  expect tab.has_text(css(".readout"), " mm flame")
+}
+
+test "a relit trial brings its one entry up to date, unless that has been deleted" {
+  set_time_limit(480s)
+  tab = open_design()
+  carve_to_stub(tab)
+  tab.click("Pour and light")
+  burn_until_out(tab)
+  first = report_on(tab)
+  wait(3s)
+  expect report_on(tab)[0] == first[0]
+  expect log_in(tab) == ["Thick, starved 20% to the right {first.join(" ")}"]
+
+  tab.click("Burn")
+  relight(tab)
+  burn_until_out(tab)
+  second = report_on(tab)
+  expect second[0] > first[0]
+  expect log_in(tab) == ["Thick, starved 20% to the right {second.join(" ")} by hand"]
+
+  tab.click("Delete")
+  tab.click("Burn")
+  relight(tab)
+  pour_again(tab)
+  expect log_in(tab).is_empty()
+}
+
+// Pours the design, lets it burn until this many seconds, and stops it by pouring again.
+fn log_stopped(tab: BrowserTab, seconds: Int) {
+  pour_again(tab)
+  wait(300ms)
+  burn_until(tab, "0:{seconds.zero_pad(2)}")
+  pour_again(tab)
+  tab.click("Design")
+  wait(100ms)
+}
+
+test "the page says when there's no room for the log, and saves it once there is" {
+  set_time_limit(480s)
+  tab = open_design()
+  tab.click("Thin")
+  tab.set_storage_full(true)
+  log_stopped(tab, 1)
+  expect tab.has_text(css("aside"), "no room to save the log") and log_in(tab).size == 1
+  expect tab.stored(:unsent, "design") is some(text) and text.contains("thin")
+
+  tab.set_storage_full(false)
+  log_stopped(tab, 2)
+  expect not tab.has_text(css("aside"), "no room to save the log")
+  tab.reload()
+  expect log_in(tab).size == 2
+}
+
+test "the candle waits during Trials, whatever is touched there or designed in another tab" {
+  set_time_limit(480s)
+  (tab, other) = (open_design(), open_design())
+  tab.click("Pour and light")
+  burn_until(tab, "0:02")
+  other.click("Orb")
+  tab.click("Trials")
+  hold(tab, 90, 40)
+  wait(5s)
+  tab.pointer_up()
+  tab.click("Burn")
+  wait(50ms)
+  expect report_on(tab)[0] == "0:02" and table_column(tab, 4).sum() == 4320
+
+  pour_again(tab)
+  expect log_in(tab).size == 1 and not log_in(tab)[0].contains("by hand")
 }

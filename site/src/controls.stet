@@ -1,44 +1,52 @@
 // The panel beside the picture, and the choices that are made in it.
 import widgets/tabs
-import ./design { NextWick, Presets, UndoAndRedo }
+import ./design { Design, NextWick, Presets, UndoAndRedo }
 import ./readout { Readout }
 import ./rules/blend { Dye }
-import ./rules/mold { Mold }
 import ./studio { Settings, Tool }
+import ./tally
+import ./trial_log { SaveWarning }
+import ./trials { Trials }
 
 pub table Mode | label: Str {
   design       | "Design"
   burn         | "Burn"
+  trials       | "Trials"
 }
 
-// The candle on the bench: how many were poured before it, and from what mold.
-pub data Pour { number: Int, mold: Mold }
+// The candle on the bench: how many were poured before it, and from what design.
+pub data Pour { number: Int, design: Design }
 
 pub var mode = Mode.burn
-pub var pour = Pour { number: 0, mold: design.current }
+pub var pour = Pour { number: 0, design: design.snapshot() }
 
 var tool = Tool.blow
 var dye = Dye.jade
 var breeze_percent = 20
 var speed = 1
 
+// Whether the person has turned to the design since they last saw the candle.
+var has_designed = false
+
 pub live settings = Settings {
   tool: @tool,
   dye: @dye,
   breeze: F32(@breeze_percent) / 100,
   // Time stands still in a design, so that a piece that isn't yet joined on doesn't fall.
-  speed: if @mode == :design { 0 } else { @speed },
+  speed: if @mode == :burn { @speed } else { 0 },
 }
 
 fn switch_to(choice: Mode) {
   if choice == @mode { return }
   @mode = choice
+  if choice != :trials { @has_designed = choice == :design }
   @tool = if choice == :design { :build } else { :blow }
 }
 
-// The candle waits during a design, and goes on afterward unless the mold has changed.
+// The candle waits during a design, and goes on afterward unless the mold has changed. Only reading
+// the log never replaces it, whatever another browser tab does to the design.
 fn choose_tab(choice: Mode) {
-  if @mode == :design and choice == :burn and design.current != @pour.mold {
+  if @has_designed and choice == :burn and design.current != @pour.design.mold {
     pour_and_light()
   } else {
     switch_to(choice)
@@ -46,7 +54,7 @@ fn choose_tab(choice: Mode) {
 }
 
 fn pour_and_light() {
-  @pour = Pour { number: @pour.number + 1, mold: design.current }
+  @pour = Pour { number: @pour.number + 1, design: design.snapshot() }
   @speed = 1
   switch_to(:burn)
 }
@@ -63,8 +71,13 @@ pub view Controls() {
     >
       view label(choice) { {choice.label} }
     </tabs.Tabs>
+    <SaveWarning/>
     <tabs.Panel id="modes">
-      if @mode == :design { <Designing/> } else { <Burning/> }
+      match @mode {
+        :design => <Designing/>
+        :burn => <Burning/>
+        :trials => <Trials/>
+      }
     </tabs.Panel>
   </aside>
 }
@@ -80,7 +93,10 @@ view Designing() {
 view Burning() {
   <Tools tools={[Tool.blow, Tool.light, Tool.ladle]}/>
   <label>
-    <span class="draft">{describe_draft(@breeze_percent)}</span>
+    <span class="draft">
+      if @breeze_percent != 0 { "Draft: " }
+      {tally.describe_breeze(@settings.breeze)}
+    </span>
     <input
       type="range"
       aria-label="Draft"
@@ -98,12 +114,6 @@ view Burning() {
     }
   </div>
   <Readout/>
-}
-
-fn describe_draft(percent: Int) -> Text {
-  if percent == 0 { return "Still air" }
-  side = if percent < 0 { "left" } else { "right" }
-  "Draft: {percent.abs()}% to the {side}"
 }
 
 view Tools(tools: [Tool]) {

@@ -14,8 +14,8 @@ const brush_radius: F32 = 6
 const layer_reach: F32 = 3
 
 // A mold, the shape and scheme that it started from, and the thickness for its next wick.
-data Design { shape: Shape, scheme: Scheme, thickness: Thickness, mold: Mold }
-Design is Json
+pub data Design { shape: Shape, scheme: Scheme, thickness: Thickness, mold: Mold }
+pub Design is Json
 
 fn Design.new(shape: Shape, scheme: Scheme, thickness: Thickness) -> Design {
   Design { shape, scheme, thickness, mold: Mold(shape, scheme, thickness) }
@@ -41,6 +41,8 @@ live design = @saved.value
 var sketch: Mold? = none
 
 pub live current = @sketch else @design.mold
+
+pub fn snapshot() -> Design { Design { ..@design, mold: @current } }
 
 // Every change goes through here, so that it's saved and can be undone.
 fn keep(take changed: Design) {

@@ -3,6 +3,7 @@ import fields
 import ./rules/blend { Blend, Dye }
 import ./rules/candle { steps_per_second }
 import ./rules/report { Report }
+import ./rules/trial { WickEnd }
 import ./rules/wax { Wax, full, liquid_in, solid_in }
 import ./rules/flame { height_for }
 import ./rules/wick { Wick }
@@ -70,6 +71,16 @@ pub fn describe(wick: Wick) -> Text {
   }
 
   "{wick.thickness.label} wick: {news}"
+}
+
+pub fn describe_end(wick: WickEnd) -> Text {
+  "{wick.thickness.label}, {if wick.state == :unlit { "not lit" } else { wick.state.name }}"
+}
+
+pub fn describe_breeze(breeze: F32) -> Text {
+  if breeze == 0 { return "Still air" }
+  side = if breeze < 0 { "left" } else { "right" }
+  "{(breeze.abs() * 100).to_fixed(0)}% to the {side}"
 }
 
 // As m:ss, rounded down.

@@ -75,6 +75,8 @@ pub fn Mold.height(self) -> Size {
   grid.row_of(highest) + 1
 }
 
+pub fn Mold.has_wax_and_wick(self) -> Bool { @hollow.has(true) and not @wicks.is_empty() }
+
 // Spreads the scheme's layers evenly over the mold's height.
 pub fn Mold.apply_scheme(edit self, scheme: Scheme) {
   (dyes, height) = (scheme.layers(), max(@height(), 1))
