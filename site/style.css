@@ -33,6 +33,9 @@ h2 { margin: 4px 0 -6px; font: 600 11px var(--font-sans); letter-spacing: 0.1em;
 
 .trials :is(th, td) { height: auto; padding: 6px; font-size: 12px; }
 .trials th { white-space: normal; vertical-align: bottom; }
+.thumbnail { display: block; width: 72px; max-width: none; background: #241c17; border-radius: 4px; }
+.thumbnail path { fill: var(--dye); }
+.thumbnail line { stroke: #8a7660; }
 .trials .badge { display: block; width: fit-content; margin-block: 2px; }
 
 /* These match the dyes in src/picture/colors.stet. */

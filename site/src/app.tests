@@ -856,3 +856,89 @@ test "the candle waits during Trials, whatever is touched there or designed in a
   pour_again(tab)
   expect log_in(tab).size == 1 and not log_in(tab)[0].contains("by hand")
 }
+
+test "an entry's design can be used, cell for cell, as one change that Undo takes back" {
+  set_time_limit(480s)
+  tab = open_design()
+  tab.click("Trio")
+  use_tool(tab, "Carve", 80, 48)
+  use_tool(tab, "Dye", 80, 5)
+  trio = tab.stored(:unsent, "design")
+  log_stopped(tab, 1)
+  for label in ["Thin", "Pillar", "Pour and light"] { tab.click(label) }
+  wait(300ms)
+  burn_until(tab, "0:03")
+  pillar = tab.stored(:unsent, "design")
+
+  expect log_in(tab)[0].starts_with("Thin, burning Medium, not lit Thick, not lit")
+  expect tab.attribute(css(".thumbnail .dye-jade"), "d") is some(path)
+    and path.starts_with("M19 128")
+  expect tab.count(css(".thumbnail line")) == 3
+  tab.press_in("Use this design", "enter")
+  expect tab.stored(:unsent, "design") == trio and trio != pillar
+
+  // Home goes from Trials to Design without passing Burn.
+  tab.press_in("Trials", "home")
+  tab.click("Undo")
+  expect tab.stored(:unsent, "design") == pillar
+  tab.click("Burn")
+  wait(300ms)
+  expect report_on(tab)[0] == "0:03"
+
+  for label in ["Design", "Redo", "Trials", "Burn"] { tab.click(label) }
+  wait(300ms)
+  expect report_on(tab)[0] == "0:00" and tab.count(css(".readout li")) == 3
+
+  // It's also poured if the person goes straight from its entry to the Burn tab.
+  expect log_in(tab).size == 2
+  click_in_row(tab, 1, "Use this design")
+  tab.click("Burn")
+  wait(300ms)
+  expect tab.texts(css(".readout li")) == ["Thin wick: not lit"]
+}
+
+// The entries' pictures, from the top, by the outline of their lowest layer.
+fn pictures_in(tab: BrowserTab) -> List<Text> {
+  List.filled_by(log_in(tab).size, k => {
+    tab.attribute(css(".trials tbody tr:nth-child({k + 1}) .dye-ocean"), "d")
+      else panic("no picture")
+  })
+}
+
+test "the latest 20 of the largest designs are saved, and two tabs share what each does to them" {
+  set_time_limit(900s)
+  first = open_design()
+  for y in 5..=115 by 10 { stroke(first, vec2(5, F32(y)), vec2(175, F32(y)), 1) }
+  var newest = List<Text>()
+  for k in 0..21 {
+    use_tool(first, "Carve", F32(10 + 7 * k), 4)
+    log_stopped(first, 1)
+    newest.insert(0, pictures_in(first)[0])
+    first.click("Design")
+  }
+
+  expect Set.of(newest).size == 21 and pictures_in(first) == newest[..20]
+  made = first.stored(:unsent, "design")
+  first.reload()
+  second = open_design()
+  for tab in [first, second] {
+    expect pictures_in(tab) == newest[..20] and tab.stored(:unsent, "design") == made
+  }
+
+  click_in_row(second, 3, "Delete")
+  expect second.is_focused(css(".trials .data-table"))
+  for label in ["Design", "Pillar"] { first.click(label) }
+  log_stopped(first, 1)
+  shown = pictures_in(first)
+  expect shown[1..] == newest[..2] + newest[3..20] and not newest.has(shown[0])
+  expect pictures_in(second) == shown
+}
+
+test "two tabs that log in the same frame both keep their entries" {
+  set_time_limit(480s)
+  (first, second) = (open_design(), open_design())
+  for tab in [first, second] { tab.click("Pour and light") }
+  wait(4s)
+  for tab in [first, second] { pour_again(tab) }
+  expect log_in(first).size == 2 and log_in(second) == log_in(first)
+}

@@ -59,6 +59,11 @@ fn pour_and_light() {
   switch_to(:burn)
 }
 
+fn use_design(chosen: Design) {
+  design.keep(chosen)
+  @has_designed = true
+}
+
 pub view Controls() {
   <aside>
     <h1>"A Candle Burning Down"</h1>
@@ -76,7 +81,7 @@ pub view Controls() {
       match @mode {
         :design => <Designing/>
         :burn => <Burning/>
-        :trials => <Trials/>
+        :trials => <Trials on.use={use_design(value)}/>
       }
     </tabs.Panel>
   </aside>

@@ -25,6 +25,8 @@ fn Design.has_only(self, thickness: Thickness) -> Bool {
   not @mold.wicks.is_empty() and @mold.wicks.all(wick => wick.thickness == thickness)
 }
 
+pub fn Design.describe(self) -> Text { "A design that began as the {@shape.label}" }
+
 var history = undo.History<Design>.new()
 
 // Every tab shares the design, so Undo mustn't reach back past another one's work.
@@ -45,7 +47,7 @@ pub live current = @sketch else @design.mold
 pub fn snapshot() -> Design { Design { ..@design, mold: @current } }
 
 // Every change goes through here, so that it's saved and can be undone.
-fn keep(take changed: Design) {
+pub fn keep(take changed: Design) {
   if changed == @design { return }
   @history.record(@design)
   @saved.set(changed)

@@ -1,6 +1,8 @@
 // The Trials tab, which sets the log out as a table.
 import fields
 import extra/data_table
+import ./design { Design }
+import ./picture/thumbnail { Thumbnail }
 import ./tally { Figure }
 import ./trial_log { Entry }
 
@@ -11,8 +13,8 @@ fn column(name: Str, label: Str, numeric: Bool = false) -> data_table.Column {
   data_table.column(name, label, sortable: false, numeric: numeric, has_data: false)
 }
 
-pub view Trials() {
-  live columns = [column("wicks", "Wicks"), column("draft", "Draft")]
+pub view Trials(on.use: Design) {
+  live columns = [column("design", "Design"), column("wicks", "Wicks"), column("draft", "Draft")]
     + Figure.all.map(figure => column(figure.name, figure.label, numeric: true))
     + [column("marks", "Marks"), data_table.actions_column("Actions", width: 120)]
   live rows: List<Row>? = if trial_log.is_loading {
@@ -23,8 +25,7 @@ pub view Trials() {
 
   live table = data_table.table(@rows, row => row.key, @columns)
 
-  // This takes the focus from a row that's deleted.
-  <section class="trials" tabindex="-1">
+  <section class="trials">
     <data_table.Table
       table={@table}
       label="The latest trials, newest first"
@@ -32,17 +33,18 @@ pub view Trials() {
     >
       view cell(row, field) {
         if trial_log.entries.get(row.key) is some(entry) {
-          <Cell entry_key={row.key} entry={entry} field={field}/>
+          <Cell entry_key={row.key} entry={entry} field={field} on.use={on.use(value)}/>
         }
       }
     </data_table.Table>
   </section>
 }
 
-view Cell(entry_key: Str, entry: Entry, field: Str) {
+view Cell(entry_key: Str, entry: Entry, field: Str, on.use: Design) {
   outcome = entry.outcome
 
   match field {
+    "design" => <Thumbnail mold={entry.design.mold} label={entry.design.describe()}/>
     "wicks" => for k, wick in outcome.wicks key k { <div>{tally.describe_end(wick)}</div> }
     "draft" => "{tally.describe_breeze(outcome.breeze)}"
     "marks" => {
@@ -50,6 +52,7 @@ view Cell(entry_key: Str, entry: Entry, field: Str) {
       if outcome.is_by_hand { <div class="badge">"by hand"</div> }
     }
     "actions" => {
+      <button class="small" on.click={on.use(entry.design)}>"Use this design"</button>
       <button class="small ghost" on.click={trial_log.delete(entry_key)}>"Delete"</button>
     }
     else => if Figure.from_name(field) is some(figure) { {figure.text_in(outcome.report)} }
