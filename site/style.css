@@ -31,6 +31,8 @@ h2 { margin: 4px 0 -6px; font: 600 11px var(--font-sans); letter-spacing: 0.1em;
 .report dd { margin: 0; font-size: 17px; font-variant-numeric: tabular-nums; }
 .dot { display: inline-block; width: 10px; height: 10px; margin-right: 6px; border-radius: 50%; background: var(--dye); }
 
+.row .hint { margin: 0; }
+.wick-test progress { flex: 1 1 80px; width: auto; }
 .trials :is(th, td) { height: auto; padding: 6px; font-size: 12px; }
 .trials th { white-space: normal; vertical-align: bottom; }
 .thumbnail { display: block; width: 72px; max-width: none; background: #241c17; border-radius: 4px; }

@@ -750,18 +750,19 @@ test "a new pour logs a trial as stopped, but only once it has had a flame" {
   expect log_in(tab) == [entry]
 }
 
-test "a pour with no wick, or with no wax, isn't logged" {
+test "a pour with no wick, or with no wax, isn't logged and can't have a wick test" {
   set_time_limit(480s)
   tab = open_design()
   use_tool(tab, "Wick", 90, 40)
   tab.click("Pour and light")
   wait(5s)
+  expect log_in(tab).is_empty() and tab.is_disabled("Try all three wicks")
   for label in ["Design", "Undo", "Carve"] { tab.click(label) }
   for x in 70..=110 by 10 { stroke(tab, vec2(F32(x), 0), vec2(F32(x), 100), 1) }
   tab.click("Pour and light")
   wait(5s)
   pour_again(tab)
-  expect log_in(tab).is_empty()
+  expect log_in(tab).is_empty() and tab.is_disabled("Try all three wicks")
 }
 
 // Leaves only the pillar's bottom 2 mm, which a thick wick soon burns through.
@@ -941,4 +942,60 @@ test "two tabs that log in the same frame both keep their entries" {
   wait(4s)
   for tab in [first, second] { pour_again(tab) }
   expect log_in(first).size == 2 and log_in(second) == log_in(first)
+}
+
+// The draft is set on the Burn tab, which would pour a design that had been changed.
+fn open_in_draft(percent: Int) -> BrowserTab {
+  tab = open_design()
+  tab.click("Burn")
+  tab.type("Draft", "{percent}")
+  tab.click("Design")
+  tab
+}
+
+fn try_all_wicks(tab: BrowserTab) {
+  tab.click("Trials")
+  tab.click("Try all three wicks")
+  expect becomes_true(1m, () => tab.is_enabled("Try all three wicks"))
+}
+
+test "a wick test of the Pillar in still air logs thin, medium and thick, and none by hand" {
+  set_time_limit(900s)
+  tab = open_in_draft(0)
+  try_all_wicks(tab)
+  expect log_in(tab) == [
+    "Thick, starved Still air 6:46 95% 4% 1% 1 mm",
+    "Medium, starved Still air 12:23 97% 2% 1% 1 mm",
+    "Thin, drowned Still air 4:26 13% 0% 87% 26 mm",
+  ]
+}
+
+test "a wick test can be canceled, and leaves the design and the paused candle alone" {
+  set_time_limit(900s)
+  tab = open_in_draft(0)
+  for label in ["Orb", "Pour and light"] { tab.click(label) }
+  wait(300ms)
+  burn_until(tab, "0:05")
+  tab.click("Pause")
+  wait(300ms)
+  paused = tab.screen()
+
+  tab.click("Trials")
+  tab.press_in("Try all three wicks", "enter")
+  expect tab.is_disabled("Try all three wicks") and tab.is_focused("Cancel")
+  for label in ["Design", "Spruce"] { tab.click(label) }
+  spruce = tab.stored(:unsent, "design")
+  expect tab.is_visible("Trying the thin wick, 1 of 3")
+  expect becomes_true(10s, () => tab.is_visible("Trying the medium wick, 2 of 3"))
+  tab.click("Trials")
+  tab.press_in("Cancel", "enter")
+  expect tab.is_focused("Try all three wicks") and not tab.is_visible("Cancel")
+  wait(10s)
+  expect log_in(tab) == ["Thin, drowned Still air 4:25 10% 0% 90% 26 mm"]
+  expect tab.name_of(css(".thumbnail")) == "A design that began as the Orb"
+  expect tab.stored(:unsent, "design") == spruce
+
+  for label in ["Design", "Undo", "Burn"] { tab.click(label) }
+  wait(300ms)
+  expect tab.screen() == paused
 }

@@ -7,6 +7,7 @@ import ./studio { Settings, Tool }
 import ./tally
 import ./trial_log { SaveWarning }
 import ./trials { Trials }
+import ./wick_test
 
 pub table Mode | label: Str {
   design       | "Design"
@@ -81,8 +82,9 @@ pub view Controls() {
       match @mode {
         :design => <Designing/>
         :burn => <Burning/>
-        :trials => <Trials on.use={use_design(value)}/>
+        :trials => <Comparing/>
       }
+      if @mode != :trials { <wick_test.Progress/> }
     </tabs.Panel>
   </aside>
 }
@@ -119,6 +121,12 @@ view Burning() {
     }
   </div>
   <Readout/>
+}
+
+view Comparing() {
+  <wick_test.Start breeze={@settings.breeze}/>
+  <wick_test.Progress/>
+  <Trials on.use={use_design(value)}/>
 }
 
 view Tools(tools: [Tool]) {

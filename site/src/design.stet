@@ -25,6 +25,12 @@ fn Design.has_only(self, thickness: Thickness) -> Bool {
   not @mold.wicks.is_empty() and @mold.wicks.all(wick => wick.thickness == thickness)
 }
 
+pub fn Design.with_wicks(self, thickness: Thickness) -> Design {
+  var changed = Design { ..self, thickness }
+  changed.mold.set_thickness(thickness)
+  changed
+}
+
 pub fn Design.describe(self) -> Text { "A design that began as the {@shape.label}" }
 
 var history = undo.History<Design>.new()
@@ -98,11 +104,7 @@ fn choose_scheme(scheme: Scheme) {
   keep(changed)
 }
 
-fn choose_thickness(thickness: Thickness) {
-  var changed = Design { ..@design, thickness }
-  changed.mold.set_thickness(thickness)
-  keep(changed)
-}
+fn choose_thickness(thickness: Thickness) { keep(@design.with_wicks(thickness)) }
 
 pub view UndoAndRedo() {
   <div class="choices">
