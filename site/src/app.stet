@@ -2,6 +2,7 @@
 import browser
 import gpu
 import graphics
+import site
 import ./controls { Controls }
 import ./design
 import ./hand
@@ -10,6 +11,8 @@ import ./readout
 import ./rules/candle { steps_per_second }
 import ./studio { Studio }
 import ./trial_log { Clerk }
+
+const config = site.Config { wasm: ["site/src/unseen"] }
 
 const tick_ms = 1000.0 / steps_per_second
 const readout_ms = 250.0

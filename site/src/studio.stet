@@ -6,7 +6,7 @@ import ./rules/candle { Candle, Influence, flame_on, match_flame, steps_per_seco
 import ./rules/flame { Flame, height_for }
 import ./rules/grid
 import ./rules/mold { Mold }
-import ./rules/trial { Outcome, Trial }
+import ./rules/trial { Trial }
 
 pub table Tool | label: Str | hint: Str {
   blow         | "Blow"     | "Hold beside the candle to blow on it from that side."
@@ -120,18 +120,6 @@ pub fn Studio.tick(edit self, settings: Settings, hand: Vec2?) {
 
   for _ in 0..settings.speed { @step(settings, hand) }
   @smoke.tick(@candle.wicks, @influence.draft, @time())
-}
-
-// Lets it burn untouched for some ticks, and gives the outcome if that brings the trial to its end
-// or the candle to `most_steps`.
-pub fn Studio.run_unseen(edit self, breeze: F32, ticks: Size, most_steps: Size) -> Outcome? {
-  for _ in 0..ticks {
-    @tick(Settings { breeze }, none)
-    if @trial.is_over { return @trial.ending }
-    if @candle.steps >= most_steps { return @trial.stopped(@candle) }
-  }
-
-  none
 }
 
 // All that reaches the candle goes by its own clock, so that it burns the same at any speed.

@@ -303,10 +303,3 @@ test "a taper that has starved keeps its ending, until it's relit by hand and en
   expect studio.trial.is_over and second.wicks[0].state == :starved
   expect second.is_by_hand and second.report.burn_steps > first.report.burn_steps
 }
-
-test "a trial that's run unseen is stopped at its limit, to the step" {
-  var studio = Studio.pouring(Mold(:pillar, :sunset, :thick))
-  expect studio.run_unseen(0.5, 200, 250) is none
-  outcome = studio.run_unseen(0.5, 200, 250) else panic("no outcome")
-  expect studio.candle.steps == 250 and outcome.is_stopped and not outcome.is_by_hand
-}

@@ -1,13 +1,14 @@
 // Burns a design with each size of wick in turn. That's done in a worker, which has its own copy of
 // the mold and can't reach the design or the candle on the bench.
+import json
 import worker
 import ./design { Design }
 import ./rules/candle { steps_per_second }
 import ./rules/report { Report }
 import ./rules/thickness { Thickness }
-import ./studio { Studio }
 import ./tally
 import ./trial_log
+import ./unseen
 
 const most_steps = 30 * 60 * steps_per_second
 const ticks_between_reports = 5 * steps_per_second
@@ -28,16 +29,16 @@ action try_all_wicks(chosen: Design, breeze: F32) {
 }
 
 fn burn(tried: Design, breeze: F32) {
-  mold = tried.mold
-  var bench = await worker.keep(() => Studio.pouring(mold)) else {
+  mold_json = json.encode(tried.mold)
+  var bench = await worker.keep(() => unseen.pour(mold_json, breeze, most_steps)) else {
     @has_no_worker = true
     return
   }
 
   loop {
-    (outcome, report) = await bench.run((edit studio) => {
-      ending = studio.run_unseen(breeze, ticks_between_reports, most_steps)
-      (ending, studio.trial.report(studio.candle))
+    (outcome, report) = await bench.run((edit kept) => {
+      ending = unseen.burn(edit kept, ticks_between_reports)
+      (ending, unseen.report_on(kept))
     })
 
     @so_far = report

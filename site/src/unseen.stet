@@ -1,0 +1,36 @@
+// A trial that nobody watches or touches. The page runs this as Wasm, which gets the same answers
+// as its JavaScript does, and much sooner.
+import json
+import ./rules/mold { Mold }
+import ./rules/report { Report }
+import ./rules/trial { Outcome }
+import ./studio { Settings, Studio }
+
+pub unique type Bench { studio: Studio, breeze: F32, most_steps: Size }
+
+// A mold keeps its parts to itself, so it can only be passed to Wasm as JSON.
+export fn pour(mold_json: Str, breeze: F32, most_steps: Size) -> Bench {
+  mold = json.try_decode<Mold>(mold_json) else panic("it was written from a mold")
+  Bench { studio: Studio.pouring(mold), breeze, most_steps }
+}
+
+// Gives the outcome, if these ticks bring the trial to its end or the candle to its most steps.
+export fn burn(edit bench: Bench, ticks: Size) -> Outcome? {
+  edit studio = bench.studio
+  for _ in 0..ticks {
+    studio.tick(Settings { breeze: bench.breeze }, none)
+    if studio.trial.is_over { return studio.trial.ending }
+    if studio.candle.steps >= bench.most_steps { return studio.trial.stopped(studio.candle) }
+  }
+
+  none
+}
+
+export fn report_on(bench: Bench) -> Report { bench.studio.trial.report(bench.studio.candle) }
+
+test "a trial that's run unseen is stopped at its limit, to the step" {
+  var bench = pour(json.encode(Mold(:pillar, :sunset, :thick)), 0.5, 250)
+  expect burn(edit bench, 200) is none
+  outcome = burn(edit bench, 200) else panic("no outcome")
+  expect bench.studio.candle.steps == 250 and outcome.is_stopped and not outcome.is_by_hand
+}
