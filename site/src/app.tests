@@ -999,3 +999,33 @@ test "a wick test can be canceled, and leaves the design and the paused candle a
   wait(300ms)
   expect tab.screen() == paused
 }
+
+// The watched candle runs as JavaScript, and the unseen ones as Wasm.
+test "a Taper that's watched, with pauses and changes of speed, has the wick test's report" {
+  set_time_limit(1200s)
+  tab = open_in_draft(60)
+  for label in ["Taper", "Thin", "Pour and light"] { tab.click(label) }
+  for speed in ["1×", "3×", "8×"] {
+    tab.click(speed)
+    wait(3s)
+  }
+
+  tab.click("Pause")
+  hold(tab, 160, 100)
+  wait(1s)
+  tab.pointer_up()
+  for percent in ["-30", "60"] {
+    tab.type("Draft", percent)
+    wait(1s)
+  }
+
+  for label in ["3×", "Design", "Trials", "Try all three wicks", "Burn"] {
+    tab.click(label)
+    wait(500ms)
+  }
+
+  burn_until_out(tab)
+  log = log_in(tab)
+  expect log.size == 4 and log[0] == log[3] and log[0].starts_with("Thin, drowned 60% to the right")
+  expect log.all(row => row.ends_with(" mm"))
+}

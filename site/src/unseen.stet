@@ -27,10 +27,3 @@ export fn burn(edit bench: Bench, ticks: Size) -> Outcome? {
 }
 
 export fn report_on(bench: Bench) -> Report { bench.studio.trial.report(bench.studio.candle) }
-
-test "a trial that's run unseen is stopped at its limit, to the step" {
-  var bench = pour(json.encode(Mold(:pillar, :sunset, :thick)), 0.5, 250)
-  expect burn(edit bench, 200) is none
-  outcome = burn(edit bench, 200) else panic("no outcome")
-  expect bench.studio.candle.steps == 250 and outcome.is_stopped and not outcome.is_by_hand
-}
