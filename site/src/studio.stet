@@ -92,6 +92,14 @@ pub fn Studio.tick(edit self, settings: Settings, hand: Vec2?) {
     identical(@candle, old @candle) and @pour_level() == (old self).pour_level()
   }
 
+  // Nor does it change how the candle will burn, or its trial, whatever is done meanwhile.
+  claim if settings.speed == 0 { @burns_like(old self) }
+
+  // A tool that's held while the candle's time runs marks its trial as by hand, for good.
+  claim if old @trial.is_by_hand or (is_pressed and @candle.steps > old @candle.steps) {
+    @trial.is_by_hand
+  }
+
   // Wax is only added while the ladle is held, and then only in the chosen color.
   claim every dye: Dye {
     (is_pressed and settings.tool == :ladle and dye == settings.dye)
@@ -130,6 +138,26 @@ fn Studio.step(edit self, settings: Settings, hand: Vec2?) {
   @candle.step(@influence)
   is_match_done = @first_match_steps >= @candle.wicks.size * lighting_steps
   @trial.watch(@candle, settings.breeze, hand is not none, is_match_done)
+}
+
+// Whether two studios differ only in what's there to be seen.
+pub spec fn Studio.burns_like(self, other: Studio) -> Bool {
+  identical(other, Studio {
+    ..self,
+    influence: other.influence,
+    smoke: other.smoke,
+    ticks: other.ticks,
+  })
+}
+
+// Two candles that are alike are still alike after a step in the same breeze, whatever the speed,
+// the tool that's chosen and the time that they've been on show. This is only here to be proved.
+pub fn step_alike(edit one: Studio, edit other: Studio, settings: Settings, breeze: F32) {
+  proved require one.burns_like(other)
+  claim one.burns_like(other)
+
+  one.step(Settings { breeze }, none)
+  other.step(Settings { ..settings, breeze }, none)
 }
 
 // What's done to the candle next, if `draft` was blowing until `clock`, which counts steps.
