@@ -35,10 +35,12 @@ h2 { margin: 4px 0 -6px; font: 600 11px var(--font-sans); letter-spacing: 0.1em;
 .wick-test progress { flex: 1 1 80px; width: auto; }
 .trials :is(th, td) { height: auto; padding: 6px; font-size: 12px; }
 .trials th { white-space: normal; vertical-align: bottom; }
+.trials td.wrap { min-width: 6.5em; }
 .thumbnail { display: block; width: 72px; max-width: none; background: #241c17; border-radius: 4px; }
 .thumbnail path { fill: var(--dye); }
 .thumbnail line { stroke: #8a7660; }
-.trials .badge { display: block; width: fit-content; margin-block: 2px; }
+.trials .badge { display: block; width: fit-content; margin: 2px 0; }
+.trials td button { display: block; width: 100%; margin: 2px 0; padding-inline: 4px; font-size: 12px; }
 
 /* These match the dyes in src/picture/colors.stet. */
 .dye-ivory { --dye: #f6ecd8; }

@@ -875,6 +875,7 @@ test "an entry's design can be used, cell for cell, as one change that Undo take
   expect tab.attribute(css(".thumbnail .dye-jade"), "d") is some(path)
     and path.starts_with("M19 128")
   expect tab.count(css(".thumbnail line")) == 3
+  expect not tab.overflows_horizontally(css(".trials .data-table"))
   tab.press_in("Use this design", "enter")
   expect tab.stored(:unsent, "design") == trio and trio != pillar
 

@@ -14,9 +14,13 @@ fn column(name: Str, label: Str, numeric: Bool = false) -> data_table.Column {
 }
 
 pub view Trials(on.use: Design) {
-  live columns = [column("design", "Design"), column("wicks", "Wicks"), column("draft", "Draft")]
+  live columns = [
+    column("design", "Design"),
+    column("wicks", "Wicks"),
+    data_table.Column { ..column("draft", "Draft"), cell_class: "wrap" },
+  ]
     + Figure.all.map(figure => column(figure.name, figure.label, numeric: true))
-    + [column("marks", "Marks"), data_table.actions_column("Actions", width: 120)]
+    + [column("marks", "Marks"), data_table.actions_column("Actions", width: 116)]
   live rows: List<Row>? = if trial_log.is_loading {
     none
   } else {
@@ -28,6 +32,8 @@ pub view Trials(on.use: Design) {
   <section class="trials">
     <data_table.Table
       table={@table}
+      class="pin-first"
+      cards={false}
       label="The latest trials, newest first"
       empty="No trials yet. Pour a candle, and it's logged here when it goes out."
     >
