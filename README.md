@@ -97,6 +97,21 @@ These are proved, for every mold and whatever is done to the candle.
   fuel makes it taller. Drawing it at that height, and the heat that it throws, are only tested.
 - A pause changes nothing in the candle, and holds the pouring.
 
+**The report** (report.stet, trial.stet and studio.stet)
+
+- Burned, Spilled and Left add up to 100, and each is within 1 of where the wax is. They're missing only
+  if there's no wax.
+- Two candles that are alike stay alike, and so do their trials, through an untouched step in the same
+  draft, whatever the speed and however long each has been on show. Nothing that's done in a pause changes
+  either. That whole trials then match, watched or unseen, is only tested.
+- Burn time goes up by a step just when a wick burns in that step. The deepest tunnel never shrinks.
+  Measuring it is only tested.
+- A trial is by hand for good once a tool is held in one of its steps, or a step's draft isn't the
+  first one's.
+- A trial ends at the first step in which no wick burns and the first match is done, and keeps that
+  step's report and wicks until it ends again. It can be stopped just when it has had a flame and isn't
+  over. Telling it of the draft and the first match, and logging what it gives, are only tested.
+
 **The mold** (mold.stet)
 
 - Its wax is never more than 120 mm tall, and a saved one that's taller is refused.
@@ -112,6 +127,12 @@ These are only tested:
   does act, where it's held, by pointer or keyboard, and the first match does reach each wick.
 - A quick stroke does what a slow one does, and a second finger changes nothing.
 - Each change to a design can be undone and redone, and outlasts a reload.
+- A whole trial has the same report at 1×, 3× and 8×, with pauses, and in a wick test. In still air, a
+  candle burns as it did before trials were added.
+- The log keeps the latest 20 through a reload and across tabs, updates a relit trial's entry, brings back
+  a design exactly, and says when it can't be saved.
+- A wick test logs each burn, stops on Cancel, and leaves the design and the candle alone. Its time limit
+  is tested with a shorter one, since no design that was tried lasts 30 minutes.
 - A flame leans away from the hand that blows, and throws the same heat anywhere on the tray.
 - Heat spreads, wax melts and sets, pools level out and mix, and loose pieces fall. A drip clings to
   a wall, and creeps back to it under a ledge, on the left as on the right.
@@ -135,9 +156,10 @@ and won't predict a real one. The shaders have only been run on a software GPU.
 ## The code
 
 In site/src, rules/ is the simulation, which runs on the CPU: start at candle.stet. picture/ draws
-it: start at scene.stet. studio.stet applies the person's tools, and the other files are the page.
-saved/ records the layout of a saved design, so run `stet accept` after changing that.
+it: start at scene.stet. studio.stet applies the person's tools, unseen.stet runs a studio as
+Wasm for the wick test, and the other files are the page. saved/ records the layouts of a saved design
+and a log entry, so run `stet accept` after changing either.
 
 The page uses Stet's look, tabs, data table and undo. It leaves out tooltips, since each tool's hint is
-always in view, toasts, since each wick's state is too, and shortcuts, since there are so few commands
+always in view, toasts, since each wick's state and the wick test's progress are too, and shortcuts, since there are so few commands
 and it doesn't follow a key that's held.
