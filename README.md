@@ -8,9 +8,9 @@ a thick one breaches the wall.
   up to five wicks of any sizes. The browser saves the design, and its tabs share it. Undo goes back
   as far as the last reload, or the last change from another tab.
 - **Burn it.** Set a draft or blow on it, to lean the flame and build drips on one side. Relight it
-  or melt it with a match, dribble more wax from a ladle, and pause or hurry the clock. The candle waits
-  while you look at the design or the trials. "Pour and light" replaces it, and so does the Burn tab
-  if you've changed the mold.
+  or melt it with a match, dribble more wax from a ladle, spoon some out of the pool to drip it
+  elsewhere, and pause or hurry the clock. The candle waits while you look at the design or the trials.
+  "Pour and light" replaces it, and so does the Burn tab if you've changed the mold.
 - **Compare burns.** The Burn tab reports the burn time, where the wax went and the deepest tunnel.
   The Trials tab logs the latest 20 burns, and brings back the design of any of them. "Try all three
   wicks" burns the design unseen with thin, medium and thick wicks, while you carry on.
@@ -36,6 +36,20 @@ It needs a browser that has WebGPU.
 - The tray's ends hold the wax in.
 - A slope is drawn smooth, within 1 mm of where its wax is. Upright sides, corners and drips are drawn
   as they are, and so is a lone ledge, or a wall that's under 3 mm thick.
+
+**The spoon**
+
+- While it's held, it takes liquid wax from the cells whose centers are within 5 mm of the hand, the
+  nearest first, at 36 mm² in a second of the candle's time. It's full at 20 mm². It takes no solid wax,
+  and nothing out of a wick.
+- Its wax keeps its colors, and doesn't set. It counts as Liquid in the table, and as Left in the report.
+- When it's let go, it tips out there at 36 mm² a second, however slowly it filled, and as hot as the
+  ladle's wax. If there's no room there, as in the pool or in solid wax, the wax comes out at the nearest
+  place that has some. Let go beyond the tray or high above it, it tips at the nearest edge.
+- Choosing another tool or tab lets go of it, and doesn't stop it tipping. Holding it again does stop
+  that, and it keeps what it has left. A new pour empties it.
+- It neither fills nor tips during a pause. If it's let go in one, it tips there once the candle goes on.
+- A candle that it's never used on burns as it did before there was a spoon.
 
 **Trials**
 
