@@ -12,6 +12,7 @@ pub table Tool | label: Str | hint: Str {
   blow         | "Blow"     | "Hold beside the candle to blow on it from that side."
   light        | "Match"    | "Hold it to a wick to light it, or near wax to melt it."
   ladle        | "Ladle"    | "Hold to dribble hot wax. Too much will drown the wick."
+  spoon        | "Spoon"    | "Hold it in liquid wax to fill it, and let go to tip it out."
   build        | "Build"    | "Draw on the picture to add to the mold."
   carve        | "Carve"    | "Draw on the candle to cut it away."
   dye          | "Dye"      | "Touch the candle to color the layer at that height."
@@ -174,6 +175,7 @@ fn Studio.influence_after(
       :blow => wind += ((@middle_of_flames() - at.x) / 40).clamp(-0.9, 0.9)
       :light => influence.match_at = at
       :ladle => influence.ladle = (Vec2 { ..at, y: min(at.y, highest_spout) }, settings.dye)
+      :spoon => influence.spoon = at
       :build | :carve | :dye | :wick => {}
     }
   }

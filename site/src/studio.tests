@@ -1,8 +1,10 @@
+import ./rules/blend { Blend }
 import ./rules/helpers { air_along, air_crossed, all_liquid }
 import ./rules/report { Shares }
 import ./rules/shapes { Shape }
 import ./rules/thickness { Thickness }
 import ./rules/trial { Outcome, WickEnd }
+import ./rules/wax { full, spoon_bowl }
 import ./tally
 
 test "every shape catches with every wick, and stays alight" {
@@ -247,6 +249,7 @@ test "a trial is by hand if a tool is held, or the draft is changed, for even on
     (Settings { tool: :blow }, vec2(2, 140)),
     (Settings { tool: :light }, vec2(2, 140)),
     (Settings { tool: :ladle }, vec2(2, 140)),
+    (Settings { tool: :spoon }, vec2(2, 140)),
     (Settings { breeze: 0.1 }, none),
   )
   var studio = poured(:orb, :thin)
@@ -302,4 +305,70 @@ test "a taper that has starved keeps its ending, until it's relit by hand and en
   second = studio.trial.ending else panic("no ending")
   expect studio.trial.is_over and second.wicks[0].state == :starved
   expect second.is_by_hand and second.report.burn_steps > first.report.burn_steps
+}
+
+// The ladle's dye is jade, which the Sunset colors don't have.
+const spooning = Settings { tool: :spoon, dye: :jade }
+
+fn pillar_at(seconds: Int, thickness: Thickness) -> Studio {
+  var studio = poured(:pillar, thickness)
+  while studio.trial.burn_steps < seconds * steps_per_second { studio.tick(Settings {}, none) }
+  studio
+}
+
+fn in_spoon(studio: Studio) -> Blend { studio.candle.body.wax.places[spoon_bowl].liquid }
+
+test "a spoon in the pool fills with its colors as fast as the ladle pours, and stops at 20 mm²" {
+  set_time_limit(240s)
+  var studio = pillar_at(60, :medium)
+  expect studio.candle.wicks[0].level.to_fixed(1) == "87.6"
+  for _ in 0..steps_per_second / 4 { studio.tick(spooning, vec2(90.5, 86)) }
+  expect in_spoon(studio).total == 9 * full
+  for _ in 0..3 * steps_per_second / 4 { studio.tick(spooning, vec2(90.5, 86)) }
+  spoonful = in_spoon(studio)
+  expect spoonful.total == 20 * full
+  hold(edit studio, 4, spooning, vec2(90.5, 86))
+  expect in_spoon(studio) == spoonful and studio.candle.wicks[0].state == :burning
+  expect spoonful.of(:honey) > spoonful.of(:scarlet) > 0
+  expect spoonful.of(:honey) + spoonful.of(:scarlet) == spoonful.total
+}
+
+test "a spoon fills by the candle's time, wherever it's carried into liquid" {
+  set_time_limit(240s)
+  var studio = pillar_at(60, :medium)
+  hold(edit studio, 1, spooning, vec2(20, 86))
+  hold(edit studio, 1, Settings { ..spooning, speed: 0 }, vec2(90.5, 86))
+  expect in_spoon(studio).total == 0
+  for x in [F32(85), 95] { studio.tick(Settings { ..spooning, speed: 5 }, vec2(x, 86)) }
+  expect in_spoon(studio).total == 6 * full
+}
+
+test "a spoon in solid wax or in the flame changes nothing, but marks the trial as by hand" {
+  set_time_limit(240s)
+  var studio = pillar_at(60, :medium), untouched = copy studio
+  for height in [F32(40), 110] {
+    hold(edit studio, 3, spooning, vec2(90.5, height))
+    expect in_spoon(studio).total == 0
+    hold(edit studio, 1, spooning, none)
+    hold(edit untouched, 4, Settings {}, none)
+    expect studio.candle.body == untouched.candle.body
+    expect studio.candle.wicks == untouched.candle.wicks and studio.flames() == untouched.flames()
+  }
+
+  expect studio.trial.stopped(studio.candle)?.is_by_hand == true
+}
+
+test "a spoon that takes all of a small pool starves its flame" {
+  set_time_limit(480s)
+  var studio = pillar_at(255, :thin)
+  expect studio.candle.wicks[0].level.round() == 70
+  var heights = List<F32>()
+  for _ in 0..3 * steps_per_second {
+    heights.extend(studio.flames().map(flame => flame.height))
+    studio.tick(spooning, vec2(90.5, 70))
+  }
+
+  expect tally.describe(studio.candle.wicks[0]) == "Thin wick: starved of wax"
+  expect heights[heights.size - 1] < 0.6 * heights[0]
+  expect (in_spoon(studio).total - 13 * full).abs() <= 3 * full
 }

@@ -9,6 +9,7 @@ import ./flow
 import ./grid
 import ./heat
 import ./mold { Mold }
+import ./spoon
 import ./wax { Wax, max_wicks, place_count }
 import ./wick { Wick }
 
@@ -25,14 +26,19 @@ const hungry_fuel = 250
 const match_fuel = 850
 const match_reach: F32 = 9
 
-// A ladle pours this many specks in a step, well above the melting point.
+// A ladle pours this many specks in a step, well above the melting point. A spoon fills as fast.
 const ladleful = 6000
 const ladle_warmth = 1.7
 
 const steps_per_fall = 3
 
 // What's being done to the candle. `draft` runs from -1, hard to the left, to 1.
-pub data Influence { draft: F32 = 0, match_at: Vec2? = none, ladle: (Vec2, Dye)? = none }
+pub data Influence {
+  draft: F32 = 0,
+  match_at: Vec2? = none,
+  ladle: (Vec2, Dye)? = none,
+  spoon: Vec2? = none,
+}
 
 pub type Candle {
   pub readonly body: Body,
@@ -128,6 +134,8 @@ pub fn Candle.step(edit self, influence: Influence) {
   if influence.ladle is some((spout, dye)) and grid.cell_at(spout) is some(at) {
     @body.pour(at, dye, ladleful, ladle_warmth)
   }
+
+  if influence.spoon is some(hand) { spoon.dip(edit @body, hand, ladleful) }
 
   for k, edit wick in @wicks {
     // The wicks so far have kept their rule, and nothing has touched the others' fibers.

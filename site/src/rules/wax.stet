@@ -7,14 +7,17 @@ import ./grid
 pub const full = 10_000
 
 pub const max_wicks = 5
-pub const place_count = grid.cell_count + max_wicks
+pub const spoon_bowl = grid.cell_count + max_wicks
+pub const place_count = spoon_bowl + 1
 
-// The places are the grid's cells, and after them the fibers of each wick.
+pub const spoonful = 20 * full
+
+// The places are the grid's cells, then the fibers of each wick, and last the spoon's bowl.
 pub type Place = Int where 0 <= it < place_count
 
 // A wick runs through several cells, so it holds more than one does.
 fn capacity(at: Place) -> Size {
-  if at < grid.cell_count { full } else { 10 * full }
+  if at < grid.cell_count { full } else if at < spoon_bowl { 10 * full } else { spoonful }
 }
 
 pub data Contents { solid: Blend = Blend(), liquid: Blend = Blend() }
@@ -43,12 +46,12 @@ pub spec fn Wax.differs_only_at(self, before: Wax, a: Place, b: Place) -> Bool {
 }
 
 // Whether wax has at most moved, melted or set among the cells: none was poured or burned, and none
-// went into or out of a wick.
+// went into or out of a wick or the spoon.
 pub spec fn Wax.is_only_rearranged(self, before: Wax) -> Bool {
-  @poured == before.poured and @burned == before.burned and @has_same_fibers(before)
+  @poured == before.poured and @burned == before.burned and @differs_only_in_cells(before)
 }
 
-pub spec fn Wax.has_same_fibers(self, before: Wax) -> Bool {
+pub spec fn Wax.differs_only_in_cells(self, before: Wax) -> Bool {
   every at in grid.cell_count..place_count { @places[at] == before.places[at] }
 }
 

@@ -3,7 +3,7 @@ import shading { Vec2, vec2 }
 import ./body { Body }
 import ./grid { Cell, Column, Row }
 import ./thickness { Thickness }
-import ./wax { Place, Wax, full, place_count }
+import ./wax { Place, Wax, full, spoon_bowl }
 
 pub type State = unlit | burning | drowned | starved
 
@@ -21,7 +21,7 @@ const tunnel_depth = 24
 const tunnel_radius = 16
 
 // The place in the wax's ledger for what has soaked into a wick.
-pub type Fibers = Int where grid.cell_count <= it < place_count
+pub type Fibers = Int where grid.cell_count <= it < spoon_bowl
 
 // `tip` and `level` are the heights of the wick's end and of the wax that it stands in. `fuel` is
 // how many specks its flame burned in the last step, and `foot_row` is the row that it then stood
