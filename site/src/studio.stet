@@ -6,7 +6,9 @@ import ./rules/candle { Candle, Influence, flame_on, match_flame, steps_per_seco
 import ./rules/flame { Flame, height_for }
 import ./rules/grid
 import ./rules/mold { Mold }
+import ./rules/spoon { Spoon }
 import ./rules/trial { Trial }
+import ./rules/wax { spoon_bowl }
 
 pub table Tool | label: Str | hint: Str {
   blow         | "Blow"     | "Hold beside the candle to blow on it from that side."
@@ -31,7 +33,7 @@ type Stage = pouring(level: Int, top: Int) | lighting | standing
 
 // `first_match_steps` counts the steps that the first match has had, to go down the row of wicks.
 // `draft` is the one in the candle's last step. `influence` has the one that's shown, which goes on
-// gusting during a pause.
+// gusting during a pause. `spoon_at` is where the spoon was last held, which is where it tips out.
 pub type Studio {
   pub readonly candle: Candle,
   pub readonly trial: Trial,
@@ -40,6 +42,7 @@ pub type Studio {
   stage: Stage = :standing,
   first_match_steps: Int = 0,
   draft: F32 = 0,
+  spoon_at: grid.Cell = 0,
   ticks: Int = 0,
 }
 
@@ -136,6 +139,7 @@ fn Studio.step(edit self, settings: Settings, hand: Vec2?) {
   @influence = @influence_after(@draft, @candle.steps, settings, hand)
   @draft = @influence.draft
   if hand is none or settings.tool != :light { @first_match_steps += 1 }
+  if @influence.spoon is some(:held(at)) { @spoon_at = grid.cell_nearest(at) }
   @candle.step(@influence)
   is_match_done = @first_match_steps >= @candle.wicks.size * lighting_steps
   @trial.watch(@candle, settings.breeze, hand is not none, is_match_done)
@@ -169,13 +173,14 @@ fn Studio.influence_after(
   settings: Settings,
   hand: Vec2?,
 ) -> Influence {
-  var influence = Influence { match_at: @next_to_light() }, wind = settings.breeze
+  var influence = Influence { match_at: @next_to_light(), spoon: @left_to_tip() }
+  var wind = settings.breeze
   if hand is some(at) {
     match settings.tool {
       :blow => wind += ((@middle_of_flames() - at.x) / 40).clamp(-0.9, 0.9)
       :light => influence.match_at = at
       :ladle => influence.ladle = (Vec2 { ..at, y: min(at.y, highest_spout) }, settings.dye)
-      :spoon => influence.spoon = at
+      :spoon => influence.spoon = :held(at)
       :build | :carve | :dye | :wick => {}
     }
   }
@@ -187,6 +192,11 @@ fn Studio.next_to_light(self) -> Vec2? {
   if @stage != :lighting { return none }
   wick = try @candle.wicks.get(@first_match_steps / lighting_steps)
   wick.point_at(wick.tip)
+}
+
+// Unless it's held, a spoon that has any wax tips it out, whichever tool is chosen by then.
+fn Studio.left_to_tip(self) -> Spoon? {
+  if @candle.body.wax.liquid(spoon_bowl) > 0 { :tipped(@spoon_at) } else { none }
 }
 
 // There's one draft for all of the flames, so a hand blows toward the middle of them.

@@ -372,3 +372,90 @@ test "a spoon that takes all of a small pool starves its flame" {
   expect heights[heights.size - 1] < 0.6 * heights[0]
   expect (in_spoon(studio).total - 13 * full).abs() <= 3 * full
 }
+
+fn with_spoonful() -> Studio {
+  var studio = pillar_at(60, :medium)
+  hold(edit studio, 5, spooning, vec2(90.5, 86))
+  studio
+}
+
+// The wax that has set in these columns and rows.
+fn set_in(studio: Studio, columns: (Int, Int), rows: (Int, Int)) -> Blend {
+  var found = Blend()
+  for row in rows.0..=rows.1 {
+    for column in columns.0..=columns.1 {
+      found.add(studio.candle.body.wax.places[grid.cell(column, row)].solid)
+    }
+  }
+
+  found
+}
+
+test "a spoonful stays liquid while it's carried, and sets on the tray under where it's let go" {
+  set_time_limit(240s)
+  var studio = with_spoonful()
+  spoonful = in_spoon(studio)
+  for y in 86..120 { studio.tick(spooning, vec2(90.5, F32(y))) }
+  hold(edit studio, 10, spooning, vec2(20, 30))
+  expect in_spoon(studio) == spoonful and spoonful.total == 20 * full
+  hold(edit studio, 1, spooning, none)
+  expect in_spoon(studio).total == 0 and studio.influence.spoon is none
+  hold(edit studio, 10, spooning, none)
+  expect set_in(studio, (0, 50), (0, 3)) == spoonful
+}
+
+test "a spoonful that's let go beside the wall leaves a drip on it, and the rest reaches the tray" {
+  set_time_limit(240s)
+  var studio = with_spoonful()
+  studio.tick(spooning, vec2(each(67.5, 66.5), 60))
+
+  // The pool has already spilled a little on this side. The spoon's wax melts some of the wall near
+  // the spout, so that's counted in both figures.
+  before = set_in(studio, (0, 70), (4, 65)).total
+  drip_before = set_in(studio, (64, 67), (4, 59)).total
+  expect set_in(studio, (0, 67), (0, 3)).total == 0
+  hold(edit studio, 20, spooning, none)
+  drip = set_in(studio, (0, 70), (4, 65)).total - before
+  puddle = set_in(studio, (0, 67), (0, 3)).total
+  expect set_in(studio, (64, 67), (4, 59)).total > drip_before + 3 * full
+  expect puddle > 3 * full and drip + puddle == 20 * full
+}
+
+test "wherever a spoon is let go, and whatever is done next, it tips out at 36 mm² a second" {
+  set_time_limit(240s)
+  filled = with_spoonful()
+  for at in [vec2(90.5, 86), vec2(90, 40), vec2(-30, 50), vec2(300, 400), vec2(90, -10)] {
+    for tool in [Tool.spoon, Tool.ladle, Tool.blow] {
+      var studio = copy filled
+      studio.tick(spooning, at)
+      for step in 1..=steps_per_second {
+        studio.tick(Settings { tool }, if tool == :spoon { none } else { at })
+        expect in_spoon(studio).total == max(20 * full - step * 6000, 0)
+      }
+    }
+  }
+}
+
+test "a spoon's wax comes out just as the ladle's does" {
+  var spooned = Studio(Mold(:pillar, :sunset, :thick))
+  spooned.tick(Settings { tool: :ladle }, vec2(20.5, 60.5))
+  ladled = spooned.candle.body.warmth[grid.cell(20, 59)]
+  spooned.tick(spooning, vec2(20.5, 60.5))
+  spooned.tick(spooning, vec2(150.5, 60.5))
+  spooned.tick(spooning, none)
+  expect spooned.candle.body.wax.places[grid.cell(150, 59)].liquid.of(:jade) == 6000
+  expect spooned.candle.body.warmth[grid.cell(150, 59)] == ladled and ladled > 1.6
+}
+
+test "a spoon stops tipping in a pause, and keeps what it has left if it's held again" {
+  set_time_limit(240s)
+  var studio = with_spoonful()
+  studio.tick(spooning, vec2(20, 30))
+  studio.tick(Settings { ..spooning, speed: 10 }, none)
+  hold(edit studio, 1, Settings { ..spooning, speed: 0 }, none)
+  hold(edit studio, 1, spooning, vec2(160, 30))
+  expect in_spoon(studio).total == 14 * full
+  hold(edit studio, 10, spooning, none)
+  expect set_in(studio, (0, 50), (0, 3)).total == 6 * full
+  expect set_in(studio, (130, 180), (0, 3)).total == 14 * full
+}

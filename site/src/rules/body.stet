@@ -2,7 +2,7 @@
 import ./blend { Dye }
 import ./grid { Cell, Row }
 import ./mold { Mold }
-import ./wax { Wax, full, place_count }
+import ./wax { Wax, full, place_count, spoon_bowl }
 
 // Warmth is 0 at the room's temperature. A unit of heat warms a full cell by 1.
 pub const melting_point = 1.0
@@ -87,6 +87,13 @@ pub fn Body.pour(edit self, at: Cell, dye: Dye, wanted: Size, warmth: F64) {
 pub fn Body.flow(edit self, from: Cell, to: Cell, wanted: Size) {
   moved = @wax.flow(from, to, wanted)
   @blend_warmth(to, moved, @warmth[from])
+}
+
+// Returns how much came out of the spoon.
+pub fn Body.pour_from_spoon(edit self, to: Cell, wanted: Size, warmth: F64) -> Size {
+  moved = @wax.flow(spoon_bowl, to, wanted)
+  @blend_warmth(to, moved, warmth)
+  moved
 }
 
 fn Body.blend_warmth(edit self, at: Cell, added: Size, warmth: F64) {

@@ -9,7 +9,7 @@ import ./flow
 import ./grid
 import ./heat
 import ./mold { Mold }
-import ./spoon
+import ./spoon { Spoon }
 import ./wax { Wax, max_wicks, place_count }
 import ./wick { Wick }
 
@@ -26,7 +26,8 @@ const hungry_fuel = 250
 const match_fuel = 850
 const match_reach: F32 = 9
 
-// A ladle pours this many specks in a step, well above the melting point. A spoon fills as fast.
+// A ladle pours this many specks in a step, well above the melting point. A spoon fills as fast,
+// and tips out just as a ladle pours.
 const ladleful = 6000
 const ladle_warmth = 1.7
 
@@ -37,7 +38,7 @@ pub data Influence {
   draft: F32 = 0,
   match_at: Vec2? = none,
   ladle: (Vec2, Dye)? = none,
-  spoon: Vec2? = none,
+  spoon: Spoon? = none,
 }
 
 pub type Candle {
@@ -135,7 +136,11 @@ pub fn Candle.step(edit self, influence: Influence) {
     @body.pour(at, dye, ladleful, ladle_warmth)
   }
 
-  if influence.spoon is some(hand) { spoon.dip(edit @body, hand, ladleful) }
+  match influence.spoon {
+    some(:held(hand)) => spoon.dip(edit @body, hand, ladleful)
+    some(:tipped(spout)) => spoon.tip(edit @body, spout, ladleful, ladle_warmth)
+    none => {}
+  }
 
   for k, edit wick in @wicks {
     // The wicks so far have kept their rule, and nothing has touched the others' fibers.

@@ -248,7 +248,14 @@ type Dab =
   | build(grid.Column, grid.Row)
   | wick(grid.Column, Thickness)
 
-type Deed = wait | blow(is_to_left: Bool) | strike(grid.Column, grid.Row) | ladle(grid.Column, Dye)
+type Deed =
+  | wait
+  | blow(is_to_left: Bool)
+  | strike(grid.Column, grid.Row)
+  | ladle(grid.Column, Dye)
+  | dip_in_pool
+  | tip(grid.Column, grid.Row)
+
 type Deeds = List<Deed> where it.size <= 8
 
 test "whatever is made and done, wax is never liquid and cold, and its warmth never runs away" (
@@ -273,6 +280,10 @@ test "whatever is made and done, wax is never liquid and cold, and its warmth ne
       :blow(is_to_left) => Influence { draft: if is_to_left { -1 } else { 1 } }
       :strike(column, row) => Influence { match_at: vec2(F32(column), F32(row)) }
       :ladle(column, dye) => Influence { ladle: (vec2(F32(column), 135), dye) }
+      :dip_in_pool => Influence {
+        spoon: candle.wicks.first().map(wick => Spoon.held(wick.point_at(wick.level))),
+      }
+      :tip(column, row) => Influence { spoon: :tipped(grid.cell(column, row)) }
     })
 
     // A cold cell is left alone, so liquid in one would never flow or set.

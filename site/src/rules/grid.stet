@@ -33,6 +33,24 @@ pub fn cell_at(point: Vec2) -> Cell? {
   cell(column, try Row.of(try point.y.floor().to_int()))
 }
 
+// The cell at a point, or the one at the grid's edge if the point is beyond that.
+pub fn cell_nearest(point: Vec2) -> Cell {
+  cell(point.x.to_int_clamped(0, width - 1), point.y.to_int_clamped(0, height - 1))
+}
+
+// The cells that are this many moves from `center`, along rows and columns, from the top down.
+pub fn ring_around(center: Cell, distance: Size) -> List<Cell> {
+  var found = List<Cell>()
+  for row in reverse 0..height {
+    across = distance - (row - row_of(center)).abs()
+    (left, right) = (column_of(center) - across, column_of(center) + across)
+    if across >= 0 and left >= 0 { found.push(cell(left, row)) }
+    if across > 0 and right < width { found.push(cell(right, row)) }
+  }
+
+  found
+}
+
 // The cells whose centers are in a disc.
 pub fn cells_within(center: Vec2, radius: F32) -> List<Cell> {
   (low, high) = (center - radius, center + radius)
@@ -48,6 +66,10 @@ pub fn cells_within(center: Vec2, radius: F32) -> List<Cell> {
 }
 
 expect cells_within(center_of(cell(0, 0)), 1) == [cell(0, 0), cell(1, 0), cell(0, 1)]
+expect ring_around(cell(7, 3), 0) == [cell(7, 3)]
+expect ring_around(cell(7, 3), 1) == [cell(7, 4), cell(6, 3), cell(8, 3), cell(7, 2)]
+expect ring_around(cell(0, 0), 2) == [cell(0, 2), cell(1, 1), cell(2, 0)]
+expect cell_nearest(vec2(7.9, 3.9)) == cell(7, 3) and cell_nearest(vec2(-5, 400)) == cell(0, 149)
 expect cell_at(center_of(cell(7, 3))) == cell(7, 3)
 expect cell_at(vec2(-0.5, 3)) is none
 expect beside(cell(0, 3), -1) is none and beside(cell(width - 1, 3), 1) is none

@@ -28,3 +28,23 @@ test "a spoon leaves solid wax, even in a cell that's half melted, and leaves wh
   expect body.wax.amount(spoon_bowl) == full / 2 and body.wax.solid(grid.cell(50, 10)) == full / 2
   expect body.wax.liquid(grid.cell_count) == full
 }
+
+test "a spoon's wax comes out at the spout, as warm as it's told, or else at the nearest room" {
+  (spout, outlet) = each(((20, 30), (20, 30)), ((50, 37), (50, 40)), ((42, 20), (39, 20)))
+  var body = Body()
+  add_block(edit body, (40, 60), (0, 39))
+  _ = body.wax.pour(spoon_bowl, :plum, full)
+  tip(edit body, grid.cell(spout.0, spout.1), 6000, 1.7)
+  at = grid.cell(outlet.0, outlet.1)
+  expect body.wax.places[at].liquid.of(:plum) == 6000 and body.warmth[at] == 1.7
+  expect body.wax.liquid(spoon_bowl) == 4000
+}
+
+test "a spoon finds the last room in the far corner, and keeps what there's no room for" {
+  var body = Body()
+  add_block(edit body, (0, grid.width - 1), (0, grid.height - 2))
+  add_block(edit body, (0, grid.width - 2), (grid.height - 1, grid.height - 1))
+  _ = body.wax.pour(spoon_bowl, :plum, 3 * full)
+  for _ in 0..3 { tip(edit body, 0, 6000, 1.7) }
+  expect body.wax.liquid(grid.cell_count - 1) == full and body.wax.liquid(spoon_bowl) == 2 * full
+}
