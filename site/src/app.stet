@@ -59,6 +59,7 @@ task play {
       next_readout = now
     }
 
+    if hand.take_spoon_move() is some(at) { bench.carry_spoon(at) }
     edit studio = if shows_design { preview } else { bench }
 
     // A hidden tab gets no frames, so the gap is limited.

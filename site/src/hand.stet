@@ -14,6 +14,9 @@ var grip: Grip? = none
 var aim = grid.center_of(grid.cell(grid.middle, 100))
 var is_using_keys = false
 
+// Where the spoon has been carried to, until the candle is told.
+var spoon_move: Vec2? = none
+
 pub live pressed_at = @grip?.at
 
 // Where the keyboard's hand is, while that's in use.
@@ -30,8 +33,11 @@ fn drag(holder: Holder, at: Vec2) {
 
 fn hold(holder: Holder, last: Vec2?, at: Vec2) {
   design.touch(last, at, controls.settings.tool, controls.settings.dye)
+  if controls.settings.tool == :spoon { @spoon_move = at }
   @grip = Grip { holder, at }
 }
+
+pub fn take_spoon_move() -> Vec2? { @spoon_move.take() }
 
 fn release(holder: Holder) {
   if @grip?.holder != holder { return }

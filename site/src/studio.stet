@@ -134,12 +134,20 @@ pub fn Studio.tick(edit self, settings: Settings, hand: Vec2?) {
   @smoke.tick(@candle.wicks, @influence.draft, @time())
 }
 
+// A spoon can be moved and let go with no step in between, as in a pause or at the end of a quick
+// stroke. It has to tip out there all the same.
+pub fn Studio.carry_spoon(edit self, to: Vec2) {
+  claim identical(self, Studio { ..old self, spoon_at: grid.cell_nearest(to) })
+
+  @spoon_at = grid.cell_nearest(to)
+}
+
 // All that reaches the candle goes by its own clock, so that it burns the same at any speed.
 fn Studio.step(edit self, settings: Settings, hand: Vec2?) {
   @influence = @influence_after(@draft, @candle.steps, settings, hand)
   @draft = @influence.draft
   if hand is none or settings.tool != :light { @first_match_steps += 1 }
-  if @influence.spoon is some(:held(at)) { @spoon_at = grid.cell_nearest(at) }
+  if @influence.spoon is some(:held(at)) { @carry_spoon(at) }
   @candle.step(@influence)
   is_match_done = @first_match_steps >= @candle.wicks.size * lighting_steps
   @trial.watch(@candle, settings.breeze, hand is not none, is_match_done)
