@@ -1121,3 +1121,35 @@ test "a spoon that's let go in a pause tips there afterward, whatever is done wi
   let_burn(tab, 11s)
   expect has_puddle_at(tab, 160) and not is_orange(seen_at(tab, 20, 0.3))
 }
+
+test "the spoon is drawn at the hand, with as much wax as it has, in its mixed color" {
+  set_time_limit(480s)
+  tab = open_studio()
+  tab.set_gpu_drawing(false)
+  take_spoon_to_pillar(tab)
+
+  // At the bottom of its bowl, and just under the brim.
+  for (dip, shown) in [(0ms, [false, false]), (250ms, [true, false]), (1s, [true, true])] {
+    hold(tab, 90.5, 86)
+    wait(dip)
+    move_to(tab, 150, 60)
+    look(tab)
+    expect [F32(58.5), 62].map(y => is_orange(seen_at(tab, 150, y))) == shown
+    expect seen_at(tab, 169, 68.7).b > seen_at(tab, 169, 74).b + 60
+    if dip < 1s { tab.pointer_up() }
+    tab.set_gpu_drawing(false)
+    wait(1s)
+  }
+
+  // It's redder than honey, and yellower than scarlet.
+  look(tab)
+  wax = seen_at(tab, 150, 60)
+  expect 0.45 < wax.g / wax.r < 0.73
+
+  // It leans to pour from where it was let go, and is put away once it's empty.
+  tab.pointer_up()
+  let_burn(tab, 200ms)
+  expect is_orange(seen_at(tab, 150.2, 50)) and is_orange(seen_at(tab, 155.5, 58.5))
+  let_burn(tab, 2s)
+  expect not is_orange(seen_at(tab, 155.5, 58.5))
+}

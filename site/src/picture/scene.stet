@@ -4,6 +4,7 @@ import gpu
 import graphics { Frame, RenderPass, Texture }
 import shading { Camera2d, Rgb, Vec2, black, direction, exp, noise, rgb, transparent, vec2 }
 import ../rules/flame { Flame }
+import ../rules/wax { spoon_bowl }
 import ../studio { Studio }
 import ./cutaway { Cutaway }
 import ./fire
@@ -88,6 +89,12 @@ fn strokes_in(studio: Studio, crosshair: Vec2?) -> List<Stroke> {
   if studio.influence.ladle is some((spout, dye)) { all.append(strokes.of_ladle(spout, dye)) }
   if studio.pour_level() is some(level) { all.append(strokes.of_pour(studio.candle.body, level)) }
   if crosshair is some(at) { all.append(strokes.of_crosshair(at)) }
+
+  // The crosshair would hide what's in the spoon.
+  if studio.influence.spoon is some(spoon) {
+    all.append(strokes.of_spoon(spoon, studio.candle.body.wax.places[spoon_bowl].liquid))
+  }
+
   all
 }
 

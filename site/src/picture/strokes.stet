@@ -1,10 +1,11 @@
 // Everything that's drawn as a line with round ends: wicks, the tools and drops of wax.
 import shading { Quad, Rgb, Rgba, Vec2, black, rgb, saturate, smoothstep, vec2, white }
-import ../rules/blend { Dye }
+import ../rules/blend { Blend, Dye }
 import ../rules/body { Body }
 import ../rules/flow
 import ../rules/grid
-import ../rules/wax { full }
+import ../rules/spoon { Spoon }
+import ../rules/wax { full, spoonful }
 import ../rules/wick { Wick }
 import ./colors { firelight }
 import ./lighting { Light }
@@ -13,9 +14,22 @@ const cotton = rgb(0.8, 0.72, 0.58)
 const soot = rgb(0.02, 0.014, 0.012)
 const pine = rgb(0.7, 0.45, 0.2)
 const copper = rgb(0.75, 0.3, 0.15)
+const silver = rgb(0.7, 0.74, 0.8)
 const ember = rgb(3, 0.5, 0.05)
 
-pub data Stroke { from: Vec2, to: Vec2, radius: F32, color: Rgb, glow: Rgb = black, gloss: F32 = 0 }
+const bowl_radius: F32 = 5.5
+
+// What's more than `cut` from its middle in the direction `up` is left out. Most strokes are whole.
+pub data Stroke {
+  from: Vec2,
+  to: Vec2,
+  radius: F32,
+  color: Rgb,
+  glow: Rgb = black,
+  gloss: F32 = 0,
+  up: Vec2 = vec2(0, 0),
+  cut: F32 = 1,
+}
 
 pub fn Stroke.quad(self) -> Quad { Quad.stroke(@from, @to, @radius + 0.3) }
 
@@ -25,9 +39,8 @@ pub fn Stroke.color_at(self, at: Vec2, light: Light) -> Rgba {
   lit = @color * (light.ambient + firelight * light.scattered)
     * (1.1 - saturate(offset.length_squared()) * 0.5)
   glint = smoothstep(0.45, 0.1, (offset - vec2(-0.25, 0.4)).length()) * @gloss
-  (lit + @glow + firelight * glint).with_alpha(
-    smoothstep(0.12, -0.12, (offset.length() - 1) * @radius)
-  )
+  outside = max((offset.length() - 1) * @radius, offset.dot(@up) * @radius - @cut)
+  (lit + @glow + firelight * glint).with_alpha(smoothstep(0.12, -0.12, outside))
 }
 
 // A wick is a twist of cotton where it's in the wax. Above that it chars and curls once it's lit.
@@ -107,6 +120,47 @@ pub fn of_ladle(spout: Vec2, dye: Dye) -> List<Stroke> {
       glow: wax * 0.4,
     },
   ]
+}
+
+// A spoon is cut in half as the candle is, and the depth of its wax shows how full it is. To tip it
+// out, it leans until that wax is level with its lip, which is at the spout.
+pub fn of_spoon(spoon: Spoon, wax: Blend) -> List<Stroke> {
+  // The bowl is round, so its first drops rise the fastest. This is how much of its depth is left.
+  unfilled = 1 - (F32(wax.total) / spoonful).pow(0.72)
+  (center, across) = match spoon {
+    :held(hand) => (hand + vec2(0, bowl_radius / 2), vec2(1, 0))
+    :tipped(spout) => {
+      leaning = vec2((1 - unfilled * unfilled).sqrt(), unfilled)
+      (grid.center_of(spout) + leaning * bowl_radius, leaning)
+    }
+  }
+
+  (up, neck) = (vec2(-across.y, across.x), center + across * (bowl_radius + 0.4))
+  hollow = Stroke { from: center, to: center, radius: bowl_radius, color: soot, up, cut: 0 }
+  var strokes: List<Stroke> = [
+    Stroke {
+      from: neck,
+      to: neck + across * 26 + up * 12,
+      radius: 0.8,
+      color: silver,
+      glow: silver * 0.1,
+    },
+    Stroke { ..hollow, radius: bowl_radius + 0.9, color: silver, glow: silver * 0.1 },
+    hollow,
+  ]
+
+  if wax.total > 0 {
+    color = colors.mixed(Blend(), wax)
+    strokes.push(Stroke {
+      ..hollow,
+      color: color * 0.5,
+      glow: color * 0.6,
+      up: vec2(0, 1),
+      cut: -unfilled * bowl_radius,
+    })
+  }
+
+  strokes
 }
 
 // It's white with a dark edge, so that it shows on any wax.

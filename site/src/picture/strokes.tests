@@ -31,3 +31,31 @@ test "a drop on its way down is drawn in its place and color, and wax that's at 
   [drop] = of_drops(body) else panic("not one drop")
   expect drop.from == vec2(15.5, 40.5) and (drop.color.g - colors.color_of(:jade).g).abs() < 0.001
 }
+
+// How many square millimeters of these strokes are lit as wax is.
+fn wax_area(strokes: [Stroke]) -> F32 {
+  wax = strokes.first_where(stroke => stroke.glow.g > 2 * stroke.glow.r) else return 0
+  var area: F32 = 0
+  for k in 0..200 * 200 {
+    at = wax.from + vec2(F32(k % 200), F32(k / 200)) / 10 - 10
+    area += wax.color_at(at, Light { ambient: white, direct: 0, scattered: 0, unblocked: 0 }).a
+      / 100
+  }
+
+  area
+}
+
+test "the wax that's drawn in a spoon is in proportion to what it holds, held or tipped" {
+  spoon = each(Spoon.held(vec2(20, 30)), Spoon.tipped(grid.cell(20, 30)))
+  for amount in [0, 1, 5, 10, 15, 20] {
+    share = wax_area(of_spoon(spoon, Blend.plain(:jade, amount * full))) / 47.5
+    expect (share - F32(amount) / 20).abs() < 0.03
+  }
+}
+
+test "the wax in a spoon is drawn in the color that it would have in the pool" {
+  var wax = Blend.plain(:honey, 3 * full)
+  wax.add(Blend.plain(:ocean, full))
+  drawn = of_spoon(:held(vec2(20, 30)), wax).last() else panic("no strokes")
+  expect drawn.glow == colors.mixed(Blend(), wax) * 0.6
+}
