@@ -110,6 +110,14 @@ pub fn Studio.tick(edit self, settings: Settings, hand: Vec2?) {
       or @candle.body.wax.poured.of(dye) == old @candle.body.wax.poured.of(dye)
   }
 
+  // The spoon gains wax only while it's held, and loses it only while it isn't.
+  spec had = old @candle.body.wax.liquid(spoon_bowl)
+  claim if is_pressed and settings.tool == :spoon {
+    @candle.body.wax.liquid(spoon_bowl) >= had
+  } else {
+    @candle.body.wax.liquid(spoon_bowl) <= had
+  }
+
   // Once each wick has had its first match, only the person's match lights one.
   claim if old @first_match_steps >= old @candle.wicks.size * lighting_steps and not holds_match {
     every k, wick in @candle.wicks {
@@ -144,6 +152,13 @@ pub fn Studio.carry_spoon(edit self, to: Vec2) {
 
 // All that reaches the candle goes by its own clock, so that it burns the same at any speed.
 fn Studio.step(edit self, settings: Settings, hand: Vec2?) {
+  // An empty spoon that isn't held plays no part in the candle's step.
+  claim before Candle.step(candle, influence) {
+    influence.spoon is none
+      or candle.body.wax.liquid(spoon_bowl) > 0
+      or (hand is not none and settings.tool == :spoon)
+  }
+
   @influence = @influence_after(@draft, @candle.steps, settings, hand)
   @draft = @influence.draft
   if hand is none or settings.tool != :light { @first_match_steps += 1 }

@@ -10,7 +10,7 @@ import ./grid
 import ./heat
 import ./mold { Mold }
 import ./spoon { Spoon }
-import ./wax { Wax, max_wicks, place_count }
+import ./wax { Wax, full, max_wicks, place_count, spoon_bowl }
 import ./wick { Wick }
 
 pub const steps_per_second = 60
@@ -49,6 +49,8 @@ pub type Candle {
 }
   // Each wick has fibers of its own.
   claim @wicks.size <= max_wicks and every k, wick in @wicks { wick.fibers == grid.cell_count + k }
+  // The spoon's wax is all liquid, and there's never more than 20 mm² of it.
+  claim @body.wax.solid(spoon_bowl) == 0 and @body.wax.liquid(spoon_bowl) <= 20 * full
 
 pub fn Candle.new(mold: Mold, seed: Int) -> Candle {
   // What's poured is what the mold holds, color by color, and it has all set in its place.
@@ -118,6 +120,15 @@ pub fn Candle.step(edit self, influence: Influence) {
     is_kept_by((old @wicks)[k], wick, influence, old @body.wax, @body.wax)
   }
 
+  // Only holding the spoon puts wax in it, and only tipping it takes any out, at 36 mm² a second at
+  // most.
+  spec had = old @body.wax.liquid(spoon_bowl)
+  claim match influence.spoon {
+    some(:held(_)) => 0 <= (@body.wax.liquid(spoon_bowl) - had) * steps_per_second <= 36 * full
+    some(:tipped(_)) => 0 <= (had - @body.wax.liquid(spoon_bowl)) * steps_per_second <= 36 * full
+    none => @body.wax.places[spoon_bowl] == old @body.wax.places[spoon_bowl]
+  }
+
   // No flame lights itself, and no wax burns without one.
   claim if influence.match_at is none {
     every k, wick in @wicks { wick.state != :burning or (old @wicks)[k].state == :burning }
@@ -142,15 +153,18 @@ pub fn Candle.step(edit self, influence: Influence) {
     none => {}
   }
 
+  spec in_spoon = @body.wax.places[spoon_bowl]
   for k, edit wick in @wicks {
     // The wicks so far have kept their rule, and nothing has touched the others' fibers.
     invariant every j in 0..k {
       is_kept_by((old @wicks)[j], @wicks[j], influence, old @body.wax, @body.wax)
     }
 
-    invariant every at in grid.cell_count + k..place_count {
+    invariant every at in grid.cell_count + k..spoon_bowl {
       @body.wax.places[at] == old @body.wax.places[at]
     }
+
+    invariant @body.wax.places[spoon_bowl] == in_spoon
 
     burn(edit wick, edit @body, influence, edit @rng)
   }

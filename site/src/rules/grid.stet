@@ -38,10 +38,21 @@ pub fn cell_nearest(point: Vec2) -> Cell {
   cell(point.x.to_int_clamped(0, width - 1), point.y.to_int_clamped(0, height - 1))
 }
 
-// The cells that are this many moves from `center`, along rows and columns, from the top down.
+// How far apart two cells are, along rows and columns.
+pub spec fn moves_between(a: Cell, b: Cell) -> Int {
+  (column_of(a) - column_of(b)).abs() + (row_of(a) - row_of(b)).abs()
+}
+
+// The cells that are this many moves from `center`, from the top down.
 pub fn ring_around(center: Cell, distance: Size) -> List<Cell> {
+  claim every at: Cell { result.has(at) == (moves_between(center, at) == distance) }
+
   var found = List<Cell>()
   for row in reverse 0..height {
+    invariant every at: Cell {
+      found.has(at) == (row_of(at) >= row and moves_between(center, at) == distance)
+    }
+
     across = distance - (row - row_of(center)).abs()
     (left, right) = (column_of(center) - across, column_of(center) + across)
     if across >= 0 and left >= 0 { found.push(cell(left, row)) }
