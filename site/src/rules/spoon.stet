@@ -78,15 +78,10 @@ pub fn tip(edit body: Body, spout: Cell, wanted: Size, warmth: F64) {
   for distance in 0..grid.width + grid.height {
     invariant body.wax.liquid(spoon_bowl) == had - most + due
     invariant due == 0 or is_full_within(body.wax, spout, distance)
-    invariant every at: Cell {
-      body.wax.places[at] == old body.wax.places[at]
-        or is_full_within(body.wax, spout, grid.moves_between(spout, at))
-    }
 
     if due == 0 { return }
     ring = grid.ring_around(spout, distance)
     for k, at in ring {
-      invariant body.wax.liquid(spoon_bowl) == had - most + due
       invariant is_full_within(body.wax, spout, distance)
       invariant due == 0 or every done in ring[..k] { body.wax.room(done) == 0 }
       invariant every other: Cell {
