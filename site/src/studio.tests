@@ -459,3 +459,28 @@ test "a spoon stops tipping in a pause, and keeps what it has left if it's held 
   expect set_in(studio, (0, 50), (0, 3)).total == 6 * full
   expect set_in(studio, (130, 180), (0, 3)).total == 14 * full
 }
+
+test "the wax in a spoon is Liquid in the table, and Left in the report" {
+  var mold = Mold(:pillar, :sunset, :thick)
+  mold.reshape(vec2(90, 50), 100, false)
+  var studio = Studio(mold)
+  for _ in 0..20 { studio.tick(Settings { tool: :ladle }, vec2(20.5, 10.5)) }
+  expect studio.trial.report(studio.candle).shares == Shares { burned: 0, spilled: 100, left: 0 }
+  hold(edit studio, 10, spooning, vec2(20.5, 0.5))
+  held = in_spoon(studio).total
+  expect held > 6 * full and all_liquid(studio.candle.body) == held
+  expect tally.accounts(studio.candle.body.wax).map(row => (row.liquid, row.poured))
+    == [((held + full / 2) / full, 12)]
+  shares = studio.trial.report(studio.candle).shares else panic("no shares")
+  expect (shares.left - held * 100 / (12 * full)).abs() <= 1
+}
+
+test "a spoonful that's put straight back in the pool doesn't drown the flame" {
+  set_time_limit(240s)
+  var studio = pillar_at(60, each(Thickness.all))
+  wick = studio.candle.wicks[0]
+  hold(edit studio, 1, spooning, wick.point_at(wick.level - 1))
+  expect in_spoon(studio).total > 10 * full
+  hold(edit studio, 5, spooning, none)
+  expect in_spoon(studio).total == 0 and studio.candle.wicks[0].state == :burning
+}
