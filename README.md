@@ -46,9 +46,10 @@ It needs a browser that has WebGPU.
 - When it's let go, it tips out there at 36 mm² a second, however slowly it filled, and as hot as the
   ladle's wax. If there's no room there, as in the pool or in solid wax, the wax comes out at the nearest
   place that has some. Let go beyond the tray or high above it, it tips at the nearest edge.
-- Choosing another tool or tab lets go of it, and doesn't stop it tipping. Holding it again does stop
-  that, and it keeps what it has left. A new pour empties it.
-- It neither fills nor tips during a pause. If it's let go in one, it tips there once the candle goes on.
+- Choosing another tool or tab lets go of it. It goes on tipping while another tool is used, but stops if
+  it's held again, and keeps what it has left. A new pour empties it.
+- It neither fills nor tips while the candle waits. If it's let go in a pause, it tips there once the
+  candle goes on.
 - A candle that it's never used on burns as it did before there was a spoon.
 
 **Trials**
@@ -78,7 +79,7 @@ These are proved, for every mold and whatever is done to the candle.
 **The wax** (wax.stet, candle.stet, studio.stet and tally.stet)
 
 - Solid, liquid and burned wax always add up to what was poured, color by color. Wax that has soaked
-  into a wick is counted, and so is wax from the ladle.
+  into a wick is counted, and so is wax from the ladle and in the spoon.
 - No cell is ever overfilled, and only liquid wax burns.
 - A new candle is just what its mold holds, cell by cell and color by color, all of it solid. It has
   the mold's wicks, unlit. That the design tools make the right mold is only tested.
@@ -111,13 +112,27 @@ These are proved, for every mold and whatever is done to the candle.
   fuel makes it taller. Drawing it at that height, and the heat that it throws, are only tested.
 - A pause changes nothing in the candle, and holds the pouring.
 
+**The spoon** (spoon.stet, candle.stet and studio.stet)
+
+- It never holds more than 20 mm², and all of that is liquid.
+- It gains wax only while it's held, and loses wax only while it isn't, at no more than 36 mm² a second.
+- A dip takes only liquid, from the cells in reach, and nothing from a wick. It takes all that it may
+  unless that liquid runs out, and changes nothing if there's none. Finding the cells within 5 mm, and
+  taking the nearest first, are only tested.
+- Tipping lets out all that it may unless every cell is full, and no cell gets any while a nearer one
+  has room. That it dips and tips at the full rate and where the hand says, so that it's empty within a
+  second, is only tested. So is how hot its wax is.
+- An empty spoon that isn't held plays no part in a step. That whole candles burn as they did before
+  is only tested.
+
 **The report** (report.stet, trial.stet and studio.stet)
 
 - Burned, Spilled and Left add up to 100, and each is within 1 of where the wax is. They're missing only
   if there's no wax.
 - Two candles that are alike stay alike, and so do their trials, through an untouched step in the same
   draft, whatever the speed and however long each has been on show. Nothing that's done in a pause changes
-  either. That whole trials then match, watched or unseen, is only tested.
+  either, though the spoon can be carried in one, to tip out somewhere else afterward. That whole trials
+  then match, watched or unseen, is only tested.
 - Burn time goes up by a step just when a wick burns in that step. The deepest tunnel never shrinks.
   Measuring it is only tested.
 - A trial is by hand for good once a tool is held in one of its steps, or a step's draft isn't the
@@ -147,6 +162,8 @@ These are only tested:
   a design exactly, and says when it can't be saved.
 - A wick test logs each burn, stops on Cancel, and leaves the design and the candle alone. Its time limit
   is tested with a shorter one, since no design that was tried lasts 30 minutes.
+- A spoonful has the pool's colors, sets on the tray or as a drip, and can starve a small flame. The
+  picture shows how full the spoon is, and its mixed color.
 - A flame leans away from the hand that blows, and throws the same heat anywhere on the tray.
 - Heat spreads, wax melts and sets, pools level out and mix, and loose pieces fall. A drip clings to
   a wall, and creeps back to it under a ledge, on the left as on the right.
