@@ -74,7 +74,16 @@ It needs a browser that has WebGPU.
 - The log is stored apart from the design, and can't take its room. If it can't be saved, the page
   says so.
 
-These are proved, for every mold and whatever is done to the candle.
+## What's proved
+
+The rules in this section are proved for every mold, whatever is done to the candle. A *cell* is 1 mm² of
+the cutaway, and a *step* is a sixtieth of a second of the candle's time. The *first match* is the one that
+lights a new candle by itself.
+
+The proofs cover the simulation, and not the page around it. So it's only tested that the design tools
+make the mold that you drew, that each tool acts where you hold it and at its full rate, and that the
+picture, the figures and the log show what the simulation gives them. The proofs also say nothing about a
+step that panics: indexes and sums that aren't proved safe are checked as the page runs.
 
 **The wax** (wax.stet, candle.stet, studio.stet and tally.stet)
 
@@ -82,77 +91,73 @@ These are proved, for every mold and whatever is done to the candle.
   into a wick is counted, and so is wax from the ladle and in the spoon.
 - No cell is ever overfilled, and only liquid wax burns.
 - A new candle is just what its mold holds, cell by cell and color by color, all of it solid. It has
-  the mold's wicks, unlit. That the design tools make the right mold is only tested.
-- After that, wax is added only while the ladle is held, in the chosen color. Each step adds a
-  ladleful, or as much as fits in the cell at the spout. Finding that cell is only tested.
+  the mold's wicks, unlit.
+- After that, wax is added only while the ladle is held, in the chosen color. The ladle adds only what
+  fits in the cell at its spout, so it adds none where that cell is full, as it is inside the pool.
 - The wax that burns in a step is exactly the flames' fuel, so none burns without a flame.
-- The table's figures have a row for each color that was poured. Each row adds up, and each figure is
-  right to within 1 mm². Putting them on the page is only tested.
+- The table has a row for each color that was poured. Each row adds up, and each figure is right to
+  within 1 mm².
+- A pause changes nothing in the candle, and a mold stops filling during one.
 
 **The wicks** (wick.stet, candle.stet, flame.stet and studio.stet)
 
-- Each wick has fibers of its own, and nothing else puts wax in them or takes it out.
-- A flame's fuel in each step is a fixed share of what has climbed into its wick and is still there.
-  No more climbs in a step than its thickness allows.
-- A wick takes only liquid, from the cells around its foot. A lit one that isn't submerged does take
-  some, if there's more than a trace at its foot and it has room. That it takes enough for a full
-  flame is only tested.
+- A wick's *foot* is the top of the wax that it stands in. For a wick that's out, that's the highest wax
+  on it, apart from falling drops, which have air in the 3 mm under them. A burning wick keeps to its own
+  pool: its foot follows the pool down, and never rises across more than 2 mm of air in a step.
+- A wick takes only liquid, from the cells around its foot, and no more in a step than its thickness
+  allows. Nothing else puts wax in it or takes any out.
+- A lit wick that isn't submerged does take some, if there's more than a trace at its foot and it has
+  room. That it takes enough for a full flame is only tested.
+- A flame's fuel in each step is a fixed share of the wax that's in its wick. Each burning wick has one
+  flame, whose height depends on that fuel alone, and more fuel makes it taller. The heat that it throws
+  is only tested.
 - A wick burns if, and only if, it was burning or has a match at its tip, and is neither submerged
-  nor starved. One that's out burns nothing. How near the match has to be is only tested.
-- It's starved when it holds too little for the smallest flame. It's submerged when less than a
-  hundredth of its usual length stands clear of the wax at its foot. How fast its tip burns away is
-  only tested, by how whole candles burn.
-- The foot of a wick that's out is the highest wax on it, which doesn't count liquid with air in the
-  3 mm under it. A burning wick's is the highest such wax in its own pool. That's the wax at or below
-  its last foot, and whatever lies on that with no more than 2 mm of air between. So a flame follows
-  its pool down, and never rises across more than 2 mm of air in a step.
-- No wick relights itself. The first match has two seconds for each wick, and waits while the person
-  is using the match. After that, only the person's lights one.
-- Each burning wick has one flame, whose height is worked out from that step's fuel alone, and more
-  fuel makes it taller. Drawing it at that height, and the heat that it throws, are only tested.
-- A pause changes nothing in the candle, and holds the pouring.
+  nor starved. How near the match has to be is only tested.
+- It's *starved* when it holds too little for the smallest flame. It's *submerged* when less than a
+  hundredth of its usual length stands above its foot, so wax that hangs above a flame's pool doesn't
+  count. When a tip burns away, and how fast, are only tested, and so is drowning in a tunnel.
+- No wick relights itself. The first match lasts two seconds for each wick, and waits while you use the
+  Match. After that, only your match lights one.
 
 **The spoon** (spoon.stet, candle.stet and studio.stet)
 
 - It never holds more than 20 mm², and all of that is liquid.
 - It gains wax only while it's held, and loses wax only while it isn't, at no more than 36 mm² a second.
-- A dip takes only liquid, from the cells in reach, and nothing from a wick. It takes all that it may
-  unless that liquid runs out, and changes nothing if there's none. Finding the cells within 5 mm, and
-  taking the nearest first, are only tested.
-- Tipping lets out all that it may unless every cell is full, and no cell gets any while a nearer one
-  has room. That it dips and tips at the full rate and where the hand says, so that it's empty within a
-  second, is only tested. So is how hot its wax is.
+- It takes only liquid, from the cells in reach, and nothing from a wick. It goes short only if it's full
+  or that liquid runs out, and it changes nothing if there's none. That the cells in reach are those
+  within 5 mm, and that it takes the nearest first, are only tested.
+- When it tips, no cell gets any wax while a nearer one has room, and none is held back for lack of room
+  unless every cell is full. That it's empty within a second, and how hot its wax is, are only tested.
 - An empty spoon that isn't held plays no part in a step. That whole candles burn as they did before
-  is only tested.
+  there was a spoon is only tested.
 
-**The report** (report.stet, trial.stet and studio.stet)
+**Trials** (report.stet, trial.stet and studio.stet)
 
 - Burned, Spilled and Left add up to 100, and each is within 1 of where the wax is. They're missing only
   if there's no wax.
-- Two candles that are alike stay alike, and so do their trials, through an untouched step in the same
-  draft, whatever the speed and however long each has been on show. Nothing that's done in a pause changes
-  either, though the spoon can be carried in one, to tip out somewhere else afterward. That whole trials
-  then match, watched or unseen, is only tested.
-- Burn time goes up by a step just when a wick burns in that step. The deepest tunnel never shrinks.
-  Measuring it is only tested.
-- A trial is by hand for good once a tool is held in one of its steps, or a step's draft isn't the
-  first one's.
-- A trial ends at the first step in which no wick burns and the first match is done, and keeps that
-  step's report and wicks until it ends again. It can be stopped just when it has had a flame and isn't
-  over. Telling it of the draft and the first match, and logging what it gives, are only tested.
+- Two trials that are alike are still alike after one step in the same draft with no tool held, at any
+  speed. A pause leaves a trial as it was, whatever is done in it, though a spoon that's carried in one tips
+  out at its new place afterward. That whole trials match, watched or unseen, is only tested.
+
+The rest are proved of the record that a trial keeps. It's only tested that this record is given each step
+just once, with the right draft and whether the first match is done.
+
+- Burn time counts just the steps in which a wick burns.
+- The deepest tunnel never shrinks. That it's the depth of a real tunnel isn't proved.
+- A trial is by hand for good once a tool is held in one of its steps, or its draft changes.
+- A trial ends at the first step in which no wick burns and the first match is done. It keeps that
+  step's report until it's relit and ends again. It can be stopped if, and only if, it has had a flame and
+  isn't over.
 
 **The mold** (mold.stet)
 
-- Its wax is never more than 120 mm tall, and a saved one that's taller is refused.
+- A mold is never more than 120 mm tall, and a saved one that's taller is refused.
 - A touch of the Wick tool never pulls out any wick but the nearest. That it does pull that one out
   is only tested.
 
-The proofs stop at `Studio`, and say nothing about a step that panics. Indexes and sums that aren't
-proved safe are checked as the page runs.
+## What's only tested
 
-These are only tested:
-
-- The page hands the person's mold and pointer to the studio, and shows what comes back. Each tool
+- The page hands the person's mold and pointer to the simulation, and shows what comes back. Each tool
   does act, where it's held, by pointer or keyboard, and the first match does reach each wick.
 - A quick stroke does what a slow one does, and a second finger changes nothing.
 - Each change to a design can be undone and redone, and outlasts a reload.
@@ -164,7 +169,8 @@ These are only tested:
   is tested with a shorter one, since no design that was tried lasts 30 minutes.
 - A spoonful has the pool's colors, sets on the tray or as a drip, and can starve a small flame. The
   picture shows how full the spoon is, and its mixed color.
-- A flame leans away from the hand that blows, and throws the same heat anywhere on the tray.
+- A flame leans away from the hand that blows, and throws the same heat anywhere on the tray. Blowing is
+  tested with just one flame.
 - Heat spreads, wax melts and sets, pools level out and mix, and loose pieces fall. A drip clings to
   a wall, and creeps back to it under a ledge, on the left as on the right.
 - Every ready-made shape catches with every wick, and a taper burns down to the tray and starves.
