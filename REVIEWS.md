@@ -67,3 +67,73 @@ README.md allows each of these, but they could hurt or mislead someone.
   2 s, it added no wax. The spoon, in the same place, lets its wax out at the nearest room.
 - **A press outlasts a change of tab.** Hold the Spoon by pointer, go to Design by keyboard, and move the
   pointer. It now builds on the mold. Undo takes that back.
+
+## 2027-01-09, a second look, at 7289715
+
+This looked where the review above didn't, and its findings still stand, since no code has changed. Places
+are given the same way. Here the draft is the page's usual 20% to the right unless it says otherwise.
+
+**What was tried.** In the rules, built natively, looking at where the wax ends up: the seven single shapes
+with every wick in four drafts, a minute after they go out; narrow, hollow and falling candles; a flood from
+the ladle; the match inside and under the wax; saving a drowned wick with the spoon; and the same wicks set
+in another order. In the page: pictures during and after a burn; a design made from nothing; 1,002 changes
+and their Undo; a damaged design and log entry in storage; a design that can't be saved; a stroke that leaves
+the picture; the keyboard's focus when a button goes away; and the log on a tablet and a sideways phone. In
+the built site, in real time: a full tray at 8× and in a wick test, and a wick test whose files don't load.
+Nothing panicked. The GPU was a software one, and the timings were taken with none.
+
+### Bugs, worst first
+
+All four were seen in the page.
+
+1. **Lumps of set wax hang in the air for good.**
+   - Input: set the draft to 100% to the right, pour the Pillar with a medium wick, and let it burn out, at
+     11:05. Look to the right of the wick.
+   - Right: wax that's joined to nothing falls to the tray. README.md says "loose pieces fall", and the
+     drips that a draft builds are what SPEC.md is about.
+   - Got: four separate lumps are drawn in the empty air, near (122, 27), (122, 39), (123, 42) and (124, 57).
+     The lowest is 9 mm tall, and the highest has 13 mm of air under it. They're still there three minutes
+     later, when the table has no liquid.
+   - It happens in the usual draft too. The same Pillar ends with a lump at (119, 38) and a dotted line of
+     specks up its left side, and a thin-wicked Taper with specks as high as (101, 95).
+
+2. **The same wicks in the same places give different reports, by the order in which they were set.**
+   - Input: on the Hourglass, pull out the wick, set one at 84.5 and then one at 96.5, and try all three
+     wicks. Do it all again, but set the one at 96.5 first.
+   - Right: the same figures. README.md says "Two trials of one design in one draft have exactly the same
+     report". Neither it nor the page makes the order part of a design, and the two pictures are alike.
+   - Got: the medium wicks last 7:41 and spill 5% the first time, and 7:20 and 11% the second. The thick
+     ones last 4:52 and 4:48. A maker would put such a difference down to whatever else they'd changed.
+   - The order also costs a burning candle. Pour the Trio, and let it burn. In Design, pull out the left
+     wick and set a thin one back at 36.5, and go to Burn. The same mold is poured afresh, and the old
+     candle is logged as stopped. Its wicks are now listed as Medium, Thick, Thin, though they stand as
+     thin, medium, thick, and nothing else says which line is which wick.
+
+3. **Layers that are chosen for an empty mold give a candle of one color.**
+   - Input: carve the whole Pillar away, to start from nothing. Click Carnival, build a stroke from (90, 0)
+     to (90, 100), and pour.
+   - Right: a candle in Carnival's five colors, since that's shown as the chosen Layers.
+   - Got: all 1,256 mm² is plum. Clicking Carnival again, though it's already pressed, brings the colors.
+
+4. **Undo forgets all but the last 1,000 changes, without saying so.**
+   - Input: carve the Pillar, click Orb, click Thin and Medium in turn 1,000 times, and undo all the way.
+   - Right: the carved Pillar, and then the plain one. README.md says "Undo goes back as far as the last
+     reload". Each touch of a tool is a change, so a long sitting could get there.
+   - Got: Undo is disabled at the Orb, and the carved mold is gone. If the limit is wanted, README.md should
+     give it.
+
+### For the owner to decide
+
+- **Some wax that counts as Left can't be seen.** In still air, carve the Pillar away, build one stroke from
+  (90.5, 0) to (90.5, 100), and burn it out with a thick wick. The picture has a blue stub 10 mm tall. The
+  report has 11% left, and the table has 46 mm² of solid ivory, honey, scarlet and plum, which is hardly
+  drawn at all. The rules have it standing in the air where the candle was.
+- **A wide shaft isn't a tunnel.** Fill the tray to 120 mm, and try all three wicks. The medium one starves
+  with 70% of the wax left, and its deepest tunnel is 1 mm, since README.md counts only walls within 16 mm.
+- **Blowing can lose to the draft, even with one flame.** With the draft at 100% to the right, hold Blow at
+  (116, 100), just to the right of the Pillar. The flame still leans toward the hand.
+- **The ladle pours nothing over the tray's rim,** as at (185, 40), though it's drawn tipped above the tray.
+- **A saved design that can't be read is replaced by the Pillar,** and the page doesn't say so. This was seen
+  by cutting the stored text short by hand. The log's good entries were kept.
+- **8× is slower on the largest candle.** A full tray with five thick wicks ran at about 5× and 9 frames a
+  second here, before any drawing. The Pillar kept 8× and 60 frames.
