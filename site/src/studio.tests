@@ -1,5 +1,5 @@
 import ./rules/blend { Blend }
-import ./rules/helpers { air_along, air_crossed, all_liquid }
+import ./rules/helpers { air_along, air_crossed, all_liquid, wax_in_air }
 import ./rules/report { Shares }
 import ./rules/shapes { Shape }
 import ./rules/thickness { Thickness }
@@ -483,4 +483,35 @@ test "a spoonful that's put straight back in the pool doesn't drown the flame" {
   expect in_spoon(studio).total > 10 * full
   hold(edit studio, 5, spooning, none)
   expect in_spoon(studio).total == 0 and studio.candle.wicks[0].state == :burning
+}
+
+// A minute after it has gone out.
+fn cooled(mold: Mold, breeze: F32) -> Studio {
+  var studio = Studio.pouring(mold)
+  _ = burn_out(edit studio, Settings { breeze })
+  hold(edit studio, 60, Settings { breeze }, none)
+  studio
+}
+
+test "a pillar that burns out in a draft leaves drips downwind, and no wax in the air" {
+  set_time_limit(900s)
+  studio = cooled(Mold(:pillar, :sunset, :medium), each(1, 0.2))
+  expect wax_in_air(studio.candle.body) == []
+  expect set_in(studio, (113, 180), (10, 149)).total > 30 * full
+  rows = tally.accounts(studio.candle.body.wax)
+  expect rows.map(row => row.solid + row.liquid + row.burned) == [495, 945, 945, 990, 945]
+}
+
+test "all the solid wax that a narrow candle leaves is in its stub or on the tray" {
+  set_time_limit(480s)
+  var mold = Mold(:pillar, :sunset, :thick)
+  mold.reshape(vec2(90, 50), 100, false)
+  for y in 0..=100 { mold.reshape(vec2(90.5, F32(y)), 6, true) }
+  studio = cooled(mold, 0)
+  expect wax_in_air(studio.candle.body) == []
+  low = set_in(studio, (0, 180), (0, 11))
+  for row in tally.accounts(studio.candle.body.wax) {
+    dye = Dye.from_name(row.color) else panic("not a dye")
+    expect (row.solid * full - low.of(dye)).abs() < full
+  }
 }

@@ -20,6 +20,31 @@ pub fn add_liquid(edit body: Body, columns: (Int, Int), rows: (Int, Int), dye: D
 
 pub fn all_liquid(body: Body) -> Int { body.wax.places.sum(held => held.liquid.total) }
 
+// The cells on the tray, and those that touch a path up from it of cells that are half solid.
+pub fn joined_to_tray(body: Body) -> Set<grid.Cell> {
+  var joined = Set<grid.Cell>(), reached = List.filled_by(grid.width, k => grid.cell(k, 0))
+  while reached.pop() is some(at) {
+    if joined.has(at) { continue }
+    joined.add(at)
+    if 2 * body.wax.solid(at) >= full { reached.append(grid.ring_around(at, 1)) }
+  }
+
+  joined
+}
+
+// The column and row of each other cell that has any wax.
+pub fn wax_in_air(body: Body) -> List<(Int, Int)> {
+  joined = joined_to_tray(body)
+  var found = List<(Int, Int)>()
+  for at in 0..grid.cell_count {
+    if body.wax.amount(at) > 0 and not joined.has(at) {
+      found.push((grid.column_of(at), grid.row_of(at)))
+    }
+  }
+
+  found
+}
+
 // The room in each cell that a wick runs through, from the tray up.
 pub fn air_along(wick: Wick, body: Body) -> List<Int> {
   List.filled_by(grid.height, row => body.wax.room(grid.cell(wick.column, row)))
