@@ -33,6 +33,9 @@ It needs a browser that has WebGPU.
   2 mm is disregarded. The wick's heat still melts wax that sets on it close above the pool.
 - A deep, narrow tunnel drowns a wick by charring it. Where there are walls on both sides, 24 mm tall
   and within 16 mm, the tip burns down at a fixed rate, which only a larger flame outruns.
+- Set wax is held up by the tray, or by sharing a side with held wax that's at least half solid. All other
+  set wax falls. Thinner wax holds nothing up, and what falls on it packs into it, but a film that's on a
+  wall or under a ledge stays there.
 - The tray's ends hold the wax in.
 - A slope is drawn smooth, within 1 mm of where its wax is. Upright sides, corners and drips are drawn
   as they are, and so is a lone ledge, or a wall that's under 3 mm thick.
@@ -50,7 +53,6 @@ It needs a browser that has WebGPU.
   it's held again, and keeps what it has left. A new pour empties it.
 - It neither fills nor tips while the candle waits. If it's let go in a pause, it tips there once the
   candle goes on.
-- A candle that it's never used on burns as it did before there was a spoon.
 
 **Trials**
 
@@ -85,7 +87,7 @@ make the mold that you drew, that each tool acts where you hold it and at its fu
 picture, the figures and the log show what the simulation gives them. The proofs also say nothing about a
 step that panics: indexes and sums that aren't proved safe are checked as the page runs.
 
-**The wax** (wax.stet, candle.stet, studio.stet and tally.stet)
+**The wax** (wax.stet, candle.stet, collapse.stet, studio.stet and tally.stet)
 
 - Solid, liquid and burned wax always add up to what was poured, color by color. Wax that has soaked
   into a wick is counted, and so is wax from the ladle and in the spoon.
@@ -95,6 +97,8 @@ step that panics: indexes and sums that aren't proved safe are checked as the pa
 - After that, wax is added only while the ladle is held, in the chosen color. The ladle adds only what
   fits in the cell at its spout, so it adds none where that cell is full, as it is inside the pool.
 - The wax that burns in a step is exactly the flames' fuel, so none burns without a flame.
+- Once all the wax has set, and the rule for falling moves none of it, there's none in the air: it's all
+  joined to the tray by wax that's at least half solid. That a candle does come to rest is only tested.
 - The table has a row for each color that was poured. Each row adds up, and each figure is right to
   within 1 mm².
 - A pause changes nothing in the candle, and a mold stops filling during one.
@@ -128,8 +132,7 @@ step that panics: indexes and sums that aren't proved safe are checked as the pa
   within 5 mm, and that it takes the nearest first, are only tested.
 - When it tips, no cell gets any wax while a nearer one has room, and none is held back for lack of room
   unless every cell is full. That it's empty within a second, and how hot its wax is, are only tested.
-- An empty spoon that isn't held plays no part in a step. That whole candles burn as they did before
-  there was a spoon is only tested.
+- An empty spoon that isn't held plays no part in a step.
 
 **Trials** (report.stet, trial.stet and studio.stet)
 
@@ -161,8 +164,7 @@ just once, with the right draft and whether the first match is done.
   does act, where it's held, by pointer or keyboard, and the first match does reach each wick.
 - A quick stroke does what a slow one does, and a second finger changes nothing.
 - Each change to a design can be undone and redone, and outlasts a reload.
-- A whole trial has the same report at 1×, 3× and 8×, with pauses, and in a wick test. In still air, a
-  candle burns as it did before trials were added.
+- A whole trial has the same report at 1×, 3× and 8×, with pauses, and in a wick test.
 - The log keeps the latest 20 through a reload and across tabs, updates a relit trial's entry, brings back
   a design exactly, and says when it can't be saved.
 - A wick test logs each burn, stops on Cancel, and leaves the design and the candle alone. Its time limit
@@ -173,6 +175,8 @@ just once, with the right draft and whether the first match is done.
   tested with just one flame.
 - Heat spreads, wax melts and sets, pools level out and mix, and loose pieces fall. A drip clings to
   a wall, and creeps back to it under a ledge, on the left as on the right.
+- Generated patches of set wax come to rest, and firm wax that was joined to the tray stays put. A
+  burned-out Pillar keeps its drips, and a narrow candle leaves only its stub and what's on the tray.
 - Every ready-made shape catches with every wick, and a taper burns down to the tray and starves.
 - On the pillar, a thin wick tunnels and drowns, a thick one spills, and drips build downwind, in
   mixed colors.

@@ -965,9 +965,9 @@ test "a wick test of the Pillar in still air logs thin, medium and thick, and no
   tab = open_in_draft(0)
   try_all_wicks(tab)
   expect log_in(tab) == [
-    "Thick, starved Still air 6:46 95% 4% 1% 1 mm",
-    "Medium, starved Still air 12:23 97% 2% 1% 1 mm",
-    "Thin, drowned Still air 4:26 13% 0% 87% 26 mm",
+    "Thick, starved Still air 6:47 94% 5% 1% 1 mm",
+    "Medium, starved Still air 12:26 98% 1% 1% 1 mm",
+    "Thin, drowned Still air 4:57 15% 0% 85% 26 mm",
   ]
 }
 
@@ -992,7 +992,7 @@ test "a wick test can be canceled, and leaves the design and the paused candle a
   tab.press_in("Cancel", "enter")
   expect tab.is_focused("Try all three wicks") and not tab.is_visible("Cancel")
   wait(10s)
-  expect log_in(tab) == ["Thin, drowned Still air 4:25 10% 0% 90% 26 mm"]
+  expect log_in(tab) == ["Thin, drowned Still air 4:54 11% 0% 89% 26 mm"]
   expect tab.name_of(css(".thumbnail")) == "A design that began as the Orb"
   expect tab.stored(:unsent, "design") == spruce
 

@@ -179,14 +179,13 @@ test "the first match lights every wick, whatever is done beside the candle mean
   expect studio.candle.wicks.all(wick => wick.state != :unlit)
 }
 
-// The figures are from before gusts and the first match went by the candle's time.
-test "in still air, a candle burns at every speed as it always did at 1×" {
+test "in still air, a candle burns and melts the same amounts at every speed" {
   set_time_limit(120s)
   speed = each(1, 3, 8)
   var studio = Studio.pouring(Mold(:trio, :sunset, :thick))
   while studio.candle.steps < 30 * steps_per_second { studio.tick(Settings { speed }, none) }
-  expect studio.candle.body.wax.burned.total == 4_383_150
-  expect all_liquid(studio.candle.body) == 618_307
+  expect studio.candle.body.wax.burned.total == 4_370_507
+  expect all_liquid(studio.candle.body) == 633_709
 }
 
 type Breeze = Int where -10 <= it <= 10
@@ -291,7 +290,7 @@ test "a taper that has starved keeps its ending, until it's relit by hand and en
   set_time_limit(480s)
   var studio = poured(:taper, :thick)
   first = burn_out(edit studio, Settings { speed: 8 })
-  expect tally.clock(first.report.burn_steps) == "6:27" and first.wicks[0].state == :starved
+  expect tally.clock(first.report.burn_steps) == "6:14" and first.wicks[0].state == :starved
   expect not first.is_by_hand and not first.is_stopped
 
   hold(edit studio, 3, Settings { tool: :ladle }, vec2(90.5, 30))
@@ -321,7 +320,7 @@ fn in_spoon(studio: Studio) -> Blend { studio.candle.body.wax.places[spoon_bowl]
 test "a spoon in the pool fills with its colors as fast as the ladle pours, and stops at 20 mm²" {
   set_time_limit(240s)
   var studio = pillar_at(60, :medium)
-  expect studio.candle.wicks[0].level.to_fixed(1) == "87.6"
+  expect studio.candle.wicks[0].level.to_fixed(1) == "87.7"
   for _ in 0..steps_per_second / 4 { studio.tick(spooning, vec2(90.5, 86)) }
   expect in_spoon(studio).total == 9 * full
   for _ in 0..3 * steps_per_second / 4 { studio.tick(spooning, vec2(90.5, 86)) }
@@ -360,7 +359,7 @@ test "a spoon in solid wax or in the flame changes nothing, but marks the trial 
 
 test "a spoon that takes all of a small pool starves its flame" {
   set_time_limit(480s)
-  var studio = pillar_at(255, :thin)
+  var studio = pillar_at(287, :thin)
   expect studio.candle.wicks[0].level.round() == 70
   var heights = List<F32>()
   for _ in 0..3 * steps_per_second {
@@ -406,11 +405,13 @@ test "a spoonful stays liquid while it's carried, and sets on the tray under whe
 
 test "a spoonful that's let go beside the wall leaves a drip on it, and the rest reaches the tray" {
   set_time_limit(240s)
-  var studio = with_spoonful()
+
+  // This is over before the pool spills any wax of its own.
+  var studio = pillar_at(20, :medium)
+  hold(edit studio, 5, spooning, vec2(90.5, 93))
   studio.tick(spooning, vec2(each(67.5, 66.5), 60))
 
-  // The pool has already spilled a little on this side. The spoon's wax melts some of the wall near
-  // the spout, so that's counted in both figures.
+  // The spoon's wax melts some of the wall near the spout, so that's counted in both figures.
   before = set_in(studio, (0, 70), (4, 65)).total
   drip_before = set_in(studio, (64, 67), (4, 59)).total
   expect set_in(studio, (0, 67), (0, 3)).total == 0
@@ -477,10 +478,10 @@ test "the wax in a spoon is Liquid in the table, and Left in the report" {
 
 test "a spoonful that's put straight back in the pool doesn't drown the flame" {
   set_time_limit(240s)
-  var studio = pillar_at(60, each(Thickness.all))
+  var studio = pillar_at(50, each(Thickness.all))
   wick = studio.candle.wicks[0]
   hold(edit studio, 1, spooning, wick.point_at(wick.level - 1))
-  expect in_spoon(studio).total > 10 * full
+  expect in_spoon(studio).total > 10 * full and studio.candle.wicks[0].state == :burning
   hold(edit studio, 5, spooning, none)
   expect in_spoon(studio).total == 0 and studio.candle.wicks[0].state == :burning
 }

@@ -89,6 +89,11 @@ pub fn Body.flow(edit self, from: Cell, to: Cell, wanted: Size) {
   @blend_warmth(to, moved, @warmth[from])
 }
 
+pub fn Body.crumble(edit self, from: Cell, to: Cell) {
+  moved = @wax.crumble(from, to)
+  @blend_warmth(to, moved, @warmth[from])
+}
+
 // Returns how much came out of the spoon.
 pub fn Body.pour_from_spoon(edit self, to: Cell, wanted: Size, warmth: F64) -> Size {
   moved = @wax.flow(spoon_bowl, to, wanted)

@@ -72,7 +72,7 @@ test "a curtain of drips has the colors of two layers set together in its cells"
 test "a thin wick drowns once its tunnel is deep" {
   set_time_limit(480s)
   var candle = lit(:pillar, :thin)
-  run(edit candle, 260)
+  run(edit candle, 290)
   expect candle.wicks[0].state == :burning
   run(edit candle, 10)
   expect candle.wicks[0].state == :drowned
@@ -199,7 +199,7 @@ test "a flame burns through the roof of a hole in its path, and goes on from the
   // The hole runs from 78 mm up to 90.
   var candle = lit_from(carved_pillar(thickness, vec2(90.5, 84), vec2(90.5, 84)))
   expect candle.wicks[0].level > 94
-  watch(edit candle, 60)
+  watch(edit candle, 65)
   expect candle.wicks[0].state == :burning and 75 < candle.wicks[0].level < 85
   expect solid_in(candle, 88, 92, from_row: 86) == 0
 }
@@ -217,13 +217,14 @@ test "a top that's cut right off falls down the wick, which is lit and burns bac
   expect wick.state == :burning and wick.tip - wick.level < 1.2 * thickness.length
 }
 
-test "a flame goes on below a cut in the side, and only a thick wick's pool drains out there" {
+test "a flame goes on below a cut in the side, and a thick wick's pool drains out there first" {
   set_time_limit(480s)
   thickness = each(Thickness.medium, Thickness.thick)
   var candle = lit_from(carved_pillar(thickness, vec2(90, 84), vec2(120, 84)))
-  watch(edit candle, 60)
-  expect candle.wicks[0].state == :burning and candle.wicks[0].level < 80
+  watch(edit candle, 45)
   (left, right) = drips(candle)
+  watch(edit candle, 15)
+  expect candle.wicks[0].state == :burning and candle.wicks[0].level < 80
 
   // A stray drop from the cut's roof may get out, even where the pool doesn't.
   expect if thickness == :thick {

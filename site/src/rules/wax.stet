@@ -149,6 +149,20 @@ pub fn Wax.swap(edit self, a: grid.Cell, b: grid.Cell) {
   @places.swap(a, b)
 }
 
+// Moves as much of one cell's solid wax as fits into another, and returns how much that was.
+pub fn Wax.crumble(edit self, from: grid.Cell, to: grid.Cell) -> Size {
+  require from != to
+  claim result == min(old @solid(from), old @room(to))
+  claim @solid(from) == old @solid(from) - result and @solid(to) == old @solid(to) + result
+  claim @poured == old @poured and @burned == old @burned
+  claim @differs_only_at(old self, from, to)
+
+  fitting = @room(to)
+  moved = @places[from].solid.scoop(fitting)
+  @places[to].solid.add(moved)
+  moved.total
+}
+
 // Only liquid wax burns. Returns how much did.
 pub fn Wax.burn(edit self, at: Place, wanted: Size) -> Size {
   claim result == min(wanted, old @liquid(at)) and @liquid(at) == old @liquid(at) - result
