@@ -516,3 +516,14 @@ test "all the solid wax that a narrow candle leaves is in its stub or on the tra
     expect (row.solid * full - low.of(dye)).abs() < full
   }
 }
+
+test "a flame that runs down the outside of a candle isn't reported as a deep tunnel" {
+  set_time_limit(900s)
+  (shape, column) = each((Shape.pillar, 68), (Shape.hourglass, 115))
+  thickness = each(Thickness.all)
+  var mold = Mold(shape, :sunset, thickness)
+  for touched in [grid.middle, column] { mold.toggle_wick(touched, thickness) }
+  var studio = Studio.pouring(mold)
+  report = burn_out(edit studio).report
+  expect report.burn_steps > 20 * steps_per_second and report.deepest_tunnel < 20
+}

@@ -112,6 +112,23 @@ test "two tall walls char a wick's tip until it drowns, and its flame dwindles f
   expect heights[heights.size - 2 * steps_per_second..].all(height => height < 10)
 }
 
+test "an arch over a shallow dip doesn't char the wick that has burned through it" {
+  set_time_limit(480s)
+  var mold = Mold(:pillar, :sunset, :thin)
+  for y in 36..100 by 4 {
+    for x in 66..=114 { mold.reshape(vec2(F32(x), F32(y)), 6, false) }
+  }
+
+  for y in 0..=50 {
+    for x in [F32(50), 130] { mold.reshape(vec2(x, F32(y)), 6, true) }
+  }
+
+  for x in 50..=130 { mold.reshape(vec2(F32(x), 50), 6, true) }
+  var candle = lit_from(mold)
+  run(edit candle, 180)
+  expect candle.wicks[0].state == :burning and candle.wicks[0].level < 30
+}
+
 test "wax from a ladle is counted as poured, and can drown a wick" {
   set_time_limit(480s)
   var candle = lit(:pillar, :thin)
