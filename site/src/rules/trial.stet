@@ -39,6 +39,13 @@ pub fn Trial.watch(edit self, candle: Candle, breeze: F32, has_tool: Bool, is_ma
   spec has_flame = candle.wicks.any(wick => wick.state == :burning)
   claim @burn_steps == old @burn_steps + (if has_flame { 1 } else { 0 })
   claim @deepest_tunnel >= old @deepest_tunnel and identical(@mold, old @mold)
+  claim @deepest_tunnel == old @deepest_tunnel or any wick in candle.wicks {
+    wick.state == :burning and wick.is_walled_in(candle.body.wax, @deepest_tunnel)
+  }
+  claim every wick in candle.wicks {
+    wick.state != :burning or not wick.is_walled_in(candle.body.wax, @deepest_tunnel + 1)
+  }
+
   claim identical(@breeze, if candle.steps == 1 { breeze } else { old @breeze })
   claim @is_by_hand == (old @is_by_hand or has_tool or breeze != @breeze)
 

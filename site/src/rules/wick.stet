@@ -99,6 +99,11 @@ pub fn Wick.step(edit self, edit body: Body, has_match: Bool) {
   claim if old @state != :burning and not has_match { @state == old @state }
   claim if @state != :burning { identical(@tip, old @tip) }
 
+  // Only a tunnel 24 mm deep chars a tip that's no longer than usual.
+  claim identical(@tip, old @tip)
+    or (old @tip - @level) / @thickness.length * 100 > 100
+    or @is_walled_in(body.wax, 24)
+
   // A hot wick doesn't go thirsty while there's liquid at its foot.
   claim if (old @state == :burning or has_match) and not (old self).is_submerged_at(@level) {
     @supply(body.wax) - soaked
@@ -122,6 +127,35 @@ pub fn Wick.step(edit self, edit body: Body, has_match: Bool) {
   // narrow tunnel traps heat, which chars the tip faster than a small flame lowers its pool.
   if @state == :burning and (bare_percent > 100 or @has_walls_at(body, tunnel_depth)) {
     @tip -= 0.004 + 0.0002 * F32(max(bare_percent - 135, 0))
+  }
+}
+
+// Whether a wall on each side rises at least this many millimeters from its pool.
+pub spec fn Wick.is_walled_in(self, wax: Wax, depth: Int) -> Bool {
+  @has_wall(wax, -1, depth) and @has_wall(wax, 1, depth)
+}
+
+// A wall may have breaks of up to 2 mm, so of any three rows under its top, one has wax.
+spec fn Wick.has_wall(self, wax: Wax, side: Int, depth: Int) -> Bool {
+  pool = @level.to_int_clamped(0, grid.height)
+  depth <= 0 or any top in pool + depth..grid.height {
+    has_wax_beside(wax, @column, top, side) and is_unbroken(wax, @column, pool, top, side)
+  }
+}
+
+spec fn is_unbroken(wax: Wax, column: Column, low: Int, high: Int, side: Int) -> Bool {
+  every row in low..high - 2 {
+    has_wax_beside(wax, column, row, side)
+      or has_wax_beside(wax, column, row + 1, side)
+      or has_wax_beside(wax, column, row + 2, side)
+  }
+}
+
+// Whether a row has a cell that's at least half solid, within 16 mm to one side of a column.
+spec fn has_wax_beside(wax: Wax, column: Column, row: Int, side: Int) -> Bool {
+  0 <= row < grid.height and any other: Column {
+    1 <= (if side < 0 { column - other } else { other - column }) <= 16
+      and wax.solid(grid.cell(other, row)) >= full / 2
   }
 }
 

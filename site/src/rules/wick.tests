@@ -194,8 +194,37 @@ test "a tunnel is as deep as its lower wall, counting only solid wax within 16 m
   expect wick.tunnel(body) == depth and wick.tunnel(body, least: 25) == 25
 }
 
-test "a tunnel's walls count up to the top of the grid, and above a gap" {
+test "a tunnel's walls count up to the top of the grid" {
   var body = Body()
-  for column in [40, 60] { add_block(edit body, (column, column), (149, 149)) }
+  for column in [40, 60] { add_block(edit body, (column, column), (0, 149)) }
   expect Wick(50, :thin, grid.cell_count, 0).tunnel(body) == 149
+}
+
+// A piece of wall, and the rows of air under it.
+type Gap = Int where 0 <= it <= 4
+type Distance = Int where 1 <= it <= 16
+type Rise = Int where 1 <= it <= 12
+data Piece { gap: Gap, distance: Distance, rise: Rise }
+type Pieces = List<Piece> where it.size <= 8
+
+test "a wall counts from the pool up to its first break of more than 2 mm" (
+  left: Pieces,
+  right: Pieces,
+) {
+  var body = Body(), heights = List<Int>()
+  for (side, pieces) in [(-1, left), (1, right)] {
+    var row = 10
+    for piece in pieces {
+      column = 50 + side * piece.distance
+      add_block(edit body, (column, column), (row + piece.gap, row + piece.gap + piece.rise - 1))
+      row += piece.gap + piece.rise
+    }
+
+    unbroken = pieces[..pieces.find_where(piece => piece.gap > 2) else pieces.size]
+    heights.push(unbroken.sum(piece => piece.gap + piece.rise))
+  }
+
+  // The pool's surface is at 10.5 mm, and a depth is rounded down.
+  wick = Wick(50, :thin, grid.cell_count, 10.5)
+  expect wick.tunnel(body) == max(min(heights[0], heights[1]) - 1, 0)
 }
