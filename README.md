@@ -31,8 +31,11 @@ It needs a browser that has WebGPU.
 - A flame stands in its own pool, and drowns only when that covers its tip. Wax that passes the tip, or
   hangs on the wick with air under it, doesn't drown the flame, lift it or feed it. A break of up to
   2 mm is disregarded. The wick's heat still melts wax that sets on it close above the pool.
-- A deep, narrow tunnel drowns a wick by charring it. Where there are walls on both sides, 24 mm tall
-  and within 16 mm, the tip burns down at a fixed rate, which only a larger flame outruns.
+- A flame's *wall* is the wax on one side of it that's at least half solid and within 16 mm. It counts from
+  the pool up to its first break of more than 2 mm, which is three rows in a run with no such wax. A
+  *tunnel* is as deep as the lower of its two walls.
+- A tunnel that's 24 mm deep drowns a wick by charring it. The tip burns down at a fixed rate, which only
+  a larger flame outruns.
 - Set wax is held up by the tray, or by sharing a side with held wax that's at least half solid. All other
   set wax falls. Thinner wax holds nothing up, and what falls on it packs into it, but a film that's on a
   wall or under a ledge stays there.
@@ -62,8 +65,7 @@ It needs a browser that has WebGPU.
 - Burn time is the candle's time during which any wick burned. Burned, Spilled and Left add up to 100,
   and each is within 1 of the truth. Spilled wax is in any cell that the mold didn't fill, even a hole
   that was carved inside it.
-- A tunnel's depth is measured as it is for charring: from a burning wick's pool up to a cell that's at
-  least half solid on each side, within 16 mm.
+- The deepest tunnel is the deepest that any burning wick has stood in, by the same walls as for charring.
 - Each pour that has wax and a wick is a trial. It's logged when the first match is done and no wick
   burns, even if none ever caught. A new pour logs it as stopped, if it has had a flame and hasn't ended.
 - A trial's time starts once its mold is full, and the draft that's set then is the one that it began
@@ -119,7 +121,9 @@ step that panics: indexes and sums that aren't proved safe are checked as the pa
   nor starved. How near the match has to be is only tested.
 - It's *starved* when it holds too little for the smallest flame. It's *submerged* when less than a
   hundredth of its usual length stands above its foot, so wax that hangs above a flame's pool doesn't
-  count. When a tip burns away, and how fast, are only tested, and so is drowning in a tunnel.
+  count.
+- A tip burns away only if it's longer than usual, or both of its walls rise 24 mm from its pool. That it
+  then does, and how fast, are only tested, and so is drowning in a tunnel.
 - No wick relights itself. The first match lasts two seconds for each wick, and waits while you use the
   Match. After that, only your match lights one.
 
@@ -146,7 +150,8 @@ The rest are proved of the record that a trial keeps. It's only tested that this
 just once, with the right draft and whether the first match is done.
 
 - Burn time counts just the steps in which a wick burns.
-- The deepest tunnel never shrinks. That it's the depth of a real tunnel isn't proved.
+- The deepest tunnel never shrinks. It grows only to the height of a burning wick's lower wall, and is
+  never less than that, in whole millimeters.
 - A trial is by hand for good once a tool is held in one of its steps, or its draft changes.
 - A trial ends at the first step in which no wick burns and the first match is done. It keeps that
   step's report until it's relit and ends again. It can be stopped if, and only if, it has had a flame and
@@ -180,8 +185,9 @@ just once, with the right draft and whether the first match is done.
 - Every ready-made shape catches with every wick, and a taper burns down to the tray and starves.
 - On the pillar, a thin wick tunnels and drowns, a thick one spills, and drips build downwind, in
   mixed colors.
-- Two tall walls char a tip down to its pool, and a single one doesn't. A flame dwindles as its tip
-  nears the wax.
+- Two tall walls char a tip down to its pool, and a single one or an arch overhead doesn't. A flame
+  dwindles as its tip nears the wax. One that runs down the edge of the Pillar or the Hourglass reports
+  under 20 mm of tunnel.
 - A flame goes on through a hole or a cut in its path, and five wicks burn together beside the match.
   One that bores down the Spruce or the Taper isn't shut in by the wax that follows it.
 - With generated molds and tools, no flame leaves its pool, lives deep in it or outgrows its wick, and

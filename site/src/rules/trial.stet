@@ -62,7 +62,7 @@ pub fn Trial.watch(edit self, candle: Candle, breeze: F32, has_tool: Bool, is_ma
 
   burning = candle.wicks.filter(wick => wick.state == :burning)
   for wick in burning {
-    @deepest_tunnel = wick.tunnel(candle.body, least: @deepest_tunnel)
+    @deepest_tunnel = max(@deepest_tunnel, wick.tunnel(candle.body))
   }
 
   if not burning.is_empty() {

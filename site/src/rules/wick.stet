@@ -19,6 +19,7 @@ const widest_chink = 2 * full
 
 const tunnel_depth = 24
 const tunnel_radius = 16
+const tallest_break = 2
 
 // The place in the wax's ledger for what has soaked into a wick.
 pub type Fibers = Int where grid.cell_count <= it < spoon_bowl
@@ -125,7 +126,7 @@ pub fn Wick.step(edit self, edit body: Body, has_match: Bool) {
 
   // Wax can only climb so far, and the dry tip above that burns away, faster if it's long. A deep,
   // narrow tunnel traps heat, which chars the tip faster than a small flame lowers its pool.
-  if @state == :burning and (bare_percent > 100 or @has_walls_at(body, tunnel_depth)) {
+  if @state == :burning and (bare_percent > 100 or @tunnel(body) >= tunnel_depth) {
     @tip -= 0.004 + 0.0002 * F32(max(bare_percent - 135, 0))
   }
 }
@@ -159,25 +160,37 @@ spec fn has_wax_beside(wax: Wax, column: Column, row: Int, side: Int) -> Bool {
   }
 }
 
-// How many millimeters deep its tunnel is, or `least` if that's more, which saves looking lower.
-pub fn Wick.tunnel(self, body: Body, least: Size = 0) -> Size {
-  claim result == least or (result > least and @has_walls_at(body, result))
-  claim every height in result + 1..grid.height - @foot_row { not @has_walls_at(body, height) }
+// How many millimeters deep its tunnel is.
+pub fn Wick.tunnel(self, body: Body) -> Size {
+  claim @is_walled_in(body.wax, result) and not @is_walled_in(body.wax, result + 1)
 
-  for height in reverse least + 1..grid.height - @foot_row {
-    if @has_walls_at(body, height) { return height }
-  }
-
-  least
+  min(@wall_height(body, -1), @wall_height(body, 1))
 }
 
-// Whether there's solid wax near it on both sides, at this height above its pool.
-fn Wick.has_walls_at(self, body: Body, height: Int) -> Bool {
-  overhead = grid.cell_at(@point_at(@level + F32(height))) else return false
-  [-1, 1].all(side => has_wall_near(body, overhead, side))
+// How far the solid wax near it on one side rises from its pool.
+fn Wick.wall_height(self, body: Body, side: Int) -> Size {
+  proved require side == -1 or side == 1
+  claim @has_wall(body.wax, side, result) and not @has_wall(body.wax, side, result + 1)
+
+  pool = @level.to_int_clamped(0, grid.height)
+  var top = pool - 1
+  for row in pool..grid.height {
+    invariant pool - 1 <= top < row and row - top <= tallest_break + 1
+    invariant top < pool or has_wax_beside(body.wax, @column, top, side)
+    invariant every gap in top + 1..row { not has_wax_beside(body.wax, @column, gap, side) }
+    invariant is_unbroken(body.wax, @column, pool, row, side)
+
+    if has_wall_near(body, grid.cell(@column, row), side) { top = row }
+    if row - top > tallest_break { break }
+  }
+
+  max(top - pool, 0)
 }
 
 fn has_wall_near(body: Body, at: Cell, side: Int) -> Bool {
+  proved require side == -1 or side == 1
+  claim result == has_wax_beside(body.wax, grid.column_of(at), grid.row_of(at), side)
+
   for distance in 1..=tunnel_radius {
     if body.is_firm(grid.beside(at, side * distance) else break) { return true }
   }

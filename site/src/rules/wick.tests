@@ -191,7 +191,7 @@ test "a tunnel is as deep as its lower wall, counting only solid wax within 16 m
   add_block(edit body, (far, far), (0, 30))
   add_liquid(edit body, (far, far), (31, 40), :jade, 2)
   wick = Wick(50, :thin, grid.cell_count, 10.5)
-  expect wick.tunnel(body) == depth and wick.tunnel(body, least: 25) == 25
+  expect wick.tunnel(body) == depth
 }
 
 test "a tunnel's walls count up to the top of the grid" {
