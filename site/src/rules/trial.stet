@@ -42,6 +42,7 @@ pub fn Trial.watch(edit self, candle: Candle, breeze: F32, has_tool: Bool, is_ma
   claim @deepest_tunnel == old @deepest_tunnel or any wick in candle.wicks {
     wick.state == :burning and wick.is_walled_in(candle.body.wax, @deepest_tunnel)
   }
+
   claim every wick in candle.wicks {
     wick.state != :burning or not wick.is_walled_in(candle.body.wax, @deepest_tunnel + 1)
   }
