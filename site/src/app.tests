@@ -1,5 +1,7 @@
+import json
 import shading { Rgb, Vec2, rgb, saturate, vec2 }
 import test_tabs { BrowserTab, becomes_true, css, open_blank_tab, wait }
+import ./rules/mold { Mold }
 
 with test_tabs
 
@@ -1152,4 +1154,87 @@ test "the spoon is drawn at the hand, with as much wax as it has, in its mixed c
   expect is_orange(seen_at(tab, 150.2, 50)) and is_orange(seen_at(tab, 155.5, 58.5))
   let_burn(tab, 2s)
   expect not is_orange(seen_at(tab, 155.5, 58.5))
+}
+
+test "two wicks give the same reports, whichever was set first" {
+  set_time_limit(900s)
+  tab = open_design()
+  for places in [[F32(84.5), 96.5], [F32(96.5), 84.5]] {
+    for label in ["Design", "Hourglass"] { tab.click(label) }
+    for x in [F32(90.5), places[0], places[1]] { use_tool(tab, "Wick", x, 40) }
+    try_all_wicks(tab)
+  }
+
+  log = log_in(tab)
+  expect log.size == 6 and log[..3] == log[3..]
+}
+
+fn wick_sizes(tab: BrowserTab) -> List<Text> {
+  tab.texts(css(".readout li")).map(news => news.cut(' ').0)
+}
+
+test "a wick that's pulled out and set back doesn't replace the burning candle" {
+  set_time_limit(480s)
+  tab = open_design()
+  for label in ["Trio", "Pour and light"] { tab.click(label) }
+  wait(300ms)
+  burn_until(tab, "0:15")
+  tab.click("Design")
+  use_tool(tab, "Wick", 36.5, 40)
+  use_tool(tab, "Thin, for the next wick", 36.5, 40)
+  tab.click("Burn")
+  wait(50ms)
+  expect report_on(tab)[0] == "0:15" and wick_sizes(tab) == ["Thin", "Medium", "Thick"]
+  expect log_in(tab).is_empty()
+}
+
+// The Trio, as it was saved when wicks were kept in the order that they were set in.
+fn old_trio() -> Text {
+  mold = Mold(:trio, :sunset, :thick)
+  wicks = [(90, "medium"), (144, "thick"), (36, "thin")].map(
+    ((column, size)) => json.fill(`{"column":?,"thickness":?}`, column, size)
+  )
+  `{"shape":"trio","scheme":"sunset","thickness":"thick","mold":{"hollow":`
+    + json.encode(mold.hollow)
+    + `,"layers":`
+    + json.encode(mold.layers.map(dye => "{dye.name}"))
+    + `,"wicks":[`
+    + wicks.join(",")
+    + "]}}"
+}
+
+test "a design that was saved with its wicks out of order has them lit and listed from the left" {
+  set_time_limit(480s)
+  tab = open_design()
+  tab.store(:unsent, "design", old_trio())
+  tab.reload()
+  wait(100ms)
+  expect wick_sizes(tab) == ["Thin", "Medium", "Thick"]
+  pour_again(tab)
+  wait(3s)
+  expect tab.texts(css(".readout li")).map(news => news.ends_with("flame")) == [true, false, false]
+
+  for label in ["Design", "Trio", "Burn"] { tab.click(label) }
+  wait(50ms)
+  expect report_on(tab)[0] == "0:01"
+}
+
+test "an entry that was logged with its wicks out of order lists them from the left" {
+  set_time_limit(480s)
+  tab = open_design()
+  entry = `{"order":1,"design":`
+    + old_trio()
+    + `,"outcome":{"breeze":0.2,"is_by_hand":false,"is_stopped":true,"report":{"burn_steps":27660,`
+    + `"shares":{"burned":60,"spilled":5,"left":35},"deepest_tunnel":77},"wicks":[`
+    + `{"thickness":"medium","state":"burning"},{"thickness":"thick","state":"starved"},`
+    + `{"thickness":"thin","state":"drowned"}]}}`
+  tab.store_file("trials/old", entry.bytes)
+  tab.reload()
+  expect log_in(tab) == [
+    "Thin, drowned Medium, burning Thick, starved 20% to the right 7:41 60% 5% 35% 77 mm stopped",
+  ]
+
+  for label in ["Use this design", "Burn"] { tab.click(label) }
+  wait(300ms)
+  expect wick_sizes(tab) == ["Thin", "Medium", "Thick"]
 }
