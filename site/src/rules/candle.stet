@@ -69,6 +69,9 @@ pub fn Candle.new(mold: Mold, seed: Int) -> Candle {
       and identical(wick.tip, F32(mold.height_at(wick.column)) + wick.thickness.length)
   }
 
+  // They run from left to right, which is the order that they're lit, fed and listed in.
+  claim every k in 1..result.wicks.size { result.wicks[k - 1].column <= result.wicks[k].column }
+
   var body = Body(), wicks = List<Wick>()
   for row in 0..grid.height { body.cast_row(mold, row) }
   for k, plan in mold.wicks {

@@ -43,6 +43,22 @@ test "of two wicks that stand close together, the one that's touched is pulled o
   expect mold.wicks.map(wick => wick.column) == [90]
 }
 
+type Place = Int where 0 <= it < 9
+
+test "a mold depends on which wicks it has, and not on how they came to be there" (
+  touches: List<(Place, Thickness)>,
+) {
+  var bare = Mold(:pillar, :sunset, :medium)
+  bare.toggle_wick(grid.middle, :medium)
+  var mold = copy bare
+  for (place, thickness) in touches { mold.toggle_wick(70 + 5 * place, thickness) }
+  for wick in mold.wicks.sorted_by(wick => wick.column) {
+    bare.toggle_wick(wick.column, wick.thickness)
+  }
+
+  expect mold.wicks == bare.wicks and mold == bare
+}
+
 test "a saved mold reads back, unless it's the wrong size or leaves no room for a flame" {
   mold = Mold(:trio, :candy, :thin)
   saved = json.encode(mold)
