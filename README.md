@@ -28,6 +28,8 @@ It needs a browser that has WebGPU.
 
 - Only the design and the log outlast a reload. The burning candle, a wick test and Undo's history
   don't.
+- Wicks are lit and listed from left to right, whatever order they were set in. That goes for every saved
+  design and logged trial too.
 - A flame stands in its own pool, and drowns only when that covers its tip. Wax that passes the tip, or
   hangs on the wick with air under it, doesn't drown the flame, lift it or feed it. A break of up to
   2 mm is disregarded. The wick's heat still melts wax that sets on it close above the pool.
@@ -160,6 +162,8 @@ just once, with the right draft and whether the first match is done.
 **The mold** (mold.stet)
 
 - A mold is never more than 120 mm tall, and a saved one that's taller is refused.
+- A mold's wicks always run from left to right, and so do a new candle's. An older saved mold keeps its
+  shape, layers and wicks as it's put in that order.
 - A touch of the Wick tool never pulls out any wick but the nearest. That it does pull that one out
   is only tested.
 
@@ -169,6 +173,8 @@ just once, with the right draft and whether the first match is done.
   does act, where it's held, by pointer or keyboard, and the first match does reach each wick.
 - A quick stroke does what a slow one does, and a second finger changes nothing.
 - Each change to a design can be undone and redone, and outlasts a reload.
+- The order in which wicks were set changes neither the mold nor its reports. An older entry in the log keeps
+  its figures, and how each wick ended.
 - A whole trial has the same report at 1×, 3× and 8×, with pauses, and in a wick test.
 - The log keeps the latest 20 through a reload and across tabs, updates a relit trial's entry, brings back
   a design exactly, and says when it can't be saved.

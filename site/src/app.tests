@@ -256,9 +256,9 @@ test "five wicks and the match each have a flame, drawn as tall as the page says
   set_time_limit(480s)
   tab = open_studio()
   tab.set_gpu_drawing(false)
-  columns: [F32; 5] = [90.5, 70.5, 110.5, 80.5, 100.5]
+  columns: [F32; 5] = [70.5, 80.5, 90.5, 100.5, 110.5]
   tab.click("Design")
-  for x in columns[1..] { use_tool(tab, "Wick", x, 40) }
+  for x in [F32(70.5), 110.5, 80.5, 100.5] { use_tool(tab, "Wick", x, 40) }
   for label in ["Pour and light", "3×", "Match"] { tab.click(label) }
   tab.type("Draft", "0")
   wait(6s)

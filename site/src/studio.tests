@@ -63,7 +63,7 @@ test "five wicks are lit in turn, and burn together beside the match" {
 
   for _ in 0..20 * steps_per_second {
     studio.tick(Settings { tool: :light }, vec2(95, 100))
-    expect studio.flames().map(flame => flame.root.x) == [90.5, 70.5, 80.5, 100.5, 110.5, 95]
+    expect studio.flames().map(flame => flame.root.x) == [70.5, 80.5, 90.5, 100.5, 110.5, 95]
   }
 
   studio.tick(Settings { tool: :light }, none)

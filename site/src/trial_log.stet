@@ -2,14 +2,27 @@
 import json { Json }
 import page
 import storage
-import ./design { Design }
+import ./design { Design, DesignV1 }
 import ./rules/trial { Outcome }
 
 const most_entries = 20
 
 // `order` is higher for a newer entry.
 pub data Entry { order: Int, design: Design, outcome: Outcome }
-pub Entry is Json
+
+pub Entry is Json {
+  is_saved = true
+  version = 2
+  fn upgrade(take old: EntryV1) -> Entry {
+    from_left = old.design.mold.wicks.sorted_indexes((a, b) => a.column < b.column)
+    outcome = Outcome { ..old.outcome, wicks: from_left.filter_map(k => old.outcome.wicks.get(k)) }
+    Entry { order: old.order, design: old.design.in_order(), outcome }
+  }
+}
+
+// An entry that was logged with its wicks, and how each ended, in the order that they were set in.
+data EntryV1 { order: Int, design: DesignV1, outcome: Outcome }
+pub EntryV1 is Json
 
 // Each entry is a record of its own, so one tab's save never undoes another's. Records are also
 // kept apart from the design's slot, so they can't take its room.

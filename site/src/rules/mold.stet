@@ -24,8 +24,29 @@ pub type Mold {
 } where hollow.size == grid.cell_count and layers.size == grid.height and wicks.size <= max_wicks
   // There's always room for a flame. A saved mold is checked for that as it's read.
   claim every at in tallest * grid.width..grid.cell_count { not @hollow[at] }
+  // The wicks run from left to right, so the order that they were set in is no part of a design.
+  claim every later in 0..@wicks.size {
+    every earlier in 0..later { @wicks[earlier].column <= @wicks[later].column }
+  }
 
-pub Mold is Json
+pub Mold is Json {
+  version = 2
+  fn upgrade(take old: MoldV1) -> Mold { old.in_order() }
+}
+
+// A mold that was saved with its wicks in the order that they were set in.
+pub type MoldV1 { hollow: List<Bool>, layers: List<Dye>, pub readonly wicks: List<WickPlan> }
+  where hollow.size == grid.cell_count and layers.size == grid.height and wicks.size <= max_wicks
+  claim every at in tallest * grid.width..grid.cell_count { not @hollow[at] }
+
+pub MoldV1 is Json
+
+pub fn MoldV1.in_order(self) -> Mold {
+  claim result.hollow == @hollow and result.layers == @layers
+  claim is_permutation(result.wicks, @wicks)
+
+  Mold { hollow: @hollow, layers: @layers, wicks: @wicks.sorted_by(wick => wick.column) }
+}
 
 pub fn Mold.new(shape: Shape, scheme: Scheme, thickness: Thickness) -> Mold {
   hollow = List.filled_by(grid.cell_count, at => {
@@ -113,6 +134,7 @@ pub fn Mold.toggle_wick(edit self, column: Column, thickness: Thickness) {
     @wicks.retain(wick => wick != touched)
   } else if @wicks.size < max_wicks and @height_at(column) > 0 {
     @wicks.push(WickPlan { column, thickness })
+    @wicks.sort_by(wick => wick.column)
   }
 }
 

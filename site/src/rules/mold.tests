@@ -31,7 +31,7 @@ test "a mold can be built up and carved, but not into the flame's room" {
 test "wicks are set only in wax, up to the limit, and can be pulled out" {
   var mold = Mold(:pillar, :sunset, :medium)
   for column in [10, 70, 76, 82, 100, 106] { mold.toggle_wick(column, :thin) }
-  expect mold.wicks.map(wick => wick.column) == [90, 70, 76, 82, 100]
+  expect mold.wicks.map(wick => wick.column) == [70, 76, 82, 90, 100]
   mold.toggle_wick(92, :thin)
   expect mold.wicks.map(wick => wick.column) == [70, 76, 82, 100]
 }
