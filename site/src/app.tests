@@ -90,6 +90,24 @@ test "blowing from the right leans the flame to the left, and the slider leans i
   expect seen_at(tab, -4, 70).r > without_curtain.r + 25
 }
 
+test "each of the Trio's flames is drawn leaning away from a hand that blows among them" {
+  set_time_limit(480s)
+  tab = open_studio()
+  tab.set_gpu_drawing(false)
+  tab.type("Draft", "0")
+  for label in ["Design", "Trio", "Thick", "Pour and light"] { tab.click(label) }
+  wait(8s)
+  for (hand_x, sides) in [(F32(62), [F32(-1), 1, 1]), (F32(10), [F32(1), 1, 1])] {
+    hold(tab, hand_x, 88)
+    let_burn(tab, 2s)
+    for k, x in [F32(36.5), 90.5, 144.5] {
+      expect seen_at(tab, x + 12 * sides[k], 90).g > seen_at(tab, x - 12 * sides[k], 90).g + 40
+    }
+
+    tab.pointer_up()
+  }
+}
+
 test "the match has a flame, and the ladle's wax falls to the tray and joins the table" {
   set_time_limit(480s)
   tab = open_studio()

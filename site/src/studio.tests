@@ -115,6 +115,31 @@ test "blowing from the left of a candle that stands far to the right leans it to
   expect studio.flames()[0].lean > 0.5
 }
 
+fn lit_trio() -> Studio {
+  var mold = Mold(:trio, :sunset, :thick)
+  mold.set_thickness(:thick)
+  var studio = Studio.pouring(mold)
+  hold(edit studio, 8, Settings {}, none)
+  studio
+}
+
+test "each of three flames leans away from the hand, unless a strong draft wins" {
+  (x, breeze, sides) =
+    each((F32(62), F32(0), [-1, 1, 1]), (F32(10), F32(0), [1, 1, 1]), (F32(62), F32(1), [1, 1, 1]))
+  var studio = lit_trio()
+  hold(edit studio, 1, Settings { tool: :blow, breeze }, vec2(x, 88))
+  expect studio.flames().size == 3
+  for k, flame in studio.flames() { expect flame.lean * F32(sides[k]) > 0.3 }
+}
+
+test "a hand between two candles makes each spill on its far side" {
+  set_time_limit(240s)
+  var studio = lit_trio()
+  hold(edit studio, 30, Settings { tool: :blow }, vec2(62, 88))
+  spills = [(0, 18), (55, 72), (109, 117)].map(columns => set_in(studio, columns, (0, 149)).total)
+  expect spills[0] > 20 * full and spills[1] == 0 and spills[2] > 20 * full
+}
+
 type Reach = Int where 12 <= it <= 200
 
 test "a flame leans away from the hand that blows, wherever its candle stands" (
