@@ -154,6 +154,40 @@ test "a flame leans away from the hand that blows, wherever its candle stands" (
   expect studio.flames()[0].lean * away > 0.3
 }
 
+type Columns = List<grid.Column> where 1 <= it.size <= 3
+type HandPlace = Int where -40 <= it <= 220
+type Breeze = Int where -10 <= it <= 10
+
+test "wherever the wicks stand, a breath leans each flame farther from the hand than it was" (
+  columns: Columns,
+  x: HandPlace,
+  tenths: Breeze,
+  is_paused: Bool,
+) {
+  set_time_limit(480s)
+  var mold = Mold(:pillar, :sunset, :thin)
+  mold.toggle_wick(grid.middle, :thin)
+  mold.reshape(vec2(90, 50), 100, false)
+  for column in columns {
+    mold.reshape(vec2(F32(column), 0), 10, true)
+    mold.toggle_wick(column, :thin)
+  }
+
+  (breeze, speed) = (F32(tenths) / 10, if is_paused { 0 } else { 1 })
+  var blown = Studio.pouring(mold)
+  hold(edit blown, 2 * mold.wicks.size, Settings { breeze }, none)
+  var calm = copy blown
+  hold(edit blown, 1, Settings { tool: :blow, breeze, speed }, vec2(F32(x), 20))
+  hold(edit calm, 1, Settings { breeze, speed }, none)
+  for k, wick in blown.candle.wicks.filter(wick => wick.state == :burning) {
+    (flame, unblown) = (blown.flames()[k], flame_on(wick, calm.influence.draft))
+    farther = (flame.lean - unblown.lean) * (flame.root.x - F32(x))
+
+    // A draft's gusts can already be as strong as any.
+    expect farther > 0 or (farther == 0 and tenths.abs() > 7)
+  }
+}
+
 test "a ladle that's held high above the tray still pours" {
   var studio = Studio(Mold(:pillar, :sunset, :thick))
   hold(edit studio, 1, Settings { tool: :ladle, dye: :jade }, vec2(80.5, 160))
@@ -213,7 +247,6 @@ test "in still air, a candle burns and melts the same amounts at every speed" {
   expect all_liquid(studio.candle.body) == 633_709
 }
 
-type Breeze = Int where -10 <= it <= 10
 type Ticks = Int where 1 <= it <= 30
 type Pace = run(Speed, Ticks) | pause(Tool, Breeze, Ticks)
 type Paces = List<Pace> where it.size <= 8
