@@ -41,6 +41,9 @@ It needs a browser that has WebGPU.
 - Set wax is held up by the tray, or by sharing a side with held wax that's at least half solid. All other
   set wax falls. Thinner wax holds nothing up, and what falls on it packs into it, but a film that's on a
   wall or under a ledge stays there.
+- Blowing leans each flame away from the hand, harder the farther it is to one side, up to 36 mm. The
+  slider's draft adds to that, so a strong one may win. Drops, smoke and the air that cools the wax go the
+  same way as the flame of the nearest wick.
 - The tray's ends hold the wax in.
 - A slope is drawn smooth, within 1 mm of where its wax is. Upright sides, corners and drips are drawn
   as they are, and so is a lone ledge, or a wall that's under 3 mm thick.
@@ -182,8 +185,8 @@ just once, with the right draft and whether the first match is done.
   is tested with a shorter one, since no design that was tried lasts 30 minutes.
 - A spoonful has the pool's colors, sets on the tray or as a drip, and can starve a small flame. The
   picture shows how full the spoon is, and its mixed color.
-- A flame leans away from the hand that blows, and throws the same heat anywhere on the tray. Blowing is
-  tested with just one flame.
+- Each flame leans away from the hand that blows, wherever the wicks stand, and spills wax on that far side.
+  A flame throws the same heat anywhere on the tray.
 - Heat spreads, wax melts and sets, pools level out and mix, and loose pieces fall. A drip clings to
   a wall, and creeps back to it under a ledge, on the left as on the right.
 - Generated patches of set wax come to rest, and firm wax that was joined to the tray stays put. A

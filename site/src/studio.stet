@@ -3,6 +3,7 @@ import shading { Vec2, noise, vec2 }
 import ./picture/smoke { Smoke }
 import ./rules/blend { Dye }
 import ./rules/candle { Candle, Influence, flame_on, match_flame, steps_per_second }
+import ./rules/draft { Draft }
 import ./rules/flame { Flame, height_for }
 import ./rules/grid
 import ./rules/mold { Mold }
@@ -41,7 +42,7 @@ pub type Studio {
   pub readonly smoke: Smoke = Smoke(),
   stage: Stage = :standing,
   first_match_steps: Int = 0,
-  draft: F32 = 0,
+  draft: Draft = Draft.even(0),
   spoon_at: grid.Cell = 0,
   ticks: Int = 0,
 }
@@ -191,16 +192,16 @@ pub fn step_alike(edit one: Studio, edit other: Studio, settings: Settings, bree
 // What's done to the candle next, if `draft` was blowing until `clock`, which counts steps.
 fn Studio.influence_after(
   self,
-  draft: F32,
+  draft: Draft,
   clock: Int,
   settings: Settings,
   hand: Vec2?,
 ) -> Influence {
   var influence = Influence { match_at: @next_to_light(), spoon: @left_to_tip() }
-  var wind = settings.breeze
+  var winds = [settings.breeze; grid.width]
   if hand is some(at) {
     match settings.tool {
-      :blow => wind += ((@middle_of_flames() - at.x) / 40).clamp(-0.9, 0.9)
+      :blow => for column in 0..grid.width { winds[column] += @breath_across(column, at) }
       :light => influence.match_at = at
       :ladle => influence.ladle = (Vec2 { ..at, y: min(at.y, highest_spout) }, settings.dye)
       :spoon => influence.spoon = :held(at)
@@ -208,7 +209,7 @@ fn Studio.influence_after(
     }
   }
 
-  Influence { ..influence, draft: gusting(draft, wind, seconds_in(clock)) }
+  Influence { ..influence, draft: gusting(draft, winds, seconds_in(clock)) }
 }
 
 fn Studio.next_to_light(self) -> Vec2? {
@@ -222,17 +223,20 @@ fn Studio.left_to_tip(self) -> Spoon? {
   if @candle.body.wax.liquid(spoon_bowl) > 0 { :tipped(@spoon_at) } else { none }
 }
 
-// There's one draft for all of the flames, so a hand blows toward the middle of them.
-fn Studio.middle_of_flames(self) -> F32 {
-  burning = @candle.wicks.filter(wick => wick.state == :burning)
-  if burning.is_empty() { return grid.middle }
-  F32(burning.sum(wick => wick.column)) / F32(burning.size)
+// A hand blows toward each wick, and the air that's nearest to a wick moves as its flame does.
+fn Studio.breath_across(self, column: grid.Column, hand: Vec2) -> F32 {
+  nearest = @candle.wicks.min_by(wick => (wick.column - column).abs())?.column else grid.middle
+  ((F32(nearest) + 0.5 - hand.x) / 40).clamp(-0.9, 0.9)
 }
 
 // A draft takes a moment to pick up, and is never quite steady.
-fn gusting(draft: F32, wind: F32, time: F32) -> F32 {
-  gust = (wind * (0.7 + 0.6 * noise(vec2(time * 0.6, 0)))).clamp(-1, 1)
-  draft + (gust - draft) * 0.06
+fn gusting(take draft: Draft, winds: [F32; grid.width], time: F32) -> Draft {
+  swell = 0.7 + 0.6 * noise(vec2(time * 0.6, 0))
+  for column, edit strength in draft.columns {
+    strength += ((winds[column] * swell).clamp(-1, 1) - strength) * 0.06
+  }
+
+  draft
 }
 
 pub fn Studio.flames(self) -> List<Flame> {

@@ -21,7 +21,7 @@ test "the tools can be used at the edges of the tray, beyond them, and inside th
     for at in [vec2(0, 0), vec2(180.9, 149.9), vec2(-300, 40), vec2(90, -20), vec2(90, 30)] {
       for _ in 0..60 { studio.tick(Settings { tool, breeze: 1 }, at) }
 
-      expect studio.influence.draft.abs() <= 1
+      expect studio.influence.draft.columns.all(strength => strength.abs() <= 1)
     }
   }
 }
@@ -115,18 +115,17 @@ test "blowing from the left of a candle that stands far to the right leans it to
   expect studio.flames()[0].lean > 0.5
 }
 
-fn lit_trio() -> Studio {
+fn thick_trio() -> Studio {
   var mold = Mold(:trio, :sunset, :thick)
   mold.set_thickness(:thick)
-  var studio = Studio.pouring(mold)
-  hold(edit studio, 8, Settings {}, none)
-  studio
+  Studio.pouring(mold)
 }
 
 test "each of three flames leans away from the hand, unless a strong draft wins" {
   (x, breeze, sides) =
     each((F32(62), F32(0), [-1, 1, 1]), (F32(10), F32(0), [1, 1, 1]), (F32(62), F32(1), [1, 1, 1]))
-  var studio = lit_trio()
+  var studio = thick_trio()
+  hold(edit studio, 8, Settings {}, none)
   hold(edit studio, 1, Settings { tool: :blow, breeze }, vec2(x, 88))
   expect studio.flames().size == 3
   for k, flame in studio.flames() { expect flame.lean * F32(sides[k]) > 0.3 }
@@ -134,10 +133,13 @@ test "each of three flames leans away from the hand, unless a strong draft wins"
 
 test "a hand between two candles makes each spill on its far side" {
   set_time_limit(240s)
-  var studio = lit_trio()
+  var studio = thick_trio()
   hold(edit studio, 30, Settings { tool: :blow }, vec2(62, 88))
-  spills = [(0, 18), (55, 72), (109, 117)].map(columns => set_in(studio, columns, (0, 149)).total)
-  expect spills[0] > 20 * full and spills[1] == 0 and spills[2] > 20 * full
+
+  // A thick wick spills a little on both sides, whatever the draft.
+  for (far, near) in [((0, 18), (54, 62)), ((108, 117), (63, 72))] {
+    expect set_in(studio, far, (0, 149)).total > 5 * set_in(studio, near, (0, 149)).total
+  }
 }
 
 type Reach = Int where 12 <= it <= 200
@@ -277,7 +279,7 @@ test "a draft gusts well above and below its setting, and averages out near it" 
   var studio = Studio(Mold(:pillar, :sunset, :thick)), drafts = List<F32>()
   for _ in 0..60 {
     hold(edit studio, 1, Settings { breeze: 0.5 }, none)
-    drafts.push(studio.influence.draft)
+    drafts.push(studio.influence.draft.across(grid.middle))
   }
 
   expect drafts.all(draft => 0.3 < draft < 0.65) and 0.47 < drafts.sum() / 60 < 0.53

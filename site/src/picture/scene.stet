@@ -65,7 +65,8 @@ fn draw_solids(
   lights: LightMap,
   crosshair: Vec2?,
 ) {
-  (time, draft) = (studio.time(), studio.influence.draft)
+  // The curtain hangs at the tray's left end.
+  (time, draft) = (studio.time(), studio.influence.draft.across(0))
   pass.fill(pixel => {
     (at, light) = (pixel.position_2d(), lights.at(pixel.position_2d()))
     cut_face = wax.color_at(at, light, time)

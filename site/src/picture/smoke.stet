@@ -1,5 +1,6 @@
 // The thread of smoke from a wick that has just gone out. It's only for show, and holds no wax.
 import shading { Quad, Rgba, Vec2, noise, rgb, smoothstep, vec2 }
+import ../rules/draft { Draft }
 import ../rules/wax { max_wicks }
 import ../rules/wick { Wick }
 
@@ -14,7 +15,7 @@ pub type Smoke { pub readonly puffs: List<Puff> = [], embers: [F32; max_wicks] =
 
 pub fn Smoke.new() -> Smoke { Smoke {} }
 
-pub fn Smoke.tick(edit self, wicks: [Wick], draft: F32, time: F32) {
+pub fn Smoke.tick(edit self, wicks: [Wick], draft: Draft, time: F32) {
   for k, wick in wicks {
     @embers[k] = if wick.state == :burning { 1 } else { max(@embers[k] - 1.0 / smolder_ticks, 0) }
     if 0 < @embers[k] < 1 {
@@ -24,7 +25,7 @@ pub fn Smoke.tick(edit self, wicks: [Wick], draft: F32, time: F32) {
 
   for edit puff in @puffs {
     curl = noise(vec2(puff.at.y * 0.09 - time * 1.5, time * 0.3)) - 0.5
-    puff.at += vec2(draft * 0.5 + curl * puff.age * 1.8, 0.36)
+    puff.at += vec2(draft.at(puff.at) * 0.5 + curl * puff.age * 1.8, 0.36)
     puff.age += 1.0 / puff_ticks
   }
 

@@ -4,6 +4,7 @@ import shading { Vec2 }
 import ./blend { Dye }
 import ./body { Body }
 import ./collapse
+import ./draft { Draft }
 import ./flame { Flame, height_for, lean_in }
 import ./flow
 import ./grid
@@ -33,9 +34,9 @@ const ladle_warmth = 1.7
 
 const steps_per_fall = 3
 
-// What's being done to the candle. `draft` runs from -1, hard to the left, to 1.
+// What's being done to the candle.
 pub data Influence {
-  draft: F32 = 0,
+  draft: Draft = Draft.even(0),
   match_at: Vec2? = none,
   ladle: (Vec2, Dye)? = none,
   spoon: Spoon? = none,
@@ -220,14 +221,14 @@ fn melt_foot(wick: Wick, edit body: Body) {
 }
 
 // A flame wraps the end of its wick, and leaves a gap above the wax.
-pub fn flame_on(wick: Wick, draft: F32) -> Flame {
+pub fn flame_on(wick: Wick, draft: Draft) -> Flame {
   claim result.height == height_for(wick.fuel)
 
   root =
     wick.point_at(wick.level + (wick.tip - wick.level - wick.thickness.length * 0.7).clamp(0.5, 7))
-  Flame { root, height: height_for(wick.fuel), lean: lean_in(draft) }
+  Flame { root, height: height_for(wick.fuel), lean: lean_in(draft.across(wick.column)) }
 }
 
-pub fn match_flame(head: Vec2, draft: F32) -> Flame {
-  Flame { root: Vec2 { ..head, y: head.y - 2 }, height: 13, lean: lean_in(draft) }
+pub fn match_flame(head: Vec2, draft: Draft) -> Flame {
+  Flame { root: Vec2 { ..head, y: head.y - 2 }, height: 13, lean: lean_in(draft.at(head)) }
 }

@@ -55,7 +55,7 @@ test "a draft builds drips on the side that it blows toward" {
   set_time_limit(480s)
   draft: F32 = each(-0.6, 0.6)
   var candle = lit(:pillar, :medium)
-  run(edit candle, 80, Influence { draft })
+  run(edit candle, 80, Influence { draft: Draft.even(draft) })
   (left, right) = drips(candle)
   expect if draft < 0 { left > 30 and right == 0 } else { right > 30 and left == 0 }
 }
@@ -63,7 +63,7 @@ test "a draft builds drips on the side that it blows toward" {
 test "a curtain of drips has the colors of two layers set together in its cells" {
   set_time_limit(480s)
   var candle = lit(:pillar, :thick)
-  run(edit candle, 80, Influence { draft: 0.6 })
+  run(edit candle, 80, Influence { draft: Draft.even(0.6) })
   curtain = grid.cells_within(vec2(133, 50), 30).filter(at => grid.column_of(at) > right_wall)
   solids = curtain.map(at => candle.body.wax.places[at].solid)
   expect solids.count(solid => min(solid.of(:honey), solid.of(:scarlet)) > 2000) > 10
@@ -104,7 +104,7 @@ test "two tall walls char a wick's tip until it drowns, and its flame dwindles f
   var candle = lit_in_notch(80, 100)
   var heights = List<F32>()
   while candle.wicks[0].state == :burning and candle.steps < 40 * steps_per_second {
-    heights.push(flame_on(candle.wicks[0], 0).height)
+    heights.push(flame_on(candle.wicks[0], Draft.even(0)).height)
     candle.step(Influence {})
   }
 
@@ -150,7 +150,7 @@ test "a hungry flame that bores down a narrow top isn't shut in by the wax that 
   shape = each(Shape.spruce, Shape.taper)
   draft: F32 = each(0, 0.2, -0.5)
   var candle = lit_from(Mold(shape, :sunset, :thick), seed: each(1, 2, 3))
-  watch(edit candle, 60, Influence { draft })
+  watch(edit candle, 60, Influence { draft: Draft.even(draft) })
   expect candle.wicks[0].state == :burning
 }
 
@@ -295,7 +295,7 @@ test "whatever is made and done, wax is never liquid and cold, and its warmth ne
   for deed in deeds {
     watch(edit candle, 1, match deed {
       :wait => Influence {}
-      :blow(is_to_left) => Influence { draft: if is_to_left { -1 } else { 1 } }
+      :blow(is_to_left) => Influence { draft: Draft.even(if is_to_left { -1 } else { 1 }) }
       :strike(column, row) => Influence { match_at: vec2(F32(column), F32(row)) }
       :ladle(column, dye) => Influence { ladle: (vec2(F32(column), 135), dye) }
       :dip_in_pool => Influence {

@@ -1,6 +1,7 @@
 // Liquid wax falls, creeps down walls in beads, and levels out into pools.
 import random { Rng }
 import ./body { Body, melting_point }
+import ./draft { Draft }
 import ./grid { Cell }
 import ./wax { full }
 
@@ -16,13 +17,13 @@ const meniscus = full * 28 / 100
 const leveling_sweeps = 2
 
 // `cells` has to run from the bottom up, so that nothing falls twice in one step.
-pub fn step(edit body: Body, cells: [Cell], draft: F64, edit rng: Rng) {
+pub fn step(edit body: Body, cells: [Cell], draft: Draft, edit rng: Rng) {
   claim body.wax.is_only_rearranged(old body.wax)
 
   var surface = List<Cell>()
   for at in cells {
     if body.wax.liquid(at) == 0 { continue }
-    descend(edit body, at, draft, edit rng)
+    descend(edit body, at, draft.across(grid.column_of(at)), edit rng)
     if is_resting(body, at) and has_room_beside(body, at) { surface.push(at) }
     mix_colors(edit body, at, edit rng)
   }

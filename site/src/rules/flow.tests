@@ -1,8 +1,8 @@
 import random
 import ./heat
-import ./helpers { add_block, add_liquid, all_liquid }
+import ./helpers { add_block, add_liquid, all_liquid, parted_at }
 
-fn run(edit body: Body, steps: Int, draft: F64 = 0, cools: Bool = false) {
+fn run(edit body: Body, steps: Int, draft: Draft = Draft.even(0), cools: Bool = false) {
   var rng = random.new(1)
   for _ in 0..steps {
     cells = body.lively_cells()
@@ -37,13 +37,21 @@ test "two colors in a pool mix" {
 }
 
 test "a drop falls straight in still air, and downwind in a draft" {
-  draft = each(-1.0, 0.0, 1.0)
+  draft: F32 = each(-1, 0, 1)
   var body = Body()
   body.pour(grid.cell(90, 80), :honey, bead, 2)
-  run(edit body, 100, draft)
+  run(edit body, 100, Draft.even(draft))
   landed = body.wax.places.find_where(held => held.liquid.total == bead) else panic("no drop")
   expect grid.row_of(landed) == 0
-  expect F64(((landed - 90) / 10).clamp(-1, 1)) == draft
+  expect F32(((landed - 90) / 10).clamp(-1, 1)) == draft
+}
+
+test "each drop is carried by the draft where it is" {
+  var body = Body()
+  for column in [80, 100] { body.pour(grid.cell(column, 80), :honey, bead, 2) }
+  run(edit body, 100, parted_at(90))
+  landed = body.lively_cells().filter(at => body.wax.liquid(at) == bead)
+  expect landed.size == 2 and landed[0] < 70 and 110 < landed[1] < grid.width
 }
 
 test "a small spill runs down a cold wall, and freezes before it reaches the tray" {

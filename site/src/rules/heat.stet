@@ -1,6 +1,7 @@
 // Heat spreads through the wax and leaks into the room, and the wax melts or sets as it does.
 // The rates here are all for one step.
 import ./body { Body, melting_point }
+import ./draft { Draft }
 import ./grid { Cell }
 import ./wax { full }
 
@@ -22,8 +23,7 @@ const tray_cooling = 0.012
 // Below this, solid wax counts as cold and is left alone.
 const negligible_warmth = 0.004
 
-// `draft` is positive when it blows to the right.
-pub fn step(edit body: Body, cells: [Cell], draft: F64) {
+pub fn step(edit body: Body, cells: [Cell], draft: Draft) {
   claim body.wax.is_only_rearranged(old body.wax)
 
   for at in cells {
@@ -32,8 +32,9 @@ pub fn step(edit body: Body, cells: [Cell], draft: F64) {
       continue
     }
 
-    shed(edit body, at, grid.beside(at, -1), churn_across, wind: max(draft, 0))
-    shed(edit body, at, grid.beside(at, 1), churn_across, wind: max(-draft, 0))
+    wind = F64(draft.across(grid.column_of(at)))
+    shed(edit body, at, grid.beside(at, -1), churn_across, wind: max(wind, 0))
+    shed(edit body, at, grid.beside(at, 1), churn_across, wind: max(-wind, 0))
     shed(edit body, at, grid.above(at), churn_up)
     shed(edit body, at, grid.below(at), churn_down)
     if grid.row_of(at) == 0 { body.add_heat(at, -tray_cooling * body.warmth[at]) }

@@ -1,6 +1,6 @@
-import ./helpers { add_block, add_liquid, all_liquid }
+import ./helpers { add_block, add_liquid, all_liquid, parted_at }
 
-fn run(edit body: Body, steps: Int, draft: F64 = 0) {
+fn run(edit body: Body, steps: Int, draft: Draft = Draft.even(0)) {
   for _ in 0..steps { step(edit body, body.lively_cells(), draft) }
 }
 
@@ -37,11 +37,12 @@ test "a puddle sets, and in the end it's cold" {
 }
 
 test "a draft cools the side that faces it" {
+  (draft, facing, away) = each((Draft.even(1), 10, 30), (parted_at(90), 30, 10))
   var body = Body()
   add_block(edit body, (10, 30), (0, 10))
-  (windward, sheltered) = (grid.cell(10, 5), grid.cell(30, 5))
+  (windward, sheltered) = (grid.cell(facing, 5), grid.cell(away, 5))
   body.add_heat(windward, 0.9)
   body.add_heat(sheltered, 0.9)
-  run(edit body, 60, draft: 1)
+  run(edit body, 60, draft)
   expect body.warmth[windward] < body.warmth[sheltered] * 0.97
 }

@@ -1,6 +1,7 @@
 // Small arrangements of wax, and ways to measure them, that several modules' tests share.
 import ./blend { Dye }
 import ./body { Body }
+import ./draft { Draft }
 import ./grid
 import ./wax { full }
 import ./wick { Wick }
@@ -16,6 +17,13 @@ pub fn add_liquid(edit body: Body, columns: (Int, Int), rows: (Int, Int), dye: D
   for row in rows.0..=rows.1 {
     for column in columns.0..=columns.1 { body.pour(grid.cell(column, row), dye, full, warmth) }
   }
+}
+
+// A full draft that blows both ways from a column.
+pub fn parted_at(column: grid.Column) -> Draft {
+  var draft = Draft.even(1)
+  draft.columns[..column].fill(-1)
+  draft
 }
 
 pub fn all_liquid(body: Body) -> Int { body.wax.places.sum(held => held.liquid.total) }
