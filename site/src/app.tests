@@ -1256,3 +1256,24 @@ test "an entry that was logged with its wicks out of order lists them from the l
   wait(300ms)
   expect wick_sizes(tab) == ["Thin", "Medium", "Thick"]
 }
+
+test "dye in the empty air leaves the candle burning, and dye on its wax replaces it" {
+  set_time_limit(480s)
+  tab = open_design()
+  tab.click("Pour and light")
+  wait(300ms)
+  burn_until(tab, "0:17")
+  tab.click("Design")
+  for y in [F32(135), 110] { use_tool(tab, "Dye", 90, y) }
+  tab.click("Burn")
+  wait(50ms)
+  expect report_on(tab)[0] == "0:17" and log_in(tab).is_empty()
+
+  tab.click("Design")
+  use_tool(tab, "Dye", 90, 50)
+  tab.click("Burn")
+  wait(300ms)
+  expect report_on(tab)[0] == "0:00" and table_column(tab, 4).last() == 270
+  log = log_in(tab)
+  expect log.size == 1 and log[0].contains("0:17") and log[0].ends_with("stopped")
+}
