@@ -47,7 +47,7 @@ fn switch_to(choice: Mode) {
 // The candle waits during a design, and goes on afterward unless the mold has changed. Only reading
 // the log never replaces it, whatever another browser tab does to the design.
 fn choose_tab(choice: Mode) {
-  if @has_designed and choice == :burn and design.current != @pour.design.mold {
+  if @has_designed and choice == :burn and not design.current.pours_like(@pour.design.mold) {
     pour_and_light()
   } else {
     switch_to(choice)

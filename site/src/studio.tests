@@ -587,3 +587,18 @@ test "a flame that runs down the outside of a candle isn't reported as a deep tu
   report = burn_out(edit studio).report
   expect report.burn_steps > 20 * steps_per_second and report.deepest_tunnel < 20
 }
+
+test "dye where there's no wax makes no difference to a trial" {
+  set_time_limit(480s)
+  var plain = Mold(:pillar, :sunset, :thick)
+  for y in 14..100 {
+    for x in 66..=114 by 4 { plain.reshape(vec2(F32(x), F32(y)), 6, false) }
+  }
+
+  var dyed = copy plain
+  dyed.dye_layer(80, 70, :jade)
+  var one = Studio.pouring(plain), other = Studio.pouring(dyed)
+  outcome = burn_out(edit one, Settings { breeze: 0.2 })
+  expect burn_out(edit other, Settings { breeze: 0.2 }) == outcome
+  expect outcome.report.burn_steps > 10 * steps_per_second
+}

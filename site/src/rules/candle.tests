@@ -266,6 +266,31 @@ type Dab =
   | build(grid.Column, grid.Row)
   | wick(grid.Column, Thickness)
 
+type Touch = carve(grid.Row) | dye(grid.Row, Dye) | wick(Thickness)
+type Touches = List<Touch> where it.size <= 3
+
+test "two molds pour alike just when their candles have the same wax and wicks" (
+  shared: Touches,
+  extra: Touches,
+) {
+  set_time_limit(480s)
+  molds = [shared[..] + [], shared + extra].map(touches => {
+    var mold = Mold(:orb, :candy, :thick)
+    for touch in touches {
+      match touch {
+        :carve(row) => for x in 40..=140 by 4 { mold.reshape(vec2(F32(x), F32(row)), 6, false) }
+        :dye(row, dye) => mold.dye_layer(F32(row), 3, dye)
+        :wick(thickness) => mold.toggle_wick(grid.middle, thickness)
+      }
+    }
+
+    mold
+  })
+
+  (one, other) = (Candle(molds[0], 1), Candle(molds[1], 1))
+  expect molds[0].pours_like(molds[1]) == (one.body == other.body and one.wicks == other.wicks)
+}
+
 type Deed =
   | wait
   | blow(is_to_left: Bool)

@@ -79,6 +79,16 @@ pub spec fn Mold.holds_in(self, count: Int, dye: Dye) -> Int {
   range_list(0, count).sum(at => @holds_at(at, dye))
 }
 
+// Whether two molds would give the same candle.
+pub fn Mold.pours_like(self, other: Mold) -> Bool {
+  spec has_same_wax = every at: Cell {
+    every dye: Dye { @holds_at(at, dye) == other.holds_at(at, dye) }
+  }
+  claim result == (has_same_wax and @wicks == other.wicks)
+
+  self == other
+}
+
 // How many rows up the wax will reach in this column.
 pub fn Mold.height_at(self, column: Column) -> Size {
   claim result <= grid.height and (result == 0 or @hollow[grid.cell(column, result - 1)])
