@@ -10,7 +10,8 @@ a thick one breaches the wall.
 - **Burn it.** Set a draft or blow on it, to lean the flame and build drips on one side. Relight it
   or melt it with a match, dribble more wax from a ladle, spoon some out of the pool to drip it
   elsewhere, and pause or hurry the clock. The candle waits while you look at the design or the trials.
-  "Pour and light" replaces it, and so does the Burn tab if you've changed the mold.
+  "Pour and light" replaces it, and so does the Burn tab if a new one would differ in its shape, the colors
+  of its wax or its wicks.
 - **Compare burns.** The Burn tab reports the burn time, where the wax went and the deepest tunnel.
   The Trials tab logs the latest 20 burns, and brings back the design of any of them. "Try all three
   wicks" burns the design unseen with thin, medium and thick wicks, while you carry on.
@@ -167,6 +168,8 @@ just once, with the right draft and whether the first match is done.
 - A mold is never more than 120 mm tall, and a saved one that's taller is refused.
 - A mold's wicks always run from left to right, and so do a new candle's. An older saved mold keeps its
   shape, layers and wicks as it's put in that order.
+- Two molds count as the same candle if, and only if, they have the same wicks, and the same wax of the same
+  color in every cell. That the Burn tab goes by this, and that they give the same report, are only tested.
 - A touch of the Wick tool never pulls out any wick but the nearest. That it does pull that one out
   is only tested.
 

@@ -44,8 +44,8 @@ fn switch_to(choice: Mode) {
   @tool = if choice == :design { :build } else { :blow }
 }
 
-// The candle waits during a design, and goes on afterward unless the mold has changed. Only reading
-// the log never replaces it, whatever another browser tab does to the design.
+// The candle waits during a design, and goes on afterward unless a new one would differ. Only
+// reading the log never replaces it, whatever another browser tab does to the design.
 fn choose_tab(choice: Mode) {
   if @has_designed and choice == :burn and not design.current.pours_like(@pour.design.mold) {
     pour_and_light()

@@ -79,14 +79,21 @@ pub spec fn Mold.holds_in(self, count: Int, dye: Dye) -> Int {
   range_list(0, count).sum(at => @holds_at(at, dye))
 }
 
-// Whether two molds would give the same candle.
+// Whether two molds would give the same candle. A row with no wax has a dye too, but that only
+// matters once something is built there.
 pub fn Mold.pours_like(self, other: Mold) -> Bool {
   spec has_same_wax = every at: Cell {
     every dye: Dye { @holds_at(at, dye) == other.holds_at(at, dye) }
   }
   claim result == (has_same_wax and @wicks == other.wicks)
 
-  self == other
+  if @hollow != other.hollow or @wicks != other.wicks { return false }
+  for at in 0..grid.cell_count {
+    row = grid.row_of(at)
+    if @hollow[at] and @layers[row] != other.layers[row] { return false }
+  }
+
+  true
 }
 
 // How many rows up the wax will reach in this column.
