@@ -5,8 +5,10 @@ from it, and what spills freezes on its way down. A thin wick digs a tunnel and 
 a thick one breaches the wall.
 
 - **Design it.** Start from one of eight shapes, build and carve it by hand, dye its layers, and set
-  up to five wicks of any sizes. The browser saves the design, and its tabs share it. Undo goes back
-  as far as the last reload, or the last change from another tab.
+  up to five wicks of any sizes. The browser saves the design, and its tabs share it. Undo keeps
+  1,000 changes, and goes back no farther than the last reload, or the last change from another tab.
+  Layers are spread over the mold as it is when you choose them, so an empty mold needs them chosen
+  again once it's built.
 - **Burn it.** Set a draft or blow on it, to lean the flame and build drips on one side. Relight it
   or melt it with a match, dribble more wax from a ladle, spoon some out of the pool to drip it
   elsewhere, and pause or hurry the clock. The candle waits while you look at the design or the trials.
