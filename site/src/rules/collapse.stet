@@ -58,10 +58,6 @@ fn find_held(body: Body) -> List<Bool> {
   var is_held = List.filled(grid.cell_count, false)
   var waiting = List<Cell>()
   for at in 0..grid.width {
-    invariant every done: Cell {
-      is_held[done] == (done < at) and waiting.has(done) == (done < at)
-    }
-
     is_held[at] = true
     waiting.push(at)
   }

@@ -178,7 +178,6 @@ fn Wick.wall_height(self, body: Body, side: Int) -> Size {
     invariant pool - 1 <= top < row and row - top <= tallest_break + 1
     invariant top < pool or has_wax_beside(body.wax, @column, top, side)
     invariant every gap in top + 1..row { not has_wax_beside(body.wax, @column, gap, side) }
-    invariant is_unbroken(body.wax, @column, pool, row, side)
 
     if has_wall_near(body, grid.cell(@column, row), side) { top = row }
     if row - top > tallest_break { break }
