@@ -85,6 +85,7 @@ pub fn Mold.pours_like(self, other: Mold) -> Bool {
   spec has_same_wax = every at: Cell {
     every dye: Dye { @holds_at(at, dye) == other.holds_at(at, dye) }
   }
+
   claim result == (has_same_wax and @wicks == other.wicks)
 
   if @hollow != other.hollow or @wicks != other.wicks { return false }
