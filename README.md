@@ -37,13 +37,13 @@ It needs a browser that has WebGPU.
   hangs on the wick with air under it, doesn't drown the flame, lift it or feed it. A break of up to
   2 mm is disregarded. The wick's heat still melts wax that sets on it close above the pool.
 - A flame's *wall* is the wax on one side of it that's at least half solid and within 16 mm. It counts from
-  the pool up to its first break of more than 2 mm, which is three rows in a run with no such wax. A
-  *tunnel* is as deep as the lower of its two walls.
+  the pool up to the first break of more than 2 mm, where there's no such wax at any distance in reach. So
+  a wall may step in or out. A *tunnel* is as deep as the lower of its two walls.
 - A tunnel that's 24 mm deep drowns a wick by charring it. The tip burns down at a fixed rate, which only
   a larger flame outruns.
 - Set wax is held up by the tray, or by sharing a side with held wax that's at least half solid. All other
-  set wax falls. Thinner wax holds nothing up, and what falls on it packs into it, but a film that's on a
-  wall or under a ledge stays there.
+  set wax falls. Thinner wax holds nothing up, and packs together as it lands. A film that's on a wall or
+  under a ledge is held, and stays there.
 - Blowing leans each flame away from the hand, harder the farther it is to one side, up to 36 mm. The
   slider's draft adds to that, so a strong one may win. Drops, smoke and the air that cools the wax go the
   same way as the flame of the nearest wick.
