@@ -2,51 +2,14 @@ import json
 import shading { Rgb, Vec2, rgb, saturate, vec2 }
 import test_tabs { BrowserTab, becomes_true, css, open_blank_tab, wait }
 import ./rules/mold { Mold }
+import ./tests/page_helpers {
+  aim_by_keys, burn_until, burn_until_out, carve_pillar_away, contents_of_design, hold, is_blue,
+  is_flame, is_green, is_red, let_burn, log_in, look, move_by_keys, move_to, open_design,
+  open_in_draft, open_studio, pixel_for, pour_again, put_finger, report_on, seen_at, slide_finger,
+  stroke, table_column, try_all_wicks, use_tool, wick_sizes,
+}
 
 with test_tabs
-
-// Drawing is slow in a test, so it's off except for a look.
-fn open_studio(width: Int = 1000, height: Int = 560) -> BrowserTab {
-  tab = open_blank_tab()
-  tab.add_gpu()
-  tab.resize(width, height)
-  tab.visit("/")
-  look(tab)
-  tab
-}
-
-fn look(tab: BrowserTab) {
-  tab.set_gpu_drawing(true)
-  wait(50ms)
-}
-
-fn let_burn(tab: BrowserTab, time: Duration) {
-  tab.set_gpu_drawing(false)
-  wait(time)
-  look(tab)
-}
-
-// The canvas's pixel for a place that's given in millimeters.
-fn pixel_for(tab: BrowserTab, x: F32, y: F32) -> (F64, F64) {
-  box = tab.bounding_box(css("canvas"))
-  view = scene.camera(F32(box.width / box.height))
-  uv = (vec2(x, y) - view.top_left) / view.size
-  (F64(uv.x) * box.width, F64(uv.y) * box.height)
-}
-
-fn seen_at(tab: BrowserTab, x: F32, y: F32) -> Rgb {
-  (across, down) = pixel_for(tab, x, y)
-  color = tab.color_at(css("canvas"), across, down)
-  rgb(F32(color.r), F32(color.g), F32(color.b))
-}
-
-fn is_flame(color: Rgb) -> Bool { color.r > 245 and color.g > 240 and color.b > 200 }
-
-fn is_blue(color: Rgb) -> Bool { color.b > 110 and color.b > 1.8 * color.r }
-
-fn is_green(color: Rgb) -> Bool { color.g > 110 and color.g > 1.4 * color.r }
-
-fn is_red(color: Rgb) -> Bool { color.r > 110 and color.r > 2 * color.g }
 
 test "the first screen has a lit candle with its layers and its wick, by a window" {
   set_time_limit(480s)
@@ -59,18 +22,6 @@ test "the first screen has a lit candle with its layers and its wick, by a windo
   // The flame lights the wall near it, and the candle shades the wall beside its foot.
   expect seen_at(tab, 60, 110).r > seen_at(tab, 160, 110).r + 30
   expect seen_at(tab, 60, 40).r < 48
-}
-
-fn hold(tab: BrowserTab, x: F32, y: F32) {
-  (across, down) = pixel_for(tab, x, y)
-  tab.point_at(css("canvas"), across, down)
-  tab.pointer_down()
-}
-
-fn use_tool(tab: BrowserTab, tool: Str, x: F32, y: F32) {
-  tab.click(tool)
-  hold(tab, x, y)
-  tab.pointer_up()
 }
 
 test "blowing from the right leans the flame to the left, and the slider leans it back" {
@@ -299,10 +250,6 @@ test "five wicks and the match each have a flame, drawn as tall as the page says
   }
 }
 
-fn table_column(tab: BrowserTab, column: Size) -> List<Int> {
-  tab.texts(css("tbody td")).chunks(5).map(row => row[column].to_int() else panic("not a number"))
-}
-
 test "pouring again starts a new candle from the same hand-made mold" {
   set_time_limit(480s)
   tab = open_studio()
@@ -316,10 +263,10 @@ test "pouring again starts a new candle from the same hand-made mold" {
   for _ in 0..2 {
     tab.click("Pour and light")
     wait(500ms)
-    expect table_column(tab, 4) == [387, 941, 945, 990, 675, 270]
-    expect table_column(tab, 1) == table_column(tab, 4)
+    expect table_column(tab, :poured) == [387, 941, 945, 990, 675, 270]
+    expect table_column(tab, :solid) == table_column(tab, :poured)
     wait(4s)
-    expect table_column(tab, 3).sum() > 0
+    expect table_column(tab, :burned).sum() > 0
     tab.click("Design")
     wait(100ms)
   }
@@ -329,30 +276,12 @@ test "the candle burns on while the GPU is away, and is drawn again when it's ba
   set_time_limit(480s)
   tab = open_studio()
   tab.set_gpu_drawing(false)
-  burned = table_column(tab, 3).sum()
+  burned = table_column(tab, :burned).sum()
   tab.lose_gpu(missing_for: 3s)
   wait(3s)
-  expect tab.is_visible("This page needs WebGPU.") and table_column(tab, 3).sum() > burned
+  expect tab.is_visible("This page needs WebGPU.") and table_column(tab, :burned).sum() > burned
   let_burn(tab, 2s)
   expect not tab.is_visible("This page needs WebGPU.") and is_flame(seen_at(tab, 90.5, 110))
-}
-
-// With no GPU the page is much quicker to test, and its table still tells what a design holds.
-fn open_design() -> BrowserTab {
-  tab = open_blank_tab()
-  tab.resize(1000, 700)
-  tab.visit("/")
-  tab.click("Design")
-  tab
-}
-
-// Pours the design, to read how much of each color it has and which wicks.
-fn contents_of_design(tab: BrowserTab) -> (List<Int>, List<Text>) {
-  tab.click("Pour and light")
-  wait(300ms)
-  contents = (table_column(tab, 4), tab.texts(css(".readout li")))
-  tab.click("Design")
-  contents
 }
 
 test "a hand-made mold isn't lost for good by a click on a shape" {
@@ -408,7 +337,7 @@ test "a hand-made mold is still there after a reload, and is the candle that's a
   use_tool(tab, "Carve", 80, 48)
   tab.reload()
   wait(100ms)
-  expect table_column(tab, 4) == [387, 941, 945, 990, 945]
+  expect table_column(tab, :poured) == [387, 941, 945, 990, 945]
   expect tab.has_text(css(".readout li"), " mm flame")
 }
 
@@ -448,16 +377,6 @@ test "a design can still be changed when the browser has no room to save it" {
   expect contents_of_design(tab).0 == [387, 941, 945, 990, 945]
 }
 
-fn put_finger(tab: BrowserTab, finger: Int, x: F32, y: F32) {
-  (across, down) = pixel_for(tab, x, y)
-  tab.finger_down(css("canvas"), across, down, finger: finger)
-}
-
-fn slide_finger(tab: BrowserTab, finger: Int, x: F32, y: F32) {
-  (across, down) = pixel_for(tab, x, y)
-  tab.finger_move(css("canvas"), across, down, finger: finger)
-}
-
 test "a stroke goes on after a second finger has brushed the screen" {
   set_time_limit(480s)
   tab = open_design()
@@ -494,18 +413,6 @@ test "with any design tool, a second finger changes nothing about the first one'
 
     expect results[1] == results[0]
   }
-}
-
-// Drags the pointer in a straight line, which the page hears of in this many moves.
-fn stroke(tab: BrowserTab, from: Vec2, to: Vec2, moves: Int) {
-  hold(tab, from.x, from.y)
-  for move in 1..=moves {
-    at = from.mix(to, F32(move) / F32(moves))
-    (across, down) = pixel_for(tab, at.x, at.y)
-    tab.point_at(css("canvas"), across, down)
-  }
-
-  tab.pointer_up()
 }
 
 test "a quick stroke cuts right across the candle" {
@@ -576,7 +483,7 @@ test "a look at the Design tab doesn't throw away the burning candle" {
   tab.click("Pause")
   wait(300ms)
   before = tab.screen()
-  expect table_column(tab, 3).sum() > 0
+  expect table_column(tab, :burned).sum() > 0
   for key in ["left", "right"] {
     tab.press_in(css("[role=tab][aria-selected=true]"), key)
     wait(300ms)
@@ -599,7 +506,7 @@ test "a candle is set aside during a design, and replaced only to pour one again
     wait(3s)
     tab.click("Pause")
     wait(300ms)
-    burned = table_column(tab, 3)
+    burned = table_column(tab, :burned)
     expect burned.sum() > 0
     tab.click("Design")
     for label in labels {
@@ -608,25 +515,14 @@ test "a candle is set aside during a design, and replaced only to pour one again
     }
 
     wait(50ms)
-    expect if is_kept { table_column(tab, 3) == burned } else { table_column(tab, 3).sum() == 0 }
+    expect if is_kept {
+      table_column(tab, :burned) == burned
+    } else {
+      table_column(tab, :burned).sum() == 0
+    }
+
     expect tab.attribute(if is_kept { "Pause" } else { "1×" }, "aria-pressed") == "true"
     tab.click("Design")
-  }
-}
-
-// Tabs to the picture, and moves the hand by whole millimeters from where it starts.
-fn aim_by_keys(tab: BrowserTab, across: Int, up: Int) {
-  tab.focus(css("[role=tab][aria-selected=true]"))
-  tab.press("shift+tab")
-  expect tab.is_focused(css("canvas"))
-  move_by_keys(tab, across, up)
-}
-
-fn move_by_keys(tab: BrowserTab, across: Int, up: Int) {
-  for (distance, key) in [(across, "right"), (-across, "left"), (up, "up"), (-up, "down")] {
-    if distance <= 0 { continue }
-    for _ in 0..distance / 10 { tab.press("shift+{key}") }
-    for _ in 0..distance % 10 { tab.press(key) }
   }
 }
 
@@ -674,10 +570,10 @@ test "the keyboard can blow on a flame, and melt wax with the match" {
   // The ivory layer is halfway down, far from the flame.
   tab.click("Match")
   aim_by_keys(tab, -50, -54)
-  expect table_column(tab, 2)[0] == 0
+  expect table_column(tab, :liquid)[0] == 0
   tab.key_down("space")
   wait(1s)
-  expect table_column(tab, 2)[0] > 0
+  expect table_column(tab, :liquid)[0] > 0
 }
 
 test "the keyboard's hand is shown, holds the ladle, and lets go when the focus leaves the picture" {
@@ -692,13 +588,11 @@ test "the keyboard's hand is shown, holds the ladle, and lets go when the focus 
   let_burn(tab, 300ms)
   tab.press("tab")
   let_burn(tab, 300ms)
-  poured = table_column(tab, 4)
+  poured = table_column(tab, :poured)
   let_burn(tab, 500ms)
-  expect poured.size == 6 and table_column(tab, 4) == poured
+  expect poured.size == 6 and table_column(tab, :poured) == poured
   expect not tab.is_visible(css("#keys")) and seen_at(tab, 147.5, 60.5).b < 100
 }
-
-fn report_on(tab: BrowserTab) -> List<Text> { tab.texts(css(".report dd")) }
 
 test "the report counts ladled wax as poured, and as spilled if it's outside the mold" {
   set_time_limit(480s)
@@ -722,31 +616,14 @@ test "the report counts ladled wax as poured, and as spilled if it's outside the
 test "with no wax, the report has dashes" {
   set_time_limit(480s)
   tab = open_design()
-  tab.click("Carve")
-  for x in 70..=110 by 10 { stroke(tab, vec2(F32(x), 0), vec2(F32(x), 100), 1) }
+  carve_pillar_away(tab)
   tab.click("Pour and light")
   wait(3s)
   expect report_on(tab) == ["0:00", "–", "–", "–", "0 mm"]
 }
 
-// Each row of the log, without its buttons. This leaves the Trials tab open.
-fn log_in(tab: BrowserTab) -> List<Text> {
-  tab.click("Trials")
-  wait(100ms)
-  rows = tab.texts(css(".trials tbody tr:has(button)"))
-  rows.map(row => row.replace("Use this design", "").replace("Delete", "").trim())
-}
-
 fn click_in_row(tab: BrowserTab, row: Int, label: Str) {
   tab.click(css(".trials tbody tr:nth-child({row}) button", text: label))
-}
-
-fn pour_again(tab: BrowserTab) {
-  for label in ["Design", "Pour and light"] { tab.click(label) }
-}
-
-fn burn_until(tab: BrowserTab, time: Str) {
-  expect becomes_true(2m, () => report_on(tab)[0] == time)
 }
 
 test "a new pour logs a trial as stopped, but only once it has had a flame" {
@@ -777,8 +654,8 @@ test "a pour with no wick, or with no wax, isn't logged and can't have a wick te
   tab.click("Pour and light")
   wait(5s)
   expect log_in(tab).is_empty() and tab.is_disabled("Try all three wicks")
-  for label in ["Design", "Undo", "Carve"] { tab.click(label) }
-  for x in 70..=110 by 10 { stroke(tab, vec2(F32(x), 0), vec2(F32(x), 100), 1) }
+  for label in ["Design", "Undo"] { tab.click(label) }
+  carve_pillar_away(tab)
   tab.click("Pour and light")
   wait(5s)
   pour_again(tab)
@@ -789,13 +666,6 @@ test "a pour with no wick, or with no wax, isn't logged and can't have a wick te
 fn carve_to_stub(tab: BrowserTab) {
   tab.click("Carve")
   for y in 8..=98 by 10 { stroke(tab, vec2(60, F32(y)), vec2(120, F32(y)), 1) }
-}
-
-fn burn_until_out(tab: BrowserTab) {
-  tab.click("8×")
-  expect becomes_true(10s, () => tab.has_text(css(".readout"), " mm flame"))
-  expect becomes_true(3m, () => not tab.has_text(css(".readout"), " mm flame"))
-  tab.click("1×")
 }
 
 fn relight(tab: BrowserTab) {
@@ -872,7 +742,7 @@ test "the candle waits during Trials, whatever is touched there or designed in a
   tab.pointer_up()
   tab.click("Burn")
   wait(50ms)
-  expect report_on(tab)[0] == "0:02" and table_column(tab, 4).sum() == 4320
+  expect report_on(tab)[0] == "0:02" and table_column(tab, :poured).sum() == 4320
 
   pour_again(tab)
   expect log_in(tab).size == 1 and not log_in(tab)[0].contains("by hand")
@@ -965,21 +835,6 @@ test "two tabs that log in the same frame both keep their entries" {
   expect log_in(first).size == 2 and log_in(second) == log_in(first)
 }
 
-// The draft is set on the Burn tab, which would pour a design that had been changed.
-fn open_in_draft(percent: Int) -> BrowserTab {
-  tab = open_design()
-  tab.click("Burn")
-  tab.type("Draft", "{percent}")
-  tab.click("Design")
-  tab
-}
-
-fn try_all_wicks(tab: BrowserTab) {
-  tab.click("Trials")
-  tab.click("Try all three wicks")
-  expect becomes_true(1m, () => tab.is_enabled("Try all three wicks"))
-}
-
 test "a wick test of the Pillar in still air logs thin, medium and thick, and none by hand" {
   set_time_limit(900s)
   tab = open_in_draft(0)
@@ -1061,11 +916,6 @@ fn take_spoon_to_pillar(tab: BrowserTab) {
   burn_until(tab, "1:00")
 }
 
-fn move_to(tab: BrowserTab, x: F32, y: F32) {
-  (across, down) = pixel_for(tab, x, y)
-  tab.point_at(css("canvas"), across, down)
-}
-
 fn is_orange(color: Rgb) -> Bool { color.r > 110 and color.r > 1.2 * color.g > 1.8 * color.b }
 
 // Whether a spoonful of honey and scarlet lies on the tray, around this place.
@@ -1101,7 +951,7 @@ test "a spoonful is tipped where the pointer lets go, even at the end of a quick
   tab.pointer_up()
   let_burn(tab, 11s)
   expect has_puddle_at(tab, 20) and not is_orange(seen_at(tab, 160, 0.3))
-  expect table_column(tab, 4) == [495, 945, 945, 990, 945]
+  expect table_column(tab, :poured) == [495, 945, 945, 990, 945]
 }
 
 test "the keyboard alone can fill the spoon, carry it and tip it out" {
@@ -1187,10 +1037,6 @@ test "two wicks give the same reports, whichever was set first" {
   expect log.size == 6 and log[..3] == log[3..]
 }
 
-fn wick_sizes(tab: BrowserTab) -> List<Text> {
-  tab.texts(css(".readout li")).map(news => news.cut(' ').0)
-}
-
 test "a wick that's pulled out and set back doesn't replace the burning candle" {
   set_time_limit(480s)
   tab = open_design()
@@ -1273,7 +1119,7 @@ test "dye in the empty air leaves the candle burning, and dye on its wax replace
   use_tool(tab, "Dye", 90, 50)
   tab.click("Burn")
   wait(300ms)
-  expect report_on(tab)[0] == "0:00" and table_column(tab, 4).last() == 270
+  expect report_on(tab)[0] == "0:00" and table_column(tab, :poured).last() == 270
   log = log_in(tab)
   expect log.size == 1 and log[0].contains("0:17") and log[0].ends_with("stopped")
 }
