@@ -1,16 +1,19 @@
 import ./rules/blend { Blend }
-import ./rules/helpers { air_along, air_crossed, all_liquid, wax_in_air }
+import ./rules/helpers {
+  air_along, air_crossed, all_liquid, empty_mold, lone_wick, set_in, wax_in_air,
+}
 import ./rules/report { Shares }
 import ./rules/shapes { Shape }
 import ./rules/thickness { Thickness }
 import ./rules/trial { Outcome, WickEnd }
 import ./rules/wax { full, spoon_bowl }
 import ./tally
+import ./tests/studio_helpers { burn_out, poured, run, run_ticks }
 
 test "every shape catches with every wick, and stays alight" {
   set_time_limit(240s)
   var studio = Studio.pouring(Mold(each(Shape.all), :sunset, each(Thickness.all)))
-  for _ in 0..30 * steps_per_second { studio.tick(Settings { breeze: 0.2 }, none) }
+  run(edit studio, 30, Settings { breeze: 0.2 })
   expect studio.candle.wicks.all(wick => wick.state == :burning)
 }
 
@@ -19,8 +22,7 @@ test "the tools can be used at the edges of the tray, beyond them, and inside th
   var studio = Studio.alight(Mold(:trio, :candy, :medium))
   for tool in Tool.all {
     for at in [vec2(0, 0), vec2(180.9, 149.9), vec2(-300, 40), vec2(90, -20), vec2(90, 30)] {
-      for _ in 0..60 { studio.tick(Settings { tool, breeze: 1 }, at) }
-
+      run(edit studio, 1, Settings { tool, breeze: 1 }, at)
       expect studio.influence.draft.columns.all(strength => strength.abs() <= 1)
     }
   }
@@ -53,10 +55,9 @@ test "five wicks are lit in turn, and burn together beside the match" {
     mold.toggle_wick(column, thickness)
   }
 
-  var studio = Studio.pouring(mold)
-  while studio.pour_level() is not none { studio.tick(Settings {}, none) }
+  var studio = poured(mold)
   for lit in 1..=5 {
-    for _ in 0..2 * steps_per_second { studio.tick(Settings {}, none) }
+    run(edit studio, 2)
     expect studio.candle.wicks.map(wick => wick.state == :burning)
       == List.filled_by(5, k => k < lit)
   }
@@ -75,8 +76,7 @@ test "a flame that burns low beside a candle isn't lifted or drowned by the drip
   (shape, breeze) = each((Shape.spruce, F32(0)), (Shape.hourglass, F32(-1)))
   var mold = Mold(shape, :sunset, :thick)
   for column in [62, 75, 105, 118] { mold.toggle_wick(column, :thick) }
-  var studio = Studio.pouring(mold)
-  while studio.pour_level() is not none { studio.tick(Settings { breeze }, none) }
+  var studio = poured(mold)
   for _ in 0..90 * steps_per_second {
     before = studio.candle.wicks.map(wick => (wick, air_along(wick, studio.candle.body)))
     studio.tick(Settings { breeze }, none)
@@ -85,33 +85,25 @@ test "a flame that burns low beside a candle isn't lifted or drowned by the drip
 }
 
 test "a mold that's been carved to nothing is poured, and its wick never catches" {
-  var mold = Mold(:pillar, :sunset, :thick)
-  mold.reshape(vec2(90, 50), 100, false)
-  var studio = Studio.pouring(mold)
-  for _ in 0..3 * steps_per_second { studio.tick(Settings {}, none) }
+  var studio = Studio.pouring(lone_wick(:thick))
+  run(edit studio, 3)
   expect studio.candle.wicks.map(tally.describe) == ["Thick wick: not lit"]
   expect studio.flames().is_empty() and tally.accounts(studio.candle.body.wax).is_empty()
 }
 
 // A pillar 24 mm wide, with one wick, that's been poured and lit.
 fn lit_at(column: grid.Column) -> Studio {
-  var mold = Mold(:pillar, :sunset, :thick)
-  mold.toggle_wick(grid.middle, :thick)
-  mold.reshape(vec2(90, 50), 100, false)
+  var mold = empty_mold()
   for row in 0..12 { mold.reshape(vec2(F32(column), F32(row)), 12, true) }
   mold.toggle_wick(column, :thick)
   var studio = Studio.pouring(mold)
-  hold(edit studio, 2, Settings {}, none)
+  run(edit studio, 2)
   studio
-}
-
-fn hold(edit studio: Studio, seconds: Int, settings: Settings, at: Vec2?) {
-  for _ in 0..seconds * steps_per_second { studio.tick(settings, at) }
 }
 
 test "blowing from the left of a candle that stands far to the right leans it to the right" {
   var studio = lit_at(160)
-  hold(edit studio, 1, Settings { tool: :blow }, vec2(120, 30))
+  run(edit studio, 1, Settings { tool: :blow }, vec2(120, 30))
   expect studio.flames()[0].lean > 0.5
 }
 
@@ -125,8 +117,8 @@ test "each of three flames leans away from the hand, unless a strong draft wins"
   (x, breeze, sides) =
     each((F32(62), F32(0), [-1, 1, 1]), (F32(10), F32(0), [1, 1, 1]), (F32(62), F32(1), [1, 1, 1]))
   var studio = thick_trio()
-  hold(edit studio, 8, Settings {}, none)
-  hold(edit studio, 1, Settings { tool: :blow, breeze }, vec2(x, 88))
+  run(edit studio, 8)
+  run(edit studio, 1, Settings { tool: :blow, breeze }, vec2(x, 88))
   expect studio.flames().size == 3
   for k, flame in studio.flames() { expect flame.lean * F32(sides[k]) > 0.3 }
 }
@@ -134,11 +126,12 @@ test "each of three flames leans away from the hand, unless a strong draft wins"
 test "a hand between two candles makes each spill on its far side" {
   set_time_limit(240s)
   var studio = thick_trio()
-  hold(edit studio, 30, Settings { tool: :blow }, vec2(62, 88))
+  run(edit studio, 30, Settings { tool: :blow }, vec2(62, 88))
 
   // A thick wick spills a little on both sides, whatever the draft.
   for (far, near) in [((0, 18), (54, 62)), ((108, 117), (63, 72))] {
-    expect set_in(studio, far, (0, 149)).total > 5 * set_in(studio, near, (0, 149)).total
+    expect set_in(studio.candle.body, far, (0, 149)).total
+      > 5 * set_in(studio.candle.body, near, (0, 149)).total
   }
 }
 
@@ -152,7 +145,7 @@ test "a flame leans away from the hand that blows, wherever its candle stands" (
   set_time_limit(480s)
   var studio = lit_at(column)
   away: F32 = if is_from_left { 1 } else { -1 }
-  hold(edit studio, 1, Settings { tool: :blow }, vec2(F32(column) - away * F32(reach), 30))
+  run(edit studio, 1, Settings { tool: :blow }, vec2(F32(column) - away * F32(reach), 30))
   expect studio.flames()[0].lean * away > 0.3
 }
 
@@ -167,9 +160,7 @@ test "wherever the wicks stand, a breath leans each flame farther from the hand 
   is_paused: Bool,
 ) {
   set_time_limit(480s)
-  var mold = Mold(:pillar, :sunset, :thin)
-  mold.toggle_wick(grid.middle, :thin)
-  mold.reshape(vec2(90, 50), 100, false)
+  var mold = empty_mold()
   for column in columns {
     mold.reshape(vec2(F32(column), 0), 10, true)
     mold.toggle_wick(column, :thin)
@@ -177,10 +168,10 @@ test "wherever the wicks stand, a breath leans each flame farther from the hand 
 
   (breeze, speed) = (F32(tenths) / 10, if is_paused { 0 } else { 1 })
   var blown = Studio.pouring(mold)
-  hold(edit blown, 2 * mold.wicks.size, Settings { breeze }, none)
+  run(edit blown, 2 * mold.wicks.size, Settings { breeze })
   var calm = copy blown
-  hold(edit blown, 1, Settings { tool: :blow, breeze, speed }, vec2(F32(x), 20))
-  hold(edit calm, 1, Settings { breeze, speed }, none)
+  run(edit blown, 1, Settings { tool: :blow, breeze, speed }, vec2(F32(x), 20))
+  run(edit calm, 1, Settings { breeze, speed })
   for k, wick in blown.candle.wicks.filter(wick => wick.state == :burning) {
     (flame, unblown) = (blown.flames()[k], flame_on(wick, calm.influence.draft))
     farther = (flame.lean - unblown.lean) * (flame.root.x - F32(x))
@@ -192,7 +183,7 @@ test "wherever the wicks stand, a breath leans each flame farther from the hand 
 
 test "a ladle that's held high above the tray still pours" {
   var studio = Studio(Mold(:pillar, :sunset, :thick))
-  hold(edit studio, 1, Settings { tool: :ladle, dye: :jade }, vec2(80.5, 160))
+  run(edit studio, 1, Settings { tool: :ladle, dye: :jade }, vec2(80.5, 160))
   expect studio.candle.body.wax.poured.of(:jade) > 0
 }
 
@@ -213,15 +204,15 @@ test "from any height over the tray, a ladle is shown pouring into the column un
 
 test "a pause holds a candle that's still being poured" {
   var studio = Studio.pouring(Mold(:pillar, :sunset, :thick))
-  hold(edit studio, 1, Settings {}, none)
-  hold(edit studio, 1, Settings { speed: 0 }, none)
+  run(edit studio, 1)
+  run(edit studio, 1, Settings { speed: 0 })
   expect studio.pour_level() == 60
 }
 
 test "using the match while a candle is first being lit doesn't leave a wick out" {
   var studio = Studio.pouring(Mold(:trio, :sunset, :thick))
-  hold(edit studio, 6, Settings { tool: :light }, vec2(10, 140))
-  hold(edit studio, 7, Settings {}, none)
+  run(edit studio, 6, Settings { tool: :light }, vec2(10, 140))
+  run(edit studio, 7)
   expect studio.candle.wicks.all(wick => wick.state == :burning)
 }
 
@@ -235,8 +226,8 @@ test "the first match lights every wick, whatever is done beside the candle mean
   var mold = Mold(:trio, :sunset, :thick)
   for column in [36, 90, 144] { mold.reshape(vec2(F32(column), 60), 50, false) }
   var studio = Studio.pouring(mold)
-  for (tool, speed) in meddling { hold(edit studio, 1, Settings { tool, speed }, vec2(2, 140)) }
-  hold(edit studio, 7, Settings {}, none)
+  for (tool, speed) in meddling { run(edit studio, 1, Settings { tool, speed }, vec2(2, 140)) }
+  run(edit studio, 7)
   expect studio.candle.wicks.all(wick => wick.state != :unlit)
 }
 
@@ -260,12 +251,13 @@ test "a candle in a draft burns the same at any speeds, whatever is done in its 
   set_time_limit(480s)
   (mold, breeze) = (Mold(:trio, :sunset, :thick), F32(tenths) / 10)
   var steady = Studio.pouring(mold), uneven = Studio.pouring(mold)
-  for _ in 0..70 { uneven.tick(Settings { breeze }, none) }
+  run_ticks(edit uneven, 70, Settings { breeze })
   for pace in paces + [Pace.run(8, 30)] {
     match pace {
-      :run(speed, ticks) => for _ in 0..ticks { uneven.tick(Settings { breeze, speed }, none) }
-      :pause(tool, other, ticks) => for _ in 0..ticks {
-        uneven.tick(Settings { tool, breeze: F32(other) / 10, speed: 0 }, vec2(40, 84))
+      :run(speed, ticks) => run_ticks(edit uneven, ticks, Settings { breeze, speed })
+      :pause(tool, other, ticks) => {
+        paused = Settings { tool, breeze: F32(other) / 10, speed: 0 }
+        run_ticks(edit uneven, ticks, paused, vec2(40, 84))
       }
     }
   }
@@ -278,7 +270,7 @@ test "a candle in a draft burns the same at any speeds, whatever is done in its 
 test "a draft gusts well above and below its setting, and averages out near it" {
   var studio = Studio(Mold(:pillar, :sunset, :thick)), drafts = List<F32>()
   for _ in 0..60 {
-    hold(edit studio, 1, Settings { breeze: 0.5 }, none)
+    run(edit studio, 1, Settings { breeze: 0.5 })
     drafts.push(studio.influence.draft.across(grid.middle))
   }
 
@@ -288,19 +280,8 @@ test "a draft gusts well above and below its setting, and averages out near it" 
 
 test "a paused flame still leans away from the hand that blows" {
   var studio = lit_at(160)
-  hold(edit studio, 1, Settings { tool: :blow, speed: 0 }, vec2(120, 30))
+  run(edit studio, 1, Settings { tool: :blow, speed: 0 }, vec2(120, 30))
   expect studio.flames()[0].lean > 0.5
-}
-
-fn poured(shape: Shape, thickness: Thickness) -> Studio {
-  var studio = Studio.pouring(Mold(shape, :sunset, thickness))
-  while studio.pour_level() is not none { studio.tick(Settings {}, none) }
-  studio
-}
-
-fn burn_out(edit studio: Studio, settings: Settings = Settings {}) -> Outcome {
-  while not studio.trial.is_over { studio.tick(settings, none) }
-  studio.trial.ending else panic("it's over")
 }
 
 test "a trial is by hand if a tool is held, or the draft is changed, for even one step" {
@@ -311,7 +292,7 @@ test "a trial is by hand if a tool is held, or the draft is changed, for even on
     (Settings { tool: :spoon }, vec2(2, 140)),
     (Settings { breeze: 0.1 }, none),
   )
-  var studio = poured(:orb, :thin)
+  var studio = poured(Mold(:orb, :sunset, :thin))
   studio.tick(Settings {}, none)
   expect not studio.trial.is_by_hand
   studio.tick(settings, hand)
@@ -321,23 +302,22 @@ test "a trial is by hand if a tool is held, or the draft is changed, for even on
 
 test "a trial begins in the draft that's set when its mold is full" {
   var studio = Studio.pouring(Mold(:pillar, :sunset, :thick))
-  hold(edit studio, 1, Settings { breeze: 0.2 }, vec2(2, 140))
-  hold(edit studio, 1, Settings { breeze: -0.6 }, none)
+  run(edit studio, 1, Settings { breeze: 0.2 }, vec2(2, 140))
+  run(edit studio, 1, Settings { breeze: -0.6 })
   expect studio.candle.steps > 0 and studio.trial.breeze == -0.6 and not studio.trial.is_by_hand
 }
 
 test "a trial can be stopped only once it has had a flame" {
-  var studio = poured(:pillar, :thick)
+  var studio = poured(Mold(:pillar, :sunset, :thick))
   studio.tick(Settings {}, none)
   expect studio.trial.stopped(studio.candle) is none
-  hold(edit studio, 3, Settings {}, none)
+  run(edit studio, 3)
   outcome = studio.trial.stopped(studio.candle) else panic("no outcome")
   expect outcome.is_stopped and outcome.wicks == [WickEnd { thickness: :thick, state: :burning }]
 }
 
 test "a trial whose wick never catches ends with the first match" {
-  var mold = Mold(:pillar, :sunset, :thin)
-  mold.reshape(vec2(90, 50), 100, false)
+  var mold = lone_wick(:thin)
   mold.reshape(vec2(20, 0), 6, true)
   var studio = Studio.pouring(mold)
   outcome = burn_out(edit studio)
@@ -348,19 +328,19 @@ test "a trial whose wick never catches ends with the first match" {
 
 test "a taper that has starved keeps its ending, until it's relit by hand and ends again" {
   set_time_limit(480s)
-  var studio = poured(:taper, :thick)
+  var studio = poured(Mold(:taper, :sunset, :thick))
   first = burn_out(edit studio, Settings { speed: 8 })
   expect tally.clock(first.report.burn_steps) == "6:14" and first.wicks[0].state == :starved
   expect not first.is_by_hand and not first.is_stopped
 
-  hold(edit studio, 3, Settings { tool: :ladle }, vec2(90.5, 30))
+  run(edit studio, 3, Settings { tool: :ladle }, vec2(90.5, 30))
   expect studio.trial.ending == first and studio.trial.burn_steps == first.report.burn_steps
   expect studio.trial.stopped(studio.candle) is none
   wick = studio.candle.wicks[0]
-  hold(edit studio, 3, Settings { tool: :light }, wick.point_at(wick.tip))
+  run(edit studio, 3, Settings { tool: :light }, wick.point_at(wick.tip))
   expect studio.trial.stopped(studio.candle)?.is_stopped == true
 
-  hold(edit studio, 30, Settings {}, none)
+  run(edit studio, 30)
   second = studio.trial.ending else panic("no ending")
   expect studio.trial.is_over and second.wicks[0].state == :starved
   expect second.is_by_hand and second.report.burn_steps > first.report.burn_steps
@@ -370,7 +350,7 @@ test "a taper that has starved keeps its ending, until it's relit by hand and en
 const spooning = Settings { tool: :spoon, dye: :jade }
 
 fn pillar_at(seconds: Int, thickness: Thickness) -> Studio {
-  var studio = poured(:pillar, thickness)
+  var studio = poured(Mold(:pillar, :sunset, thickness))
   while studio.trial.burn_steps < seconds * steps_per_second { studio.tick(Settings {}, none) }
   studio
 }
@@ -381,12 +361,12 @@ test "a spoon in the pool fills with its colors as fast as the ladle pours, and 
   set_time_limit(240s)
   var studio = pillar_at(60, :medium)
   expect studio.candle.wicks[0].level.to_fixed(1) == "87.7"
-  for _ in 0..steps_per_second / 4 { studio.tick(spooning, vec2(90.5, 86)) }
+  run_ticks(edit studio, steps_per_second / 4, spooning, vec2(90.5, 86))
   expect in_spoon(studio).total == 9 * full
-  for _ in 0..3 * steps_per_second / 4 { studio.tick(spooning, vec2(90.5, 86)) }
+  run_ticks(edit studio, 3 * steps_per_second / 4, spooning, vec2(90.5, 86))
   spoonful = in_spoon(studio)
   expect spoonful.total == 20 * full
-  hold(edit studio, 4, spooning, vec2(90.5, 86))
+  run(edit studio, 4, spooning, vec2(90.5, 86))
   expect in_spoon(studio) == spoonful and studio.candle.wicks[0].state == :burning
   expect spoonful.of(:honey) > spoonful.of(:scarlet) > 0
   expect spoonful.of(:honey) + spoonful.of(:scarlet) == spoonful.total
@@ -395,8 +375,8 @@ test "a spoon in the pool fills with its colors as fast as the ladle pours, and 
 test "a spoon fills by the candle's time, wherever it's carried into liquid" {
   set_time_limit(240s)
   var studio = pillar_at(60, :medium)
-  hold(edit studio, 1, spooning, vec2(20, 86))
-  hold(edit studio, 1, Settings { ..spooning, speed: 0 }, vec2(90.5, 86))
+  run(edit studio, 1, spooning, vec2(20, 86))
+  run(edit studio, 1, Settings { ..spooning, speed: 0 }, vec2(90.5, 86))
   expect in_spoon(studio).total == 0
   for x in [F32(85), 95] { studio.tick(Settings { ..spooning, speed: 5 }, vec2(x, 86)) }
   expect in_spoon(studio).total == 6 * full
@@ -406,10 +386,10 @@ test "a spoon in solid wax or in the flame changes nothing, but marks the trial 
   set_time_limit(240s)
   var studio = pillar_at(60, :medium), untouched = copy studio
   for height in [F32(40), 110] {
-    hold(edit studio, 3, spooning, vec2(90.5, height))
+    run(edit studio, 3, spooning, vec2(90.5, height))
     expect in_spoon(studio).total == 0
-    hold(edit studio, 1, spooning, none)
-    hold(edit untouched, 4, Settings {}, none)
+    run(edit studio, 1, spooning)
+    run(edit untouched, 4)
     expect studio.candle.body == untouched.candle.body
     expect studio.candle.wicks == untouched.candle.wicks and studio.flames() == untouched.flames()
   }
@@ -434,20 +414,8 @@ test "a spoon that takes all of a small pool starves its flame" {
 
 fn with_spoonful() -> Studio {
   var studio = pillar_at(60, :medium)
-  hold(edit studio, 5, spooning, vec2(90.5, 86))
+  run(edit studio, 5, spooning, vec2(90.5, 86))
   studio
-}
-
-// The wax that has set in these columns and rows.
-fn set_in(studio: Studio, columns: (Int, Int), rows: (Int, Int)) -> Blend {
-  var found = Blend()
-  for row in rows.0..=rows.1 {
-    for column in columns.0..=columns.1 {
-      found.add(studio.candle.body.wax.places[grid.cell(column, row)].solid)
-    }
-  }
-
-  found
 }
 
 test "a spoonful stays liquid while it's carried, and sets on the tray under where it's let go" {
@@ -455,12 +423,12 @@ test "a spoonful stays liquid while it's carried, and sets on the tray under whe
   var studio = with_spoonful()
   spoonful = in_spoon(studio)
   for y in 86..120 { studio.tick(spooning, vec2(90.5, F32(y))) }
-  hold(edit studio, 10, spooning, vec2(20, 30))
+  run(edit studio, 10, spooning, vec2(20, 30))
   expect in_spoon(studio) == spoonful and spoonful.total == 20 * full
-  hold(edit studio, 1, spooning, none)
+  run(edit studio, 1, spooning)
   expect in_spoon(studio).total == 0 and studio.influence.spoon is none
-  hold(edit studio, 10, spooning, none)
-  expect set_in(studio, (0, 50), (0, 3)) == spoonful
+  run(edit studio, 10, spooning)
+  expect set_in(studio.candle.body, (0, 50), (0, 3)) == spoonful
 }
 
 test "a spoonful that's let go beside the wall leaves a drip on it, and the rest reaches the tray" {
@@ -468,17 +436,17 @@ test "a spoonful that's let go beside the wall leaves a drip on it, and the rest
 
   // This is over before the pool spills any wax of its own.
   var studio = pillar_at(20, :medium)
-  hold(edit studio, 5, spooning, vec2(90.5, 93))
+  run(edit studio, 5, spooning, vec2(90.5, 93))
   studio.tick(spooning, vec2(each(67.5, 66.5), 60))
 
   // The spoon's wax melts some of the wall near the spout, so that's counted in both figures.
-  before = set_in(studio, (0, 70), (4, 65)).total
-  drip_before = set_in(studio, (64, 67), (4, 59)).total
-  expect set_in(studio, (0, 67), (0, 3)).total == 0
-  hold(edit studio, 20, spooning, none)
-  drip = set_in(studio, (0, 70), (4, 65)).total - before
-  puddle = set_in(studio, (0, 67), (0, 3)).total
-  expect set_in(studio, (64, 67), (4, 59)).total > drip_before + 3 * full
+  before = set_in(studio.candle.body, (0, 70), (4, 65)).total
+  drip_before = set_in(studio.candle.body, (64, 67), (4, 59)).total
+  expect set_in(studio.candle.body, (0, 67), (0, 3)).total == 0
+  run(edit studio, 20, spooning)
+  drip = set_in(studio.candle.body, (0, 70), (4, 65)).total - before
+  puddle = set_in(studio.candle.body, (0, 67), (0, 3)).total
+  expect set_in(studio.candle.body, (64, 67), (4, 59)).total > drip_before + 3 * full
   expect puddle > 3 * full and drip + puddle == 20 * full
 }
 
@@ -513,21 +481,19 @@ test "a spoon stops tipping in a pause, and keeps what it has left if it's held 
   var studio = with_spoonful()
   studio.tick(spooning, vec2(20, 30))
   studio.tick(Settings { ..spooning, speed: 10 }, none)
-  hold(edit studio, 1, Settings { ..spooning, speed: 0 }, none)
-  hold(edit studio, 1, spooning, vec2(160, 30))
+  run(edit studio, 1, Settings { ..spooning, speed: 0 })
+  run(edit studio, 1, spooning, vec2(160, 30))
   expect in_spoon(studio).total == 14 * full
-  hold(edit studio, 10, spooning, none)
-  expect set_in(studio, (0, 50), (0, 3)).total == 6 * full
-  expect set_in(studio, (130, 180), (0, 3)).total == 14 * full
+  run(edit studio, 10, spooning)
+  expect set_in(studio.candle.body, (0, 50), (0, 3)).total == 6 * full
+  expect set_in(studio.candle.body, (130, 180), (0, 3)).total == 14 * full
 }
 
 test "the wax in a spoon is Liquid in the table, and Left in the report" {
-  var mold = Mold(:pillar, :sunset, :thick)
-  mold.reshape(vec2(90, 50), 100, false)
-  var studio = Studio(mold)
-  for _ in 0..20 { studio.tick(Settings { tool: :ladle }, vec2(20.5, 10.5)) }
+  var studio = Studio(lone_wick(:thick))
+  run_ticks(edit studio, 20, Settings { tool: :ladle }, vec2(20.5, 10.5))
   expect studio.trial.report(studio.candle).shares == Shares { burned: 0, spilled: 100, left: 0 }
-  hold(edit studio, 10, spooning, vec2(20.5, 0.5))
+  run(edit studio, 10, spooning, vec2(20.5, 0.5))
   held = in_spoon(studio).total
   expect held > 6 * full and all_liquid(studio.candle.body) == held
   expect tally.accounts(studio.candle.body.wax).map(row => (row.liquid, row.poured))
@@ -540,9 +506,9 @@ test "a spoonful that's put straight back in the pool doesn't drown the flame" {
   set_time_limit(240s)
   var studio = pillar_at(50, each(Thickness.all))
   wick = studio.candle.wicks[0]
-  hold(edit studio, 1, spooning, wick.point_at(wick.level - 1))
+  run(edit studio, 1, spooning, wick.point_at(wick.level - 1))
   expect in_spoon(studio).total > 10 * full and studio.candle.wicks[0].state == :burning
-  hold(edit studio, 5, spooning, none)
+  run(edit studio, 5, spooning)
   expect in_spoon(studio).total == 0 and studio.candle.wicks[0].state == :burning
 }
 
@@ -550,7 +516,7 @@ test "a spoonful that's put straight back in the pool doesn't drown the flame" {
 fn cooled(mold: Mold, breeze: F32) -> Studio {
   var studio = Studio.pouring(mold)
   _ = burn_out(edit studio, Settings { breeze })
-  hold(edit studio, 60, Settings { breeze }, none)
+  run(edit studio, 60, Settings { breeze })
   studio
 }
 
@@ -558,19 +524,18 @@ test "a pillar that burns out in a draft leaves drips downwind, and no wax in th
   set_time_limit(900s)
   studio = cooled(Mold(:pillar, :sunset, :medium), each(1, 0.2))
   expect wax_in_air(studio.candle.body) == []
-  expect set_in(studio, (113, 180), (10, 149)).total > 30 * full
+  expect set_in(studio.candle.body, (113, 180), (10, 149)).total > 30 * full
   rows = tally.accounts(studio.candle.body.wax)
   expect rows.map(row => row.solid + row.liquid + row.burned) == [495, 945, 945, 990, 945]
 }
 
 test "all the solid wax that a narrow candle leaves is in its stub or on the tray" {
   set_time_limit(480s)
-  var mold = Mold(:pillar, :sunset, :thick)
-  mold.reshape(vec2(90, 50), 100, false)
+  var mold = lone_wick(:thick)
   for y in 0..=100 { mold.reshape(vec2(90.5, F32(y)), 6, true) }
   studio = cooled(mold, 0)
   expect wax_in_air(studio.candle.body) == []
-  low = set_in(studio, (0, 180), (0, 11))
+  low = set_in(studio.candle.body, (0, 180), (0, 11))
   for row in tally.accounts(studio.candle.body.wax) {
     dye = Dye.from_name(row.color) else panic("not a dye")
     expect (row.solid * full - low.of(dye)).abs() < full

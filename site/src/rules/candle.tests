@@ -1,5 +1,5 @@
 import shading { vec2 }
-import ./helpers { air_along, air_crossed, row_under }
+import ./helpers { air_along, air_crossed, row_under, set_in }
 import ./shapes { Shape }
 import ./thickness { Thickness }
 
@@ -22,18 +22,11 @@ fn lit_from(mold: Mold, seed: Int = 1) -> Candle {
   candle
 }
 
-// How many cells' worth of solid wax are in these columns, from a row up.
-fn solid_in(candle: Candle, first: Int, last: Int, from_row: Int = 0) -> Int {
-  var specks = 0
-  for row in from_row..grid.height {
-    for column in first..=last { specks += candle.body.wax.solid(grid.cell(column, row)) }
-  }
-
-  specks / 10_000
-}
-
+// How many whole cells' worth of wax have set to the pillar's left and right, clear of the tray.
 fn drips(candle: Candle) -> (Int, Int) {
-  (solid_in(candle, 0, left_wall - 1, 10), solid_in(candle, right_wall + 1, grid.width - 1, 10))
+  left = set_in(candle.body, (0, left_wall - 1), (10, 149))
+  right = set_in(candle.body, (right_wall + 1, 180), (10, 149))
+  (left.total / full, right.total / full)
 }
 
 test "a thin wick digs a tunnel, and spills nothing" {
@@ -41,7 +34,7 @@ test "a thin wick digs a tunnel, and spills nothing" {
   var candle = lit(:pillar, :thin)
   run(edit candle, 150)
   expect candle.wicks[0].level < 82 and drips(candle) == (0, 0)
-  expect solid_in(candle, left_wall, left_wall + 4) == 5 * 96
+  expect set_in(candle.body, (left_wall, left_wall + 4), (0, 149)).total / full == 5 * 96
 }
 
 test "a thick wick breaches the wall, and the spill freezes on its way down" {
@@ -218,7 +211,7 @@ test "a flame burns through the roof of a hole in its path, and goes on from the
   expect candle.wicks[0].level > 94
   watch(edit candle, 65)
   expect candle.wicks[0].state == :burning and 75 < candle.wicks[0].level < 85
-  expect solid_in(candle, 88, 92, from_row: 86) == 0
+  expect set_in(candle.body, (88, 92), (86, 149)).total < full
 }
 
 test "a top that's cut right off falls down the wick, which is lit and burns back to it" {
@@ -228,7 +221,7 @@ test "a top that's cut right off falls down the wick, which is lit and burns bac
   // The cut takes out 12 mm.
   var candle = lit_from(carved_pillar(thickness, vec2(60, 75), vec2(120, 75)))
   expect candle.wicks[0].state == :burning and 82 < candle.wicks[0].level <= 84
-  expect solid_in(candle, 0, grid.width - 1, from_row: 84) == 0
+  expect set_in(candle.body, (0, 180), (84, 149)).total < full
   watch(edit candle, 30)
   wick = candle.wicks[0]
   expect wick.state == :burning and wick.tip - wick.level < 1.2 * thickness.length

@@ -1,10 +1,27 @@
 // Small arrangements of wax, and ways to measure them, that several modules' tests share.
-import ./blend { Dye }
+import shading { vec2 }
+import ./blend { Blend, Dye }
 import ./body { Body }
 import ./draft { Draft }
 import ./grid
+import ./mold { Mold }
+import ./thickness { Thickness }
 import ./wax { full }
 import ./wick { Wick }
+
+// The Pillar, carved away by one disc that takes in all of it. Its wick is left on the tray.
+pub fn lone_wick(thickness: Thickness) -> Mold {
+  var mold = Mold(:pillar, :sunset, thickness)
+  mold.reshape(vec2(90, 50), 100, false)
+  mold
+}
+
+// A mold with no wax and no wick, to build on.
+pub fn empty_mold() -> Mold {
+  var mold = lone_wick(:thick)
+  mold.toggle_wick(grid.middle, :thick)
+  mold
+}
 
 // A block of cold wax, from its first column and row up to its last.
 pub fn add_block(edit body: Body, columns: (Int, Int), rows: (Int, Int), dye: Dye = :ivory) {
@@ -27,6 +44,16 @@ pub fn parted_at(column: grid.Column) -> Draft {
 }
 
 pub fn all_liquid(body: Body) -> Int { body.wax.places.sum(held => held.liquid.total) }
+
+// The wax that has set in a block, from its first column and row up to its last.
+pub fn set_in(body: Body, columns: (Int, Int), rows: (Int, Int)) -> Blend {
+  var found = Blend()
+  for row in rows.0..=rows.1 {
+    for column in columns.0..=columns.1 { found.add(body.wax.places[grid.cell(column, row)].solid) }
+  }
+
+  found
+}
 
 // The cells on the tray, and those that touch a path up from it of cells that are half solid.
 pub fn joined_to_tray(body: Body) -> Set<grid.Cell> {
