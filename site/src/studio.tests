@@ -5,7 +5,7 @@ import ./rules/helpers {
 import ./rules/report { Shares }
 import ./rules/shapes { Shape }
 import ./rules/thickness { Thickness }
-import ./rules/trial { Outcome, WickEnd }
+import ./rules/trial { WickEnd }
 import ./rules/wax { full, spoon_bowl }
 import ./tally
 import ./tests/studio_helpers { burn_out, poured, run, run_ticks }
