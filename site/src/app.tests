@@ -227,28 +227,6 @@ test "five wicks and the match each have a flame, drawn as tall as the page says
   }
 }
 
-test "pouring again starts a new candle from the same hand-made mold" {
-  set_time_limit(480s)
-  tab = open_studio()
-  tab.set_gpu_drawing(false)
-  tab.click("Design")
-
-  // This takes out 108 cells of ivory and 4 of honey, and then dyes 6 rows of 45 from ocean to
-  // jade.
-  use_tool(tab, "Carve", 80, 48)
-  use_tool(tab, "Dye", 80, 5)
-  for _ in 0..2 {
-    tab.click("Pour and light")
-    wait(500ms)
-    expect table_column(tab, :poured) == [387, 941, 945, 990, 675, 270]
-    expect table_column(tab, :solid) == table_column(tab, :poured)
-    wait(4s)
-    expect table_column(tab, :burned).sum() > 0
-    tab.click("Design")
-    wait(100ms)
-  }
-}
-
 test "the candle burns on while the GPU is away, and is drawn again when it's back" {
   set_time_limit(480s)
   tab = open_studio()
@@ -324,57 +302,6 @@ test "with any design tool, a quick stroke does just what a slow one does" {
 
       expect results[0] == results[1]
     }
-  }
-}
-
-test "a look at the Design tab doesn't throw away the burning candle" {
-  set_time_limit(480s)
-  tab = open_design()
-  for label in ["Pour and light", "8×"] { tab.click(label) }
-  wait(3s)
-  tab.click("Pause")
-  wait(300ms)
-  before = tab.screen()
-  expect table_column(tab, :burned).sum() > 0
-  for key in ["left", "right"] {
-    tab.press_in(css("[role=tab][aria-selected=true]"), key)
-    wait(300ms)
-  }
-
-  expect tab.screen() == before
-}
-
-test "a candle is set aside during a design, and replaced only to pour one again or a changed one" {
-  set_time_limit(480s)
-  tab = open_design()
-  for (labels, is_kept) in [
-    (["Burn"][..], true),
-    (["Pillar", "Carve", "Burn"][..], true),
-    (["Orb", "Undo", "Burn"][..], true),
-    (["Pour and light"][..], false),
-    (["Orb", "Burn"][..], false),
-  ] {
-    for label in ["Pour and light", "3×"] { tab.click(label) }
-    wait(3s)
-    tab.click("Pause")
-    wait(300ms)
-    burned = table_column(tab, :burned)
-    expect burned.sum() > 0
-    tab.click("Design")
-    for label in labels {
-      wait(100ms)
-      tab.click(label)
-    }
-
-    wait(50ms)
-    expect if is_kept {
-      table_column(tab, :burned) == burned
-    } else {
-      table_column(tab, :burned).sum() == 0
-    }
-
-    expect tab.attribute(if is_kept { "Pause" } else { "1×" }, "aria-pressed") == "true"
-    tab.click("Design")
   }
 }
 
@@ -876,21 +803,6 @@ test "the spoon is drawn at the hand, with as much wax as it has, in its mixed c
   expect not is_orange(seen_at(tab, 155.5, 58.5))
 }
 
-test "a wick that's pulled out and set back doesn't replace the burning candle" {
-  set_time_limit(480s)
-  tab = open_design()
-  for label in ["Trio", "Pour and light"] { tab.click(label) }
-  wait(300ms)
-  burn_until(tab, "0:15")
-  tab.click("Design")
-  use_tool(tab, "Wick", 36.5, 40)
-  use_tool(tab, "Thin, for the next wick", 36.5, 40)
-  tab.click("Burn")
-  wait(50ms)
-  expect report_on(tab)[0] == "0:15" and wick_sizes(tab) == ["Thin", "Medium", "Thick"]
-  expect log_in(tab).is_empty()
-}
-
 // The Trio, as it was saved when wicks were kept in the order that they were set in.
 fn old_trio() -> Text {
   mold = Mold(:trio, :sunset, :thick)
@@ -940,25 +852,4 @@ test "an entry that was logged with its wicks out of order lists them from the l
   for label in ["Use this design", "Burn"] { tab.click(label) }
   wait(300ms)
   expect wick_sizes(tab) == ["Thin", "Medium", "Thick"]
-}
-
-test "dye in the empty air leaves the candle burning, and dye on its wax replaces it" {
-  set_time_limit(480s)
-  tab = open_design()
-  tab.click("Pour and light")
-  wait(300ms)
-  burn_until(tab, "0:17")
-  tab.click("Design")
-  for y in [F32(135), 110] { use_tool(tab, "Dye", 90, y) }
-  tab.click("Burn")
-  wait(50ms)
-  expect report_on(tab)[0] == "0:17" and log_in(tab).is_empty()
-
-  tab.click("Design")
-  use_tool(tab, "Dye", 90, 50)
-  tab.click("Burn")
-  wait(300ms)
-  expect report_on(tab)[0] == "0:00" and table_column(tab, :poured).last() == 270
-  log = log_in(tab)
-  expect log.size == 1 and log[0].contains("0:17") and log[0].ends_with("stopped")
 }

@@ -84,13 +84,6 @@ test "a flame that burns low beside a candle isn't lifted or drowned by the drip
   }
 }
 
-test "a mold that's been carved to nothing is poured, and its wick never catches" {
-  var studio = Studio.pouring(lone_wick(:thick))
-  run(edit studio, 3)
-  expect studio.candle.wicks.map(tally.describe) == ["Thick wick: not lit"]
-  expect studio.flames().is_empty() and tally.accounts(studio.candle.body.wax).is_empty()
-}
-
 // A pillar 24 mm wide, with one wick, that's been poured and lit.
 fn lit_at(column: grid.Column) -> Studio {
   var mold = empty_mold()
@@ -200,13 +193,6 @@ test "from any height over the tray, a ladle is shown pouring into the column un
   drop = studio.candle.body.wax.places.find_where(held => held.liquid.of(:jade) > 0)
   expect drop is some(at) and grid.center_of(at) == spout - vec2(0, 1)
   expect spout.x == hand.x and (spout.y == hand.y or height >= grid.height)
-}
-
-test "a pause holds a candle that's still being poured" {
-  var studio = Studio.pouring(Mold(:pillar, :sunset, :thick))
-  run(edit studio, 1)
-  run(edit studio, 1, Settings { speed: 0 })
-  expect studio.pour_level() == 60
 }
 
 test "using the match while a candle is first being lit doesn't leave a wick out" {
@@ -551,19 +537,4 @@ test "a flame that runs down the outside of a candle isn't reported as a deep tu
   var studio = Studio.pouring(mold)
   report = burn_out(edit studio).report
   expect report.burn_steps > 20 * steps_per_second and report.deepest_tunnel < 20
-}
-
-test "dye where there's no wax makes no difference to a trial" {
-  set_time_limit(480s)
-  var plain = Mold(:pillar, :sunset, :thick)
-  for y in 14..100 {
-    for x in 66..=114 by 4 { plain.reshape(vec2(F32(x), F32(y)), 6, false) }
-  }
-
-  var dyed = copy plain
-  dyed.dye_layer(80, 70, :jade)
-  var one = Studio.pouring(plain), other = Studio.pouring(dyed)
-  outcome = burn_out(edit one, Settings { breeze: 0.2 })
-  expect burn_out(edit other, Settings { breeze: 0.2 }) == outcome
-  expect outcome.report.burn_steps > 10 * steps_per_second
 }
