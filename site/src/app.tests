@@ -24,41 +24,6 @@ test "the first screen has a lit candle with its layers and its wick, by a windo
   expect seen_at(tab, 60, 40).r < 48
 }
 
-test "blowing from the right leans the flame to the left, and the slider leans it back" {
-  set_time_limit(480s)
-  tab = open_studio()
-  hold(tab, 160, 100)
-  let_burn(tab, 2s)
-  expect seen_at(tab, 78, 106).g > seen_at(tab, 103, 106).g + 40
-  without_curtain = seen_at(tab, -4, 70)
-  tab.pointer_up()
-  tab.type("Draft", "90")
-  let_burn(tab, 2s)
-  expect tab.is_visible("Draft: 90% to the right")
-  expect seen_at(tab, 103, 106).g > seen_at(tab, 78, 106).g + 40
-
-  // The curtain has blown across the window too.
-  expect seen_at(tab, -4, 70).r > without_curtain.r + 25
-}
-
-test "each of the Trio's flames is drawn leaning away from a hand that blows among them" {
-  set_time_limit(480s)
-  tab = open_studio()
-  tab.set_gpu_drawing(false)
-  tab.type("Draft", "0")
-  for label in ["Design", "Trio", "Thick", "Pour and light"] { tab.click(label) }
-  wait(8s)
-  for (hand_x, sides) in [(F32(62), [F32(-1), 1, 1]), (F32(10), [F32(1), 1, 1])] {
-    hold(tab, hand_x, 88)
-    let_burn(tab, 2s)
-    for k, x in [F32(36.5), 90.5, 144.5] {
-      expect seen_at(tab, x + 12 * sides[k], 90).g > seen_at(tab, x - 12 * sides[k], 90).g + 40
-    }
-
-    tab.pointer_up()
-  }
-}
-
 test "the match has a flame, and the ladle's wax falls to the tray and joins the table" {
   set_time_limit(480s)
   tab = open_studio()

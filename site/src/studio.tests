@@ -1,14 +1,12 @@
 import ./rules/blend { Blend }
-import ./rules/helpers {
-  air_along, air_crossed, all_liquid, empty_mold, lone_wick, set_in, wax_in_air,
-}
+import ./rules/helpers { air_along, air_crossed, all_liquid, lone_wick, set_in, wax_in_air }
 import ./rules/report { Shares }
 import ./rules/shapes { Shape }
 import ./rules/thickness { Thickness }
 import ./rules/trial { WickEnd }
 import ./rules/wax { full, spoon_bowl }
 import ./tally
-import ./tests/studio_helpers { burn_out, poured, run, run_ticks }
+import ./tests/studio_helpers { Breeze, Speed, burn_out, poured, run, run_ticks }
 
 test "every shape catches with every wick, and stays alight" {
   set_time_limit(240s)
@@ -84,96 +82,6 @@ test "a flame that burns low beside a candle isn't lifted or drowned by the drip
   }
 }
 
-// A pillar 24 mm wide, with one wick, that's been poured and lit.
-fn lit_at(column: grid.Column) -> Studio {
-  var mold = empty_mold()
-  for row in 0..12 { mold.reshape(vec2(F32(column), F32(row)), 12, true) }
-  mold.toggle_wick(column, :thick)
-  var studio = Studio.pouring(mold)
-  run(edit studio, 2)
-  studio
-}
-
-test "blowing from the left of a candle that stands far to the right leans it to the right" {
-  var studio = lit_at(160)
-  run(edit studio, 1, Settings { tool: :blow }, vec2(120, 30))
-  expect studio.flames()[0].lean > 0.5
-}
-
-fn thick_trio() -> Studio {
-  var mold = Mold(:trio, :sunset, :thick)
-  mold.set_thickness(:thick)
-  Studio.pouring(mold)
-}
-
-test "each of three flames leans away from the hand, unless a strong draft wins" {
-  (x, breeze, sides) =
-    each((F32(62), F32(0), [-1, 1, 1]), (F32(10), F32(0), [1, 1, 1]), (F32(62), F32(1), [1, 1, 1]))
-  var studio = thick_trio()
-  run(edit studio, 8)
-  run(edit studio, 1, Settings { tool: :blow, breeze }, vec2(x, 88))
-  expect studio.flames().size == 3
-  for k, flame in studio.flames() { expect flame.lean * F32(sides[k]) > 0.3 }
-}
-
-test "a hand between two candles makes each spill on its far side" {
-  set_time_limit(240s)
-  var studio = thick_trio()
-  run(edit studio, 30, Settings { tool: :blow }, vec2(62, 88))
-
-  // A thick wick spills a little on both sides, whatever the draft.
-  for (far, near) in [((0, 18), (54, 62)), ((108, 117), (63, 72))] {
-    expect set_in(studio.candle.body, far, (0, 149)).total
-      > 5 * set_in(studio.candle.body, near, (0, 149)).total
-  }
-}
-
-type Reach = Int where 12 <= it <= 200
-
-test "a flame leans away from the hand that blows, wherever its candle stands" (
-  column: grid.Column,
-  reach: Reach,
-  is_from_left: Bool,
-) {
-  set_time_limit(480s)
-  var studio = lit_at(column)
-  away: F32 = if is_from_left { 1 } else { -1 }
-  run(edit studio, 1, Settings { tool: :blow }, vec2(F32(column) - away * F32(reach), 30))
-  expect studio.flames()[0].lean * away > 0.3
-}
-
-type Columns = List<grid.Column> where 1 <= it.size <= 3
-type HandPlace = Int where -40 <= it <= 220
-type Breeze = Int where -10 <= it <= 10
-
-test "wherever the wicks stand, a breath leans each flame farther from the hand than it was" (
-  columns: Columns,
-  x: HandPlace,
-  tenths: Breeze,
-  is_paused: Bool,
-) {
-  set_time_limit(480s)
-  var mold = empty_mold()
-  for column in columns {
-    mold.reshape(vec2(F32(column), 0), 10, true)
-    mold.toggle_wick(column, :thin)
-  }
-
-  (breeze, speed) = (F32(tenths) / 10, if is_paused { 0 } else { 1 })
-  var blown = Studio.pouring(mold)
-  run(edit blown, 2 * mold.wicks.size, Settings { breeze })
-  var calm = copy blown
-  run(edit blown, 1, Settings { tool: :blow, breeze, speed }, vec2(F32(x), 20))
-  run(edit calm, 1, Settings { breeze, speed })
-  for k, wick in blown.candle.wicks.filter(wick => wick.state == :burning) {
-    (flame, unblown) = (blown.flames()[k], flame_on(wick, calm.influence.draft))
-    farther = (flame.lean - unblown.lean) * (flame.root.x - F32(x))
-
-    // A draft's gusts can already be as strong as any.
-    expect farther > 0 or (farther == 0 and tenths.abs() > 7)
-  }
-}
-
 test "a ladle that's held high above the tray still pours" {
   var studio = Studio(Mold(:pillar, :sunset, :thick))
   run(edit studio, 1, Settings { tool: :ladle, dye: :jade }, vec2(80.5, 160))
@@ -202,7 +110,6 @@ test "using the match while a candle is first being lit doesn't leave a wick out
   expect studio.candle.wicks.all(wick => wick.state == :burning)
 }
 
-type Speed = Int where 0 <= it <= 8
 type Meddling = List<(Tool, Speed)> where it.size <= 4
 
 test "the first match lights every wick, whatever is done beside the candle meanwhile" (
@@ -251,23 +158,6 @@ test "a candle in a draft burns the same at any speeds, whatever is done in its 
   while steady.candle.steps < uneven.candle.steps { steady.tick(Settings { breeze }, none) }
   expect steady.candle.body == uneven.candle.body and steady.candle.wicks == uneven.candle.wicks
   expect steady.trial == uneven.trial and not uneven.trial.is_by_hand
-}
-
-test "a draft gusts well above and below its setting, and averages out near it" {
-  var studio = Studio(Mold(:pillar, :sunset, :thick)), drafts = List<F32>()
-  for _ in 0..60 {
-    run(edit studio, 1, Settings { breeze: 0.5 })
-    drafts.push(studio.influence.draft.across(grid.middle))
-  }
-
-  expect drafts.all(draft => 0.3 < draft < 0.65) and 0.47 < drafts.sum() / 60 < 0.53
-  expect drafts.any(draft => draft < 0.42) and drafts.any(draft => draft > 0.58)
-}
-
-test "a paused flame still leans away from the hand that blows" {
-  var studio = lit_at(160)
-  run(edit studio, 1, Settings { tool: :blow, speed: 0 }, vec2(120, 30))
-  expect studio.flames()[0].lean > 0.5
 }
 
 test "a trial is by hand if a tool is held, or the draft is changed, for even one step" {

@@ -5,6 +5,10 @@ import ../rules/mold { Mold }
 import ../rules/trial { Outcome }
 import ../studio { Settings, Studio }
 
+// Settings for a test to generate. This breeze is in tenths, as the slider's steps are.
+pub type Breeze = Int where -10 <= it <= 10
+pub type Speed = Int where 0 <= it <= 8
+
 // The mold is full, and the candle hasn't yet taken a step.
 pub fn poured(mold: Mold) -> Studio {
   var studio = Studio.pouring(mold)
