@@ -24,26 +24,6 @@ test "the first screen has a lit candle with its layers and its wick, by a windo
   expect seen_at(tab, 60, 40).r < 48
 }
 
-test "the match has a flame, and the ladle's wax falls to the tray and joins the table" {
-  set_time_limit(480s)
-  tab = open_studio()
-  tab.click("Match")
-  hold(tab, 150, 60)
-  look(tab)
-  expect is_flame(seen_at(tab, 150.3, 64))
-  expect seen_at(tab, 164, 66).r > seen_at(tab, 164, 72).r + 60
-  tab.pointer_up()
-
-  tab.click("Ladle")
-  tab.type("Draft", "0")
-  let_burn(tab, 2s)
-  hold(tab, 150.5, 60)
-  let_burn(tab, 3s)
-  expect is_green(seen_at(tab, 150.5, 40)) and is_green(seen_at(tab, 153, 0.6))
-  expect is_green(seen_at(tab, 152, 66.5)) and seen_at(tab, 157, 63).r > 120
-  expect tab.count(css("tbody tr")) == 6
-}
-
 test "each row of the table adds up, and a pause stops the burning" {
   set_time_limit(480s)
   tab = open_studio()

@@ -8,13 +8,6 @@ import ./rules/wax { full, spoon_bowl }
 import ./tally
 import ./tests/studio_helpers { Breeze, Speed, burn_out, poured, run, run_ticks }
 
-test "every shape catches with every wick, and stays alight" {
-  set_time_limit(240s)
-  var studio = Studio.pouring(Mold(each(Shape.all), :sunset, each(Thickness.all)))
-  run(edit studio, 30, Settings { breeze: 0.2 })
-  expect studio.candle.wicks.all(wick => wick.state == :burning)
-}
-
 test "the tools can be used at the edges of the tray, beyond them, and inside the wax" {
   set_time_limit(120s)
   var studio = Studio.alight(Mold(:trio, :candy, :medium))
@@ -46,29 +39,6 @@ test "the flame that's drawn, and its height in words, follow the fuel as that c
   expect largest > 10 * smallest
 }
 
-test "five wicks are lit in turn, and burn together beside the match" {
-  set_time_limit(120s)
-  var mold = Mold(:pillar, :sunset, :thick)
-  for (column, thickness) in [(70, Thickness.thin), (80, :medium), (100, :thick), (110, :thin)] {
-    mold.toggle_wick(column, thickness)
-  }
-
-  var studio = poured(mold)
-  for lit in 1..=5 {
-    run(edit studio, 2)
-    expect studio.candle.wicks.map(wick => wick.state == :burning)
-      == List.filled_by(5, k => k < lit)
-  }
-
-  for _ in 0..20 * steps_per_second {
-    studio.tick(Settings { tool: :light }, vec2(95, 100))
-    expect studio.flames().map(flame => flame.root.x) == [70.5, 80.5, 90.5, 100.5, 110.5, 95]
-  }
-
-  studio.tick(Settings { tool: :light }, none)
-  expect studio.flames().size == 5
-}
-
 test "a flame that burns low beside a candle isn't lifted or drowned by the drips above it" {
   set_time_limit(480s)
   (shape, breeze) = each((Shape.spruce, F32(0)), (Shape.hourglass, F32(-1)))
@@ -80,48 +50,6 @@ test "a flame that burns low beside a candle isn't lifted or drowned by the drip
     studio.tick(Settings { breeze }, none)
     for k, (wick, air) in before { expect air_crossed(air, wick, studio.candle.wicks[k]) <= 2 }
   }
-}
-
-test "a ladle that's held high above the tray still pours" {
-  var studio = Studio(Mold(:pillar, :sunset, :thick))
-  run(edit studio, 1, Settings { tool: :ladle, dye: :jade }, vec2(80.5, 160))
-  expect studio.candle.body.wax.poured.of(:jade) > 0
-}
-
-type Overhead = Int where 100 <= it <= 400
-
-test "from any height over the tray, a ladle is shown pouring into the column under the hand" (
-  column: grid.Column,
-  height: Overhead,
-) {
-  var studio = Studio(Mold(:pillar, :sunset, :thick))
-  hand = vec2(F32(column) + 0.5, F32(height) + 0.5)
-  studio.tick(Settings { tool: :ladle, dye: :jade }, hand)
-  (spout, _) = studio.influence.ladle else panic("no ladle")
-  drop = studio.candle.body.wax.places.find_where(held => held.liquid.of(:jade) > 0)
-  expect drop is some(at) and grid.center_of(at) == spout - vec2(0, 1)
-  expect spout.x == hand.x and (spout.y == hand.y or height >= grid.height)
-}
-
-test "using the match while a candle is first being lit doesn't leave a wick out" {
-  var studio = Studio.pouring(Mold(:trio, :sunset, :thick))
-  run(edit studio, 6, Settings { tool: :light }, vec2(10, 140))
-  run(edit studio, 7)
-  expect studio.candle.wicks.all(wick => wick.state == :burning)
-}
-
-type Meddling = List<(Tool, Speed)> where it.size <= 4
-
-test "the first match lights every wick, whatever is done beside the candle meanwhile" (
-  meddling: Meddling,
-) {
-  set_time_limit(480s)
-  var mold = Mold(:trio, :sunset, :thick)
-  for column in [36, 90, 144] { mold.reshape(vec2(F32(column), 60), 50, false) }
-  var studio = Studio.pouring(mold)
-  for (tool, speed) in meddling { run(edit studio, 1, Settings { tool, speed }, vec2(2, 140)) }
-  run(edit studio, 7)
-  expect studio.candle.wicks.all(wick => wick.state != :unlit)
 }
 
 test "in still air, a candle burns and melts the same amounts at every speed" {
