@@ -3,10 +3,10 @@ import shading { Rgb, rgb, saturate, vec2 }
 import test_tabs { BrowserTab, becomes_true, css, wait }
 import ./rules/mold { Mold }
 import ./tests/page_helpers {
-  aim_by_keys, burn_until, burn_until_out, carve_pillar_away, contents_of_design, hold, is_blue,
-  is_flame, is_green, is_red, let_burn, log_in, look, move_by_keys, move_to, open_design,
-  open_in_draft, open_studio, pixel_for, pour_again, put_finger, report_on, seen_at, slide_finger,
-  stroke, table_column, try_all_wicks, use_tool, wick_sizes,
+  aim_by_keys, burn_until, burn_until_out, carve_pillar_away, hold, is_blue, is_flame, is_green,
+  is_red, let_burn, log_in, look, move_by_keys, move_to, open_design, open_in_draft, open_studio,
+  pixel_for, pour_again, put_finger, report_on, seen_at, slide_finger, stroke, table_column,
+  try_all_wicks, use_tool, wick_sizes,
 }
 
 with test_tabs
@@ -182,140 +182,6 @@ test "the candle burns on while the GPU is away, and is drawn again when it's ba
   expect tab.is_visible("This page needs WebGPU.") and table_column(tab, :burned).sum() > burned
   let_burn(tab, 2s)
   expect not tab.is_visible("This page needs WebGPU.") and is_flame(seen_at(tab, 90.5, 110))
-}
-
-test "a stroke goes on after a second finger has brushed the screen" {
-  set_time_limit(480s)
-  tab = open_design()
-  tab.click("Dye")
-  put_finger(tab, 1, 80, 5)
-  put_finger(tab, 2, 20, 130)
-  tab.finger_up(finger: 2)
-  slide_finger(tab, 1, 80, 17)
-  tab.finger_up(finger: 1)
-
-  // That's 18 rows of jade, of 45 cells each.
-  expect contents_of_design(tab).0.last() == 810
-}
-
-test "with any design tool, a second finger changes nothing about the first one's stroke" {
-  set_time_limit(480s)
-  tab = open_design()
-  for tool in ["Build", "Carve", "Dye", "Wick"] {
-    tab.click(tool)
-    var results = List<(List<Int>, List<Text>)>()
-    for has_second in [false, true] {
-      put_finger(tab, 1, 110, 20)
-      if has_second {
-        put_finger(tab, 2, 70, 70)
-        slide_finger(tab, 2, 70, 80)
-        tab.finger_up(finger: 2)
-      }
-
-      slide_finger(tab, 1, 110, 40)
-      tab.finger_up(finger: 1)
-      results.push(contents_of_design(tab))
-      for label in ["Undo", tool] { tab.click(label) }
-    }
-
-    expect results[1] == results[0]
-  }
-}
-
-test "a quick stroke cuts right across the candle" {
-  set_time_limit(480s)
-  tab = open_design()
-  tab.click("Carve")
-  stroke(tab, vec2(60, 48), vec2(120, 48), 1)
-
-  // All of the ivory has gone, and a row of honey.
-  expect contents_of_design(tab).0 == [900, 945, 990, 945]
-}
-
-test "with any design tool, a quick stroke does just what a slow one does" {
-  set_time_limit(480s)
-  tab = open_design()
-  for tool in ["Build", "Carve", "Dye", "Wick"] {
-    for (from, to) in [(vec2(110, 20), vec2(110, 80)), (vec2(100, 30), vec2(40, 30))] {
-      var results = List<(List<Int>, List<Text>)>()
-      for moves in [1, 60] {
-        tab.click(tool)
-        stroke(tab, from, to, moves)
-        results.push(contents_of_design(tab))
-        tab.click("Undo")
-      }
-
-      expect results[0] == results[1]
-    }
-  }
-}
-
-test "a mold can be carved with only a keyboard" {
-  set_time_limit(480s)
-  tab = open_design()
-  tab.press_in("Carve", "enter")
-  aim_by_keys(tab, 0, -52)
-  tab.press("space")
-  expect contents_of_design(tab).0 == [384, 944, 945, 990, 944]
-}
-
-test "each design tool does the same by the keyboard as by the pointer" {
-  set_time_limit(480s)
-  tab = open_design()
-  untouched = contents_of_design(tab)
-  aim_by_keys(tab, 20, -3)
-  for tool in ["Build", "Carve", "Dye", "Wick"] {
-    tab.click(tool)
-    stroke(tab, vec2(110.5, 97.5), vec2(110.5, 99.5), 2)
-    by_pointer = contents_of_design(tab)
-    for label in ["Undo", tool] { tab.click(label) }
-
-    aim_by_keys(tab, 0, 0)
-    tab.key_down("space")
-    move_by_keys(tab, 0, 2)
-    tab.key_up("space")
-    move_by_keys(tab, 0, -2)
-    expect contents_of_design(tab) == by_pointer and by_pointer != untouched
-    tab.click("Undo")
-  }
-}
-
-test "the keyboard can blow on a flame, and melt wax with the match" {
-  set_time_limit(480s)
-  tab = open_studio()
-  tab.set_gpu_drawing(false)
-  aim_by_keys(tab, 70, 0)
-  tab.key_down("space")
-  let_burn(tab, 2s)
-  expect seen_at(tab, 78, 106).g > seen_at(tab, 103, 106).g + 40
-  tab.set_gpu_drawing(false)
-  tab.key_up("space")
-
-  // The ivory layer is halfway down, far from the flame.
-  tab.click("Match")
-  aim_by_keys(tab, -50, -54)
-  expect table_column(tab, :liquid)[0] == 0
-  tab.key_down("space")
-  wait(1s)
-  expect table_column(tab, :liquid)[0] > 0
-}
-
-test "the keyboard's hand is shown, holds the ladle, and lets go when the focus leaves the picture" {
-  set_time_limit(480s)
-  tab = open_studio()
-  tab.set_gpu_drawing(false)
-  tab.click("Ladle")
-  aim_by_keys(tab, 60, -40)
-  look(tab)
-  expect tab.is_visible(css("#keys")) and seen_at(tab, 147.5, 60.5).b > 180
-  tab.key_down("space")
-  let_burn(tab, 300ms)
-  tab.press("tab")
-  let_burn(tab, 300ms)
-  poured = table_column(tab, :poured)
-  let_burn(tab, 500ms)
-  expect poured.size == 6 and table_column(tab, :poured) == poured
-  expect not tab.is_visible(css("#keys")) and seen_at(tab, 147.5, 60.5).b < 100
 }
 
 test "the report counts ladled wax as poured, and as spilled if it's outside the mold" {

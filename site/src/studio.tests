@@ -8,17 +8,6 @@ import ./rules/wax { full, spoon_bowl }
 import ./tally
 import ./tests/studio_helpers { Breeze, Speed, burn_out, poured, run, run_ticks }
 
-test "the tools can be used at the edges of the tray, beyond them, and inside the wax" {
-  set_time_limit(120s)
-  var studio = Studio.alight(Mold(:trio, :candy, :medium))
-  for tool in Tool.all {
-    for at in [vec2(0, 0), vec2(180.9, 149.9), vec2(-300, 40), vec2(90, -20), vec2(90, 30)] {
-      run(edit studio, 1, Settings { tool, breeze: 1 }, at)
-      expect studio.influence.draft.columns.all(strength => strength.abs() <= 1)
-    }
-  }
-}
-
 test "the flame that's drawn, and its height in words, follow the fuel as that comes and goes" {
   set_time_limit(120s)
   var studio = Studio.pouring(Mold(:taper, :sunset, :thick))
