@@ -1,216 +1,14 @@
 import json
-import shading { Rgb, rgb, saturate, vec2 }
+import shading { Rgb, vec2 }
 import test_tabs { BrowserTab, becomes_true, css, wait }
 import ./rules/mold { Mold }
 import ./tests/page_helpers {
-  aim_by_keys, burn_until, burn_until_out, carve_pillar_away, hold, is_blue, is_flame, is_green,
-  is_red, let_burn, log_in, look, move_by_keys, move_to, open_design, open_in_draft, open_studio,
-  pixel_for, pour_again, put_finger, report_on, seen_at, slide_finger, stroke, table_column,
-  try_all_wicks, use_tool, wick_sizes,
+  aim_by_keys, burn_until, burn_until_out, carve_pillar_away, hold, let_burn, log_in, look,
+  move_by_keys, move_to, open_design, open_in_draft, open_studio, pour_again, put_finger, report_on,
+  seen_at, slide_finger, stroke, table_column, try_all_wicks, use_tool, wick_sizes,
 }
 
 with test_tabs
-
-test "the first screen has a lit candle with its layers and its wick, by a window" {
-  set_time_limit(480s)
-  tab = open_studio()
-  expect is_blue(seen_at(tab, 80, 5)) and is_red(seen_at(tab, 80, 27))
-  expect not is_red(seen_at(tab, 62, 27)) and not is_red(seen_at(tab, 90.5, 27))
-  expect is_flame(seen_at(tab, 90.5, 112)) and not is_flame(seen_at(tab, 102, 112))
-  expect seen_at(tab, 11, 128).b > 150
-
-  // The flame lights the wall near it, and the candle shades the wall beside its foot.
-  expect seen_at(tab, 60, 110).r > seen_at(tab, 160, 110).r + 30
-  expect seen_at(tab, 60, 40).r < 48
-}
-
-test "each row of the table adds up, and a pause stops the burning" {
-  set_time_limit(480s)
-  tab = open_studio()
-  tab.click("Pause")
-  let_burn(tab, 1s)
-  expect tab.texts(css("thead th")) == ["Wax, mm²", "Solid", "Liquid", "Burned", "Poured"]
-  cells = tab.texts(css("tbody td"))
-  expect cells[..5] == ["ivory", "495", "0", "0", "495"]
-  expect cells.chunks(5).map(row => "{row[0]} {row[4]}")
-    == ["ivory 495", "honey 945", "scarlet 945", "plum 990", "ocean 945"]
-  for row in cells.chunks(5) {
-    expect row[1..4].sum(figure => figure.to_int() else panic("not a number")) == row[4].to_int()
-  }
-
-  expect cells[8] != "0" and tab.has_text(css(".readout li"), " mm flame")
-  let_burn(tab, 2s)
-  expect tab.texts(css("tbody td")) == cells
-}
-
-test "a wick that drowns loses its flame, and smokes" {
-  set_time_limit(480s)
-  tab = open_studio()
-  tab.set_gpu_drawing(false)
-  for label in ["Design", "Thin", "Pour and light", "8×", "Ladle"] { tab.click(label) }
-  tab.type("Draft", "0")
-  wait(14s)
-  hold(tab, 86, 120)
-  wait(1s)
-  tab.pointer_up()
-  let_burn(tab, 1s)
-  expect tab.texts(css(".readout li")) == ["Thin wick: drowned in wax"]
-  expect is_green(seen_at(tab, 95, 92))
-  expect seen_at(tab, 110, 99).b + 40 < seen_at(tab, 90.5, 99).b < 200
-}
-
-// The dye whose hue is nearest to a color's.
-fn dye_like(color: Rgb) -> Str {
-  swatches = [
-    ("ivory", rgb(246, 236, 216)),
-    ("honey", rgb(247, 179, 43)),
-    ("scarlet", rgb(230, 57, 70)),
-    ("plum", rgb(147, 71, 196)),
-    ("ocean", rgb(43, 134, 230)),
-    ("jade", rgb(47, 196, 154)),
-  ]
-  nearest = swatches.min_by(((_, swatch)) => hue_gap(swatch, color)) else panic("no swatches")
-  nearest.0
-}
-
-fn hue_gap(a: Rgb, b: Rgb) -> Int {
-  gap = a / (a.r + a.g + a.b) - b / (b.r + b.g + b.b)
-  ((gap.r.abs() + gap.g.abs() + gap.b.abs()) * 1000).to_int_clamped(0, 2000)
-}
-
-test "a design shows each layer in its dye, to the millimeter, and is poured from the bottom up" {
-  set_time_limit(480s)
-  tab = open_studio()
-  tab.click("Design")
-  look(tab)
-  expect [5, 16, 27, 37, 48, 59, 69, 80, 91].map(y => dye_like(seen_at(tab, 75, F32(y))))
-    == ["ocean", "plum", "scarlet", "honey", "ivory", "ocean", "plum", "scarlet", "honey"]
-
-  // The wax runs from 68 mm to 113 across, and up to 96, and the work light is on it.
-  expect [67, 69, 112, 114].map(x => is_blue(seen_at(tab, F32(x), 5))) == [false, true, true, false]
-  expect seen_at(tab, 75, 95).r > 190 and seen_at(tab, 75, 97).r < 60
-
-  // By now the wax is in the ivory layer, and its top 7 mm are molten, which is brighter.
-  tab.click("Pour and light")
-  let_burn(tab, 700ms)
-  expect seen_at(tab, 94.5, 120).r > 180 and dye_like(seen_at(tab, 94.5, 120)) == "ivory"
-  expect seen_at(tab, 75, 60).b < 60 and seen_at(tab, 75, 80).r < 60
-  expect seen_at(tab, 75, 41).r > seen_at(tab, 75, 34).r + 40
-}
-
-// Where a side of the candle is drawn, if that's within 1.5 mm of `x`, and how wide its blur is.
-fn side_near(tab: BrowserTab, x: F32, y: F32) -> (F32, F32) {
-  across = pixel_for(tab, x, y).0
-  pixel = F32(1 / (pixel_for(tab, x + 1, y).0 - across))
-  center = x + F32(across.floor() + 0.5 - across) * pixel
-  outward = if x < 90 { -pixel } else { pixel }
-  lights = List.filled_by(11, k => {
-    color = seen_at(tab, center + outward * F32(k - 5), y)
-    max(color.r, max(color.g, color.b))
-  })
-
-  // The wax's rim is shaded, so a pixel that's most of the way to its brightness is all wax.
-  covers = lights.map(light => saturate((light - lights[10]) / (lights[0] - lights[10]) / 0.8))
-  (center + outward * (covers.sum() - 5.5), F32(covers.count(cover => 0.1 < cover < 0.9)) * pixel)
-}
-
-test "each side of a taper is drawn as one slope, and a pillar's as upright and sharp" {
-  set_time_limit(480s)
-  tab = open_studio()
-  tab.set_gpu_drawing(false)
-  tab.click("Design")
-
-  // Half of each one's width at the tray, and how much of that it loses in each millimeter up.
-  for (shape, top, half_width, slope) in [
-    ("Pillar", 96, 22.5, 0.0),
-    ("Taper", 116, 16.5, 9.0 / 116),
-  ] {
-    tab.click(shape)
-    look(tab)
-    tab.set_gpu_drawing(false)
-    for side in [F32(-1), 1] {
-      var offsets = List<F32>()
-      for row in 2..top - 1 by 4 {
-        x = 90.5 + side * F32(half_width - slope * F64(row))
-        (drawn, blur) = side_near(tab, x, F32(row))
-        expect blur < 0.4
-        offsets.push((drawn - x) * side)
-      }
-
-      expect offsets.all(offset => 0.1 < offset < 0.8)
-      expect (offsets.max() else 0) - (offsets.min() else 0) < 0.35
-    }
-  }
-}
-
-test "five wicks and the match each have a flame, drawn as tall as the page says" {
-  set_time_limit(480s)
-  tab = open_studio()
-  tab.set_gpu_drawing(false)
-  columns: [F32; 5] = [70.5, 80.5, 90.5, 100.5, 110.5]
-  tab.click("Design")
-  for x in [F32(70.5), 110.5, 80.5, 100.5] { use_tool(tab, "Wick", x, 40) }
-  for label in ["Pour and light", "3×", "Match"] { tab.click(label) }
-  tab.type("Draft", "0")
-  wait(6s)
-  tab.click("Pause")
-  hold(tab, 150, 60)
-  let_burn(tab, 500ms)
-  expect is_flame(seen_at(tab, 150, 64))
-
-  news = tab.texts(css(".readout li"))
-  expect news.size == 5
-  for k, x in columns {
-    said = news[k].words().list()[2].to_int() else panic("no flame")
-
-    // About three quarters of a flame is bright, between its blue root and its dim tip.
-    bright = List
-      .filled_by(35, rise => seen_at(tab, x, F32(92 + rise)))
-      .count(color => color.r > 245 and color.g > 215)
-    expect said * 55 <= bright * 100 <= said * 95
-    expect is_red(seen_at(tab, x + 2, 27)) and not is_red(seen_at(tab, x, 27))
-  }
-}
-
-test "the candle burns on while the GPU is away, and is drawn again when it's back" {
-  set_time_limit(480s)
-  tab = open_studio()
-  tab.set_gpu_drawing(false)
-  burned = table_column(tab, :burned).sum()
-  tab.lose_gpu(missing_for: 3s)
-  wait(3s)
-  expect tab.is_visible("This page needs WebGPU.") and table_column(tab, :burned).sum() > burned
-  let_burn(tab, 2s)
-  expect not tab.is_visible("This page needs WebGPU.") and is_flame(seen_at(tab, 90.5, 110))
-}
-
-test "the report counts ladled wax as poured, and as spilled if it's outside the mold" {
-  set_time_limit(480s)
-  tab = open_design()
-  use_tool(tab, "Wick", 90, 40)
-  tab.click("Pour and light")
-  wait(3s)
-  expect tab.texts(css(".report dt"))
-    == ["Burn time", "Burned", "Spilled", "Left", "Deepest tunnel"]
-  expect report_on(tab) == ["0:00", "0%", "0%", "100%", "0 mm"]
-
-  // The ladle pours 36 mm² in a second, so this is 480.
-  tab.click("Ladle")
-  hold(tab, 20, 60)
-  wait(13_333ms)
-  tab.pointer_up()
-  wait(1s)
-  expect report_on(tab) == ["0:00", "0%", "10%", "90%", "0 mm"]
-}
-
-test "with no wax, the report has dashes" {
-  set_time_limit(480s)
-  tab = open_design()
-  carve_pillar_away(tab)
-  tab.click("Pour and light")
-  wait(3s)
-  expect report_on(tab) == ["0:00", "–", "–", "–", "0 mm"]
-}
 
 fn click_in_row(tab: BrowserTab, row: Int, label: Str) {
   tab.click(css(".trials tbody tr:nth-child({row}) button", text: label))

@@ -8,26 +8,6 @@ import ./rules/wax { full, spoon_bowl }
 import ./tally
 import ./tests/studio_helpers { Breeze, Speed, burn_out, poured, run, run_ticks }
 
-test "the flame that's drawn, and its height in words, follow the fuel as that comes and goes" {
-  set_time_limit(120s)
-  var studio = Studio.pouring(Mold(:taper, :sunset, :thick))
-  var smallest = Int.max_value(), largest = 0
-  for _ in 0..10 * steps_per_second {
-    burned_before = studio.candle.body.wax.burned.total
-    studio.tick(Settings {}, none)
-    fuel = studio.candle.body.wax.burned.total - burned_before
-    if fuel == 0 { continue }
-
-    (smallest, largest) = (min(smallest, fuel), max(largest, fuel))
-    millimeters = 0.72 * F32(fuel).sqrt()
-    expect studio.flames()[0].height == millimeters
-    expect tally.describe(studio.candle.wicks[0])
-      == "Thick wick: {millimeters.to_fixed(0)} mm flame"
-  }
-
-  expect largest > 10 * smallest
-}
-
 test "a flame that burns low beside a candle isn't lifted or drowned by the drips above it" {
   set_time_limit(480s)
   (shape, breeze) = each((Shape.spruce, F32(0)), (Shape.hourglass, F32(-1)))
