@@ -1,11 +1,10 @@
 import json
-import shading { Rgb, vec2 }
+import shading { vec2 }
 import test_tabs { BrowserTab, becomes_true, css, wait }
 import ./rules/mold { Mold }
 import ./tests/page_helpers {
-  aim_by_keys, burn_until, burn_until_out, carve_pillar_away, hold, let_burn, log_in, look,
-  move_by_keys, move_to, open_design, open_in_draft, open_studio, pour_again, put_finger, report_on,
-  seen_at, slide_finger, stroke, table_column, try_all_wicks, use_tool, wick_sizes,
+  burn_until, burn_until_out, carve_pillar_away, hold, log_in, open_design, open_in_draft,
+  pour_again, report_on, stroke, table_column, try_all_wicks, use_tool, wick_sizes,
 }
 
 with test_tabs
@@ -292,124 +291,6 @@ test "a Taper that's watched, with pauses and changes of speed, has the wick tes
   log = log_in(tab)
   expect log.size == 4 and log[0] == log[3] and log[0].starts_with("Thin, drowned 60% to the right")
   expect log.all(row => row.ends_with(" mm"))
-}
-
-// A medium-wicked Pillar in still air, at 1:00 and 1×, with the spoon chosen.
-fn take_spoon_to_pillar(tab: BrowserTab) {
-  tab.type("Draft", "0")
-  for label in ["Design", "Medium", "Pour and light", "8×", "Spoon"] { tab.click(label) }
-  wait(300ms)
-  expect becomes_true(1m, () => report_on(tab)[0] >= "0:55")
-  tab.click("1×")
-  burn_until(tab, "1:00")
-}
-
-fn is_orange(color: Rgb) -> Bool { color.r > 110 and color.r > 1.2 * color.g > 1.8 * color.b }
-
-// Whether a spoonful of honey and scarlet lies on the tray, around this place.
-fn has_puddle_at(tab: BrowserTab, x: F32) -> Bool {
-  [x - 3, x + 3].all(near => is_orange(seen_at(tab, near, 0.3)))
-}
-
-test "the Spoon comes after the Ladle, with its hint and no dyes, and marks a trial as by hand" {
-  set_time_limit(480s)
-  tab = open_design()
-  for label in ["Pour and light", "Spoon"] { tab.click(label) }
-  expect tab.texts(css("[aria-label=Tool] button")) == ["Blow", "Match", "Ladle", "Spoon"]
-  expect tab.is_visible("Hold it in liquid wax to fill it, and let go to tip it out.")
-  expect tab.count(css(".swatch")) == 0
-  burn_until(tab, "0:02")
-  hold(tab, 90.5, 40)
-  wait(1s)
-  tab.pointer_up()
-  pour_again(tab)
-  expect log_in(tab).size == 1 and log_in(tab)[0].contains("by hand")
-}
-
-test "a spoonful is tipped where the pointer lets go, even at the end of a quick stroke" {
-  set_time_limit(480s)
-  tab = open_studio()
-  tab.set_gpu_drawing(false)
-  take_spoon_to_pillar(tab)
-  hold(tab, 90.5, 86)
-  wait(1s)
-  move_to(tab, 160, 30)
-  wait(1s)
-  move_to(tab, 20, 30)
-  tab.pointer_up()
-  let_burn(tab, 11s)
-  expect has_puddle_at(tab, 20) and not is_orange(seen_at(tab, 160, 0.3))
-  expect table_column(tab, :poured) == [495, 945, 945, 990, 945]
-}
-
-test "the keyboard alone can fill the spoon, carry it and tip it out" {
-  set_time_limit(480s)
-  tab = open_studio()
-  tab.set_gpu_drawing(false)
-  take_spoon_to_pillar(tab)
-  aim_by_keys(tab, 0, -14)
-  tab.key_down("space")
-  wait(5s)
-  move_by_keys(tab, 0, 20)
-  move_by_keys(tab, -70, -76)
-  let_burn(tab, 10s)
-  expect not is_orange(seen_at(tab, 20.5, 0.3))
-  tab.set_gpu_drawing(false)
-  tab.key_up("space")
-  let_burn(tab, 11s)
-  expect has_puddle_at(tab, 20.5)
-}
-
-test "a spoon that's let go in a pause tips there afterward, whatever is done with another tool" {
-  set_time_limit(480s)
-  tab = open_studio()
-  tab.set_gpu_drawing(false)
-  take_spoon_to_pillar(tab)
-  put_finger(tab, 1, 90.5, 86)
-  wait(1s)
-  tab.press_in("Pause", "enter")
-  wait(300ms)
-  paused = tab.texts(css(".readout"))
-  slide_finger(tab, 1, 160, 30)
-  tab.finger_up(finger: 1)
-  use_tool(tab, "Blow", 20, 30)
-  wait(1s)
-  expect tab.texts(css(".readout")) == paused
-  tab.click("1×")
-  let_burn(tab, 11s)
-  expect has_puddle_at(tab, 160) and not is_orange(seen_at(tab, 20, 0.3))
-}
-
-test "the spoon is drawn at the hand, with as much wax as it has, in its mixed color" {
-  set_time_limit(480s)
-  tab = open_studio()
-  tab.set_gpu_drawing(false)
-  take_spoon_to_pillar(tab)
-
-  // At the bottom of its bowl, and just under the brim.
-  for (dip, shown) in [(0ms, [false, false]), (250ms, [true, false]), (1s, [true, true])] {
-    hold(tab, 90.5, 86)
-    wait(dip)
-    move_to(tab, 150, 60)
-    look(tab)
-    expect [F32(58.5), 62].map(y => is_orange(seen_at(tab, 150, y))) == shown
-    expect seen_at(tab, 169, 68.7).b > seen_at(tab, 169, 74).b + 60
-    if dip < 1s { tab.pointer_up() }
-    tab.set_gpu_drawing(false)
-    wait(1s)
-  }
-
-  // It's redder than honey, and yellower than scarlet.
-  look(tab)
-  wax = seen_at(tab, 150, 60)
-  expect 0.45 < wax.g / wax.r < 0.73
-
-  // It leans to pour from where it was let go, and is put away once it's empty.
-  tab.pointer_up()
-  let_burn(tab, 200ms)
-  expect is_orange(seen_at(tab, 150.2, 50)) and is_orange(seen_at(tab, 155.5, 58.5))
-  let_burn(tab, 2s)
-  expect not is_orange(seen_at(tab, 155.5, 58.5))
 }
 
 // The Trio, as it was saved when wicks were kept in the order that they were set in.

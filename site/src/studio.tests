@@ -1,10 +1,9 @@
-import ./rules/blend { Blend }
 import ./rules/helpers { air_along, air_crossed, all_liquid, lone_wick, set_in, wax_in_air }
 import ./rules/report { Shares }
 import ./rules/shapes { Shape }
 import ./rules/thickness { Thickness }
 import ./rules/trial { WickEnd }
-import ./rules/wax { full, spoon_bowl }
+import ./rules/wax { full }
 import ./tally
 import ./tests/studio_helpers { Breeze, Speed, burn_out, poured, run, run_ticks }
 
@@ -117,172 +116,6 @@ test "a taper that has starved keeps its ending, until it's relit by hand and en
   second = studio.trial.ending else panic("no ending")
   expect studio.trial.is_over and second.wicks[0].state == :starved
   expect second.is_by_hand and second.report.burn_steps > first.report.burn_steps
-}
-
-// The ladle's dye is jade, which the Sunset colors don't have.
-const spooning = Settings { tool: :spoon, dye: :jade }
-
-fn pillar_at(seconds: Int, thickness: Thickness) -> Studio {
-  var studio = poured(Mold(:pillar, :sunset, thickness))
-  while studio.trial.burn_steps < seconds * steps_per_second { studio.tick(Settings {}, none) }
-  studio
-}
-
-fn in_spoon(studio: Studio) -> Blend { studio.candle.body.wax.places[spoon_bowl].liquid }
-
-test "a spoon in the pool fills with its colors as fast as the ladle pours, and stops at 20 mm²" {
-  set_time_limit(240s)
-  var studio = pillar_at(60, :medium)
-  expect studio.candle.wicks[0].level.to_fixed(1) == "87.7"
-  run_ticks(edit studio, steps_per_second / 4, spooning, vec2(90.5, 86))
-  expect in_spoon(studio).total == 9 * full
-  run_ticks(edit studio, 3 * steps_per_second / 4, spooning, vec2(90.5, 86))
-  spoonful = in_spoon(studio)
-  expect spoonful.total == 20 * full
-  run(edit studio, 4, spooning, vec2(90.5, 86))
-  expect in_spoon(studio) == spoonful and studio.candle.wicks[0].state == :burning
-  expect spoonful.of(:honey) > spoonful.of(:scarlet) > 0
-  expect spoonful.of(:honey) + spoonful.of(:scarlet) == spoonful.total
-}
-
-test "a spoon fills by the candle's time, wherever it's carried into liquid" {
-  set_time_limit(240s)
-  var studio = pillar_at(60, :medium)
-  run(edit studio, 1, spooning, vec2(20, 86))
-  run(edit studio, 1, Settings { ..spooning, speed: 0 }, vec2(90.5, 86))
-  expect in_spoon(studio).total == 0
-  for x in [F32(85), 95] { studio.tick(Settings { ..spooning, speed: 5 }, vec2(x, 86)) }
-  expect in_spoon(studio).total == 6 * full
-}
-
-test "a spoon in solid wax or in the flame changes nothing, but marks the trial as by hand" {
-  set_time_limit(240s)
-  var studio = pillar_at(60, :medium), untouched = copy studio
-  for height in [F32(40), 110] {
-    run(edit studio, 3, spooning, vec2(90.5, height))
-    expect in_spoon(studio).total == 0
-    run(edit studio, 1, spooning)
-    run(edit untouched, 4)
-    expect studio.candle.body == untouched.candle.body
-    expect studio.candle.wicks == untouched.candle.wicks and studio.flames() == untouched.flames()
-  }
-
-  expect studio.trial.stopped(studio.candle)?.is_by_hand == true
-}
-
-test "a spoon that takes all of a small pool starves its flame" {
-  set_time_limit(480s)
-  var studio = pillar_at(287, :thin)
-  expect studio.candle.wicks[0].level.round() == 70
-  var heights = List<F32>()
-  for _ in 0..3 * steps_per_second {
-    heights.extend(studio.flames().map(flame => flame.height))
-    studio.tick(spooning, vec2(90.5, 70))
-  }
-
-  expect tally.describe(studio.candle.wicks[0]) == "Thin wick: starved of wax"
-  expect heights[heights.size - 1] < 0.6 * heights[0]
-  expect (in_spoon(studio).total - 13 * full).abs() <= 3 * full
-}
-
-fn with_spoonful() -> Studio {
-  var studio = pillar_at(60, :medium)
-  run(edit studio, 5, spooning, vec2(90.5, 86))
-  studio
-}
-
-test "a spoonful stays liquid while it's carried, and sets on the tray under where it's let go" {
-  set_time_limit(240s)
-  var studio = with_spoonful()
-  spoonful = in_spoon(studio)
-  for y in 86..120 { studio.tick(spooning, vec2(90.5, F32(y))) }
-  run(edit studio, 10, spooning, vec2(20, 30))
-  expect in_spoon(studio) == spoonful and spoonful.total == 20 * full
-  run(edit studio, 1, spooning)
-  expect in_spoon(studio).total == 0 and studio.influence.spoon is none
-  run(edit studio, 10, spooning)
-  expect set_in(studio.candle.body, (0, 50), (0, 3)) == spoonful
-}
-
-test "a spoonful that's let go beside the wall leaves a drip on it, and the rest reaches the tray" {
-  set_time_limit(240s)
-
-  // This is over before the pool spills any wax of its own.
-  var studio = pillar_at(20, :medium)
-  run(edit studio, 5, spooning, vec2(90.5, 93))
-  studio.tick(spooning, vec2(each(67.5, 66.5), 60))
-
-  // The spoon's wax melts some of the wall near the spout, so that's counted in both figures.
-  before = set_in(studio.candle.body, (0, 70), (4, 65)).total
-  drip_before = set_in(studio.candle.body, (64, 67), (4, 59)).total
-  expect set_in(studio.candle.body, (0, 67), (0, 3)).total == 0
-  run(edit studio, 20, spooning)
-  drip = set_in(studio.candle.body, (0, 70), (4, 65)).total - before
-  puddle = set_in(studio.candle.body, (0, 67), (0, 3)).total
-  expect set_in(studio.candle.body, (64, 67), (4, 59)).total > drip_before + 3 * full
-  expect puddle > 3 * full and drip + puddle == 20 * full
-}
-
-test "wherever a spoon is let go, and whatever is done next, it tips out at 36 mm² a second" {
-  set_time_limit(240s)
-  filled = with_spoonful()
-  for at in [vec2(90.5, 86), vec2(90, 40), vec2(-30, 50), vec2(300, 400), vec2(90, -10)] {
-    for tool in [Tool.spoon, Tool.ladle, Tool.blow] {
-      var studio = copy filled
-      studio.tick(spooning, at)
-      for step in 1..=steps_per_second {
-        studio.tick(Settings { tool }, if tool == :spoon { none } else { at })
-        expect in_spoon(studio).total == max(20 * full - step * 6000, 0)
-      }
-    }
-  }
-}
-
-test "a spoon's wax comes out just as the ladle's does" {
-  var spooned = Studio(Mold(:pillar, :sunset, :thick))
-  spooned.tick(Settings { tool: :ladle }, vec2(20.5, 60.5))
-  ladled = spooned.candle.body.warmth[grid.cell(20, 59)]
-  spooned.tick(spooning, vec2(20.5, 60.5))
-  spooned.tick(spooning, vec2(150.5, 60.5))
-  spooned.tick(spooning, none)
-  expect spooned.candle.body.wax.places[grid.cell(150, 59)].liquid.of(:jade) == 6000
-  expect spooned.candle.body.warmth[grid.cell(150, 59)] == ladled and ladled > 1.6
-}
-
-test "a spoon stops tipping in a pause, and keeps what it has left if it's held again" {
-  set_time_limit(240s)
-  var studio = with_spoonful()
-  studio.tick(spooning, vec2(20, 30))
-  studio.tick(Settings { ..spooning, speed: 10 }, none)
-  run(edit studio, 1, Settings { ..spooning, speed: 0 })
-  run(edit studio, 1, spooning, vec2(160, 30))
-  expect in_spoon(studio).total == 14 * full
-  run(edit studio, 10, spooning)
-  expect set_in(studio.candle.body, (0, 50), (0, 3)).total == 6 * full
-  expect set_in(studio.candle.body, (130, 180), (0, 3)).total == 14 * full
-}
-
-test "the wax in a spoon is Liquid in the table, and Left in the report" {
-  var studio = Studio(lone_wick(:thick))
-  run_ticks(edit studio, 20, Settings { tool: :ladle }, vec2(20.5, 10.5))
-  expect studio.trial.report(studio.candle).shares == Shares { burned: 0, spilled: 100, left: 0 }
-  run(edit studio, 10, spooning, vec2(20.5, 0.5))
-  held = in_spoon(studio).total
-  expect held > 6 * full and all_liquid(studio.candle.body) == held
-  expect tally.accounts(studio.candle.body.wax).map(row => (row.liquid, row.poured))
-    == [((held + full / 2) / full, 12)]
-  shares = studio.trial.report(studio.candle).shares else panic("no shares")
-  expect (shares.left - held * 100 / (12 * full)).abs() <= 1
-}
-
-test "a spoonful that's put straight back in the pool doesn't drown the flame" {
-  set_time_limit(240s)
-  var studio = pillar_at(50, each(Thickness.all))
-  wick = studio.candle.wicks[0]
-  run(edit studio, 1, spooning, wick.point_at(wick.level - 1))
-  expect in_spoon(studio).total > 10 * full and studio.candle.wicks[0].state == :burning
-  run(edit studio, 5, spooning)
-  expect in_spoon(studio).total == 0 and studio.candle.wicks[0].state == :burning
 }
 
 // A minute after it has gone out.
