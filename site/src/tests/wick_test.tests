@@ -1,7 +1,6 @@
+// "Try all three wicks", in the page. unseen.tests has the burns that it runs.
 import test_tabs { becomes_true, css, wait }
-import ./tests/page_helpers {
-  burn_until, burn_until_out, hold, log_in, open_in_draft, try_all_wicks,
-}
+import ./page_helpers { burn_until, burn_until_out, hold, log_in, open_in_draft, try_all_wicks }
 
 with test_tabs
 
