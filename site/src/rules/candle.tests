@@ -11,6 +11,34 @@ fn run(edit candle: Candle, seconds: Int, influence: Influence = Influence {}) {
   for _ in 0..seconds * steps_per_second { candle.step(influence) }
 }
 
+// Runs a candle, and expects at every step that no flame leaves its pool, lives deep in it or
+// outgrows its wick.
+fn watch(edit candle: Candle, seconds: Int, influence: Influence = Influence {}) {
+  for _ in 0..seconds * steps_per_second {
+    buried = candle.wicks.map(wick => is_buried(wick, candle))
+    before = candle.wicks.map(wick => (wick, air_along(wick, candle.body)))
+    candle.step(influence)
+    for k, wick in candle.wicks {
+      expect air_crossed(before[k].1, before[k].0, wick) <= 2
+      expect not (buried[k] and wick.state == :burning) and wick.fuel <= wick.thickness.thirst
+    }
+  }
+}
+
+// Whether the cells are full from a wick's tip down to its flame's pool, if it has a flame, and on
+// for 3 mm or to solid wax.
+fn is_buried(wick: Wick, candle: Candle) -> Bool {
+  at = grid.cell_at(wick.point_at(wick.tip)) else panic("the tip is off the grid")
+  to_pool = if wick.state == :burning { grid.row_of(at) - row_under(wick.level) } else { 0 }
+  for depth in 0..=to_pool + 3 {
+    under = grid.Cell.of(at - depth * grid.width) else break
+    if candle.body.wax.room(under) > 0 { return false }
+    if depth > to_pool and candle.body.is_firm(under) { break }
+  }
+
+  true
+}
+
 fn lit(shape: Shape, thickness: Thickness) -> Candle { lit_from(Mold(shape, :sunset, thickness)) }
 
 fn lit_from(mold: Mold, seed: Int = 1) -> Candle {
@@ -22,6 +50,25 @@ fn lit_from(mold: Mold, seed: Int = 1) -> Candle {
   candle
 }
 
+// A lit pillar with a thin wick, from which all that's above 60 mm in these columns was carved.
+fn lit_in_notch(first: Int, last: Int) -> Candle {
+  var mold = Mold(:pillar, :sunset, :thin)
+  for row in 60..96 {
+    for column in first..=last {
+      mold.reshape(grid.center_of(grid.cell(column, row)), 0.5, false)
+    }
+  }
+
+  lit_from(mold)
+}
+
+// A pillar with a straight stroke of the 6 mm brush carved out of it.
+fn carved_pillar(thickness: Thickness, from: Vec2, to: Vec2) -> Mold {
+  var mold = Mold(:pillar, :sunset, thickness)
+  for k in 0..=100 { mold.reshape(from.mix(to, F32(k) / 100), 6, false) }
+  mold
+}
+
 // How many whole cells' worth of wax have set to the pillar's left and right, clear of the tray.
 fn drips(candle: Candle) -> (Int, Int) {
   left = set_in(candle.body, (0, left_wall - 1), (10, 149))
@@ -29,12 +76,22 @@ fn drips(candle: Candle) -> (Int, Int) {
   (left.total / full, right.total / full)
 }
 
-test "a thin wick digs a tunnel, and spills nothing" {
+// Burning down, spills and drips.
+
+test "a candle burns right down to the tray, and starves there" {
   set_time_limit(480s)
-  var candle = lit(:pillar, :thin)
-  run(edit candle, 150)
-  expect candle.wicks[0].level < 82 and drips(candle) == (0, 0)
-  expect set_in(candle.body, (left_wall, left_wall + 4), (0, 149)).total / full == 5 * 96
+  var candle = lit(:taper, :thick)
+  while candle.wicks[0].state == :burning { run(edit candle, 1) }
+  expect candle.wicks[0].state == :starved and candle.wicks[0].level < 2
+}
+
+test "a hungry flame that bores down a narrow top isn't shut in by the wax that runs in after it" {
+  set_time_limit(480s)
+  shape = each(Shape.spruce, Shape.taper)
+  draft: F32 = each(0, 0.2, -0.5)
+  var candle = lit_from(Mold(shape, :sunset, :thick), seed: each(1, 2, 3))
+  watch(edit candle, 60, Influence { draft: Draft.even(draft) })
+  expect candle.wicks[0].state == :burning
 }
 
 test "a thick wick breaches the wall, and the spill freezes on its way down" {
@@ -62,6 +119,16 @@ test "a curtain of drips has the colors of two layers set together in its cells"
   expect solids.count(solid => min(solid.of(:honey), solid.of(:scarlet)) > 2000) > 10
 }
 
+// Tunnels, and the tip that they char.
+
+test "a thin wick digs a tunnel, and spills nothing" {
+  set_time_limit(480s)
+  var candle = lit(:pillar, :thin)
+  run(edit candle, 150)
+  expect candle.wicks[0].level < 82 and drips(candle) == (0, 0)
+  expect set_in(candle.body, (left_wall, left_wall + 4), (0, 149)).total / full == 5 * 96
+}
+
 test "a thin wick drowns once its tunnel is deep" {
   set_time_limit(480s)
   var candle = lit(:pillar, :thin)
@@ -69,18 +136,6 @@ test "a thin wick drowns once its tunnel is deep" {
   expect candle.wicks[0].state == :burning
   run(edit candle, 10)
   expect candle.wicks[0].state == :drowned
-}
-
-// A lit pillar with a thin wick, from which all that's above 60 mm in these columns was carved.
-fn lit_in_notch(first: Int, last: Int) -> Candle {
-  var mold = Mold(:pillar, :sunset, :thin)
-  for row in 60..96 {
-    for column in first..=last {
-      mold.reshape(grid.center_of(grid.cell(column, row)), 0.5, false)
-    }
-  }
-
-  lit_from(mold)
 }
 
 test "a single tall wall, on either side, doesn't char a wick's tip" {
@@ -122,30 +177,7 @@ test "an arch over a shallow dip doesn't char the wick that has burned through i
   expect candle.wicks[0].state == :burning and candle.wicks[0].level < 30
 }
 
-test "wax from a ladle is counted as poured, and can drown a wick" {
-  set_time_limit(480s)
-  var candle = lit(:pillar, :thin)
-  run(edit candle, 100)
-  run(edit candle, 8, Influence { ladle: (Vec2 { x: 86, y: 120 }, :jade) })
-  expect candle.body.wax.poured.of(:jade) == 8 * steps_per_second * ladleful
-  expect candle.wicks[0].state == :drowned
-}
-
-test "a candle burns right down to the tray, and starves there" {
-  set_time_limit(480s)
-  var candle = lit(:taper, :thick)
-  while candle.wicks[0].state == :burning { run(edit candle, 1) }
-  expect candle.wicks[0].state == :starved and candle.wicks[0].level < 2
-}
-
-test "a hungry flame that bores down a narrow top isn't shut in by the wax that runs in after it" {
-  set_time_limit(480s)
-  shape = each(Shape.spruce, Shape.taper)
-  draft: F32 = each(0, 0.2, -0.5)
-  var candle = lit_from(Mold(shape, :sunset, :thick), seed: each(1, 2, 3))
-  watch(edit candle, 60, Influence { draft: Draft.even(draft) })
-  expect candle.wicks[0].state == :burning
-}
+// The match and the ladle.
 
 test "a match lights only the wick whose tip is within 9 mm of it" {
   (offset, catches) = each((8.5, true), (-8.5, true), (9.5, false), (-9.5, false))
@@ -167,40 +199,16 @@ test "a ladle pours into the cell at its spout, and not off the tray or inside t
   expect candle.body.wax.places[grid.cell(30, 49)].liquid.of(:jade) == 6000
 }
 
-// A pillar with a straight stroke of the 6 mm brush carved out of it.
-fn carved_pillar(thickness: Thickness, from: Vec2, to: Vec2) -> Mold {
-  var mold = Mold(:pillar, :sunset, thickness)
-  for k in 0..=100 { mold.reshape(from.mix(to, F32(k) / 100), 6, false) }
-  mold
+test "wax from a ladle is counted as poured, and can drown a wick" {
+  set_time_limit(480s)
+  var candle = lit(:pillar, :thin)
+  run(edit candle, 100)
+  run(edit candle, 8, Influence { ladle: (Vec2 { x: 86, y: 120 }, :jade) })
+  expect candle.body.wax.poured.of(:jade) == 8 * steps_per_second * ladleful
+  expect candle.wicks[0].state == :drowned
 }
 
-// Runs a candle, and expects at every step that no flame leaves its pool, lives deep in it or
-// outgrows its wick.
-fn watch(edit candle: Candle, seconds: Int, influence: Influence = Influence {}) {
-  for _ in 0..seconds * steps_per_second {
-    buried = candle.wicks.map(wick => is_buried(wick, candle))
-    before = candle.wicks.map(wick => (wick, air_along(wick, candle.body)))
-    candle.step(influence)
-    for k, wick in candle.wicks {
-      expect air_crossed(before[k].1, before[k].0, wick) <= 2
-      expect not (buried[k] and wick.state == :burning) and wick.fuel <= wick.thickness.thirst
-    }
-  }
-}
-
-// Whether the cells are full from a wick's tip down to its flame's pool, if it has a flame, and on
-// for 3 mm or to solid wax.
-fn is_buried(wick: Wick, candle: Candle) -> Bool {
-  at = grid.cell_at(wick.point_at(wick.tip)) else panic("the tip is off the grid")
-  to_pool = if wick.state == :burning { grid.row_of(at) - row_under(wick.level) } else { 0 }
-  for depth in 0..=to_pool + 3 {
-    under = grid.Cell.of(at - depth * grid.width) else break
-    if candle.body.wax.room(under) > 0 { return false }
-    if depth > to_pool and candle.body.is_firm(under) { break }
-  }
-
-  true
-}
+// Holes and cuts in a flame's path.
 
 test "a flame burns through the roof of a hole in its path, and goes on from the floor" {
   set_time_limit(480s)
@@ -254,35 +262,12 @@ test "a wick whose wax was carved away stands on the tray, and drowns in what it
   expect candle.wicks[0].state == :drowned
 }
 
+// Any mold, and any use of the tools.
+
 type Dab =
   | carve(grid.Column, grid.Row)
   | build(grid.Column, grid.Row)
   | wick(grid.Column, Thickness)
-
-type Touch = carve(grid.Row) | dye(grid.Row, Dye) | wick(Thickness)
-type Touches = List<Touch> where it.size <= 3
-
-test "two molds pour alike just when their candles have the same wax and wicks" (
-  shared: Touches,
-  extra: Touches,
-) {
-  set_time_limit(480s)
-  molds = [shared[..] + [], shared + extra].map(touches => {
-    var mold = Mold(:orb, :candy, :thick)
-    for touch in touches {
-      match touch {
-        :carve(row) => for x in 40..=140 by 4 { mold.reshape(vec2(F32(x), F32(row)), 6, false) }
-        :dye(row, dye) => mold.dye_layer(F32(row), 3, dye)
-        :wick(thickness) => mold.toggle_wick(grid.middle, thickness)
-      }
-    }
-
-    mold
-  })
-
-  (one, other) = (Candle(molds[0], 1), Candle(molds[1], 1))
-  expect molds[0].pours_like(molds[1]) == (one.body == other.body and one.wicks == other.wicks)
-}
 
 type Deed =
   | wait

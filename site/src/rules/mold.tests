@@ -1,5 +1,6 @@
 import json
 import shading { vec2 }
+import ./candle { Candle }
 
 test "every shape stands on the tray, leaves room for a flame, and has wax for its wicks" {
   shape = each(Shape.all)
@@ -57,6 +58,31 @@ test "a mold depends on which wicks it has, and not on how they came to be there
   }
 
   expect mold.wicks == bare.wicks and mold == bare
+}
+
+type Touch = carve(grid.Row) | dye(grid.Row, Dye) | wick(Thickness)
+type Touches = List<Touch> where it.size <= 3
+
+test "two molds pour alike just when their candles have the same wax and wicks" (
+  shared: Touches,
+  extra: Touches,
+) {
+  set_time_limit(480s)
+  molds = [shared[..] + [], shared + extra].map(touches => {
+    var mold = Mold(:orb, :candy, :thick)
+    for touch in touches {
+      match touch {
+        :carve(row) => for x in 40..=140 by 4 { mold.reshape(vec2(F32(x), F32(row)), 6, false) }
+        :dye(row, dye) => mold.dye_layer(F32(row), 3, dye)
+        :wick(thickness) => mold.toggle_wick(grid.middle, thickness)
+      }
+    }
+
+    mold
+  })
+
+  (one, other) = (Candle(molds[0], 1), Candle(molds[1], 1))
+  expect molds[0].pours_like(molds[1]) == (one.body == other.body and one.wicks == other.wicks)
 }
 
 test "a saved mold reads back, unless it's the wrong size or leaves no room for a flame" {
