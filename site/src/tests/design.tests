@@ -1,8 +1,9 @@
 // Making a design, undoing a change to it, and keeping it through a reload.
+import shading { vec2 }
 import test_tabs { BrowserTab, css, wait }
 import ./page_helpers {
-  contents_of_design, is_green, is_red, let_burn, log_in, open_design, open_studio, seen_at,
-  table_column, try_all_wicks, use_tool,
+  carve_pillar_away, contents_of_design, is_green, is_red, let_burn, log_in, open_design,
+  open_studio, seen_at, stroke, table_column, try_all_wicks, use_tool,
 }
 
 with test_tabs
@@ -22,7 +23,14 @@ fn change_design(tab: BrowserTab, way: Size) {
   }
 }
 
-// Shaping it, and setting its wicks.
+// Each color in the table, and how much of it was poured.
+fn colors_poured(tab: BrowserTab) -> List<Text> {
+  names = tab.texts(css("tbody td:first-child"))
+  amounts = table_column(tab, :poured)
+  List.filled_by(names.size, k => "{names[k]} {amounts[k]}")
+}
+
+// Shaping it, dyeing it and setting its wicks.
 
 test "a candle can be shaped, dyed and wicked by hand, and then poured and lit" {
   set_time_limit(480s)
@@ -45,6 +53,34 @@ test "a candle can be shaped, dyed and wicked by hand, and then poured and lit" 
   let_burn(tab, 7s)
   news = tab.texts(css(".readout li"))
   expect news.size == 2 and news.all(line => line.starts_with("Medium") and line.ends_with("flame"))
+}
+
+test "dye in the empty air is a change that's saved, and colors what's built there later" {
+  set_time_limit(480s)
+  tab = open_design()
+  use_tool(tab, "Dye", 90, 110)
+  expect tab.is_enabled("Undo")
+  tab.reload()
+  for label in ["Design", "Build"] { tab.click(label) }
+  stroke(tab, vec2(90.5, 96), vec2(90.5, 110), 1)
+  tab.click("Pour and light")
+  wait(300ms)
+  expect colors_poured(tab).last() == "jade 66"
+}
+
+test "layers that are chosen for an empty mold need choosing again once it's built" {
+  set_time_limit(480s)
+  tab = open_design()
+  carve_pillar_away(tab)
+  for label in ["Carnival", "Build"] { tab.click(label) }
+  stroke(tab, vec2(90, 0), vec2(90, 100), 1)
+  tab.click("Pour and light")
+  wait(300ms)
+  expect colors_poured(tab) == ["plum 1256"]
+
+  for label in ["Design", "Carnival", "Burn"] { tab.click(label) }
+  wait(300ms)
+  expect colors_poured(tab) == ["honey 264", "scarlet 224", "plum 264", "ocean 264", "jade 240"]
 }
 
 test "the Trio's three wicks aren't shown as all being thick" {

@@ -70,6 +70,26 @@ test "a new pour logs a trial as stopped, but only once it has had a flame" {
   expect log_in(tab) == [entry]
 }
 
+test "a Trio that burns out untouched is one entry, with no marks" {
+  set_time_limit(900s)
+  tab = open_design()
+  for label in ["Trio", "Pour and light"] { tab.click(label) }
+  wait(300ms)
+  burn_until_out(tab)
+  expect log_in(tab)
+    == ["Thin, drowned Medium, starved Thick, starved 20% to the right 5:57 73% 2% 25% 26 mm"]
+}
+
+test "a reload drops a trial that's still burning, without logging it" {
+  set_time_limit(480s)
+  tab = open_design()
+  tab.click("Pour and light")
+  wait(300ms)
+  burn_until(tab, "0:10")
+  tab.reload()
+  expect log_in(tab).is_empty()
+}
+
 test "a pour with no wick, or with no wax, isn't logged and can't have a wick test" {
   set_time_limit(480s)
   tab = open_design()

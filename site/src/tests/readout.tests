@@ -1,7 +1,9 @@
 // The Burn tab's table of wax, and its report.
+import shading { vec2 }
 import test_tabs { css, wait }
 import ./page_helpers {
-  carve_pillar_away, hold, let_burn, open_design, open_studio, report_on, use_tool,
+  carve_pillar_away, hold, let_burn, open_design, open_in_draft, open_studio, report_on, stroke,
+  use_tool,
 }
 
 with test_tabs
@@ -42,6 +44,16 @@ test "the report counts ladled wax as poured, and as spilled if it's outside the
   tab.pointer_up()
   wait(1s)
   expect report_on(tab) == ["0:00", "0%", "10%", "90%", "0 mm"]
+}
+
+test "a top that only drops into a cut counts as spilled" {
+  set_time_limit(480s)
+  tab = open_in_draft(0)
+  tab.click("Carve")
+  stroke(tab, vec2(60, 48), vec2(120, 48), 1)
+  tab.click("Pour and light")
+  wait(3s)
+  expect report_on(tab)[2..4] == ["14%", "86%"]
 }
 
 test "with no wax, the report has dashes" {

@@ -1,6 +1,8 @@
 // "Try all three wicks", in the page. unseen.tests has the burns that it runs.
 import test_tabs { becomes_true, css, wait }
-import ./page_helpers { burn_until, burn_until_out, hold, log_in, open_in_draft, try_all_wicks }
+import ./page_helpers {
+  burn_until, burn_until_out, hold, log_in, open_in_draft, try_all_wicks, use_tool,
+}
 
 with test_tabs
 
@@ -12,6 +14,32 @@ test "a wick test of the Pillar in still air logs thin, medium and thick, and no
     "Thick, starved Still air 6:47 94% 5% 1% 1 mm",
     "Medium, starved Still air 12:26 98% 1% 1% 1 mm",
     "Thin, drowned Still air 4:57 15% 0% 85% 26 mm",
+  ]
+}
+
+// This is the example in README.md.
+test "a wick test of the Twist in a full draft to the left drowns only the thin wick" {
+  set_time_limit(900s)
+  tab = open_in_draft(-100)
+  tab.click("Twist")
+  try_all_wicks(tab)
+  expect log_in(tab) == [
+    "Thick, starved 100% to the left 6:57 95% 5% 0% 6 mm",
+    "Medium, starved 100% to the left 11:27 93% 5% 2% 0 mm",
+    "Thin, drowned 100% to the left 4:44 15% 0% 85% 26 mm",
+  ]
+}
+
+test "a wick test of a Toadstool with its wick near the rim starves all three" {
+  set_time_limit(900s)
+  tab = open_in_draft(0)
+  tab.click("Toadstool")
+  for x in [F32(90.5), 120.5] { use_tool(tab, "Wick", x, 70) }
+  try_all_wicks(tab)
+  expect log_in(tab) == [
+    "Thick, starved Still air 1:27 14% 12% 74% 34 mm",
+    "Medium, starved Still air 2:29 16% 9% 75% 25 mm",
+    "Thin, starved Still air 4:29 13% 3% 84% 25 mm",
   ]
 }
 
