@@ -19,6 +19,8 @@ fn feast(edit wick: Wick, edit body: Body) {
   }
 }
 
+// Feeding a flame.
+
 test "a wick burns nothing until it's lit, and then only the liquid" {
   var (wick, body) = wick_in_pool()
   run(edit wick, edit body, 20)
@@ -76,6 +78,20 @@ test "a flame dwindles and starves when the liquid runs out" {
   expect wick.state == :starved
 }
 
+test "a starved wick stays out when the liquid comes back, until a match lights it" {
+  var (wick, body) = wick_in_pool()
+  feast(edit wick, edit body)
+  while wick.state == :burning { run(edit wick, edit body, 1) }
+  add_liquid(edit body, (9, 11), (10, grid.row_of(wick.find_foot(body))), :jade, 2)
+  burned = body.wax.burned
+  run(edit wick, edit body, 50)
+  expect wick.state == :starved and body.wax.burned == burned
+  run(edit wick, edit body, 10, has_match: true)
+  expect wick.state == :burning
+}
+
+// Finding its foot, and drowning.
+
 test "a flame drowns when wax covers the tip, and a match can't bring it back" {
   var (wick, body) = wick_in_pool()
   run(edit wick, edit body, 5, has_match: true)
@@ -90,36 +106,7 @@ test "a flame drowns when wax covers the tip, and a match can't bring it back" {
   expect wick.state == :drowned
 }
 
-test "a starved wick stays out when the liquid comes back, until a match lights it" {
-  var (wick, body) = wick_in_pool()
-  feast(edit wick, edit body)
-  while wick.state == :burning { run(edit wick, edit body, 1) }
-  add_liquid(edit body, (9, 11), (10, grid.row_of(wick.find_foot(body))), :jade, 2)
-  burned = body.wax.burned
-  run(edit wick, edit body, 50)
-  expect wick.state == :starved and body.wax.burned == burned
-  run(edit wick, edit body, 10, has_match: true)
-  expect wick.state == :burning
-}
-
-test "a drop that's falling past the tip doesn't drown a flame" {
-  var (wick, body) = wick_in_pool()
-  run(edit wick, edit body, 5, has_match: true)
-  add_liquid(edit body, (10, 10), (47, 47), :honey, 2)
-  run(edit wick, edit body, 1)
-  expect wick.state == :burning and wick.level < 40
-}
-
-test "a splash that falls past the tip, high above the pool, doesn't drown a flame" {
-  var (wick, body) = wick_in_pool()
-  run(edit wick, edit body, 5, has_match: true)
-  add_liquid(edit body, (10, 10), (46, 46), :honey, 2)
-  body.pour(grid.cell(10, 47), :honey, full * 995 / 1000, 2)
-  run(edit wick, edit body, 1)
-  expect wick.state == :burning and wick.level < 40
-}
-
-test "a flame drowns when its pool is filled past the tip without a break, with liquid or solid" {
+test "a flame drowns when its pool is filled past the tip with no air in it, liquid or solid" {
   var (wick, body) = wick_in_pool()
   run(edit wick, edit body, 5, has_match: true)
   if each(false, true) {
@@ -142,13 +129,6 @@ test "a flame rises across 2 mm of air, and no more" {
   expect wick.state == state
 }
 
-test "a wick that's out is covered by a crumb at its tip, so a match can't light it" {
-  var (wick, body) = wick_in_pool()
-  add_block(edit body, (10, 10), (47, 47))
-  run(edit wick, edit body, 20, has_match: true)
-  expect wick.state == :unlit and wick.level == 48
-}
-
 test "a flame follows its pool down as it drains, and leaves a ledge that it stood under" {
   var (wick, body) = wick_in_pool()
   feast(edit wick, edit body)
@@ -159,6 +139,23 @@ test "a flame follows its pool down as it drains, and leaves a ledge that it sto
     run(edit wick, edit body, 1)
     expect wick.state == :burning and wick.level == F32(row)
   }
+}
+
+test "a drop that's falling past the tip doesn't drown a flame" {
+  var (wick, body) = wick_in_pool()
+  run(edit wick, edit body, 5, has_match: true)
+  add_liquid(edit body, (10, 10), (47, 47), :honey, 2)
+  run(edit wick, edit body, 1)
+  expect wick.state == :burning and wick.level < 40
+}
+
+test "a splash that falls past the tip, high above the pool, doesn't drown a flame" {
+  var (wick, body) = wick_in_pool()
+  run(edit wick, edit body, 5, has_match: true)
+  add_liquid(edit body, (10, 10), (46, 46), :honey, 2)
+  body.pour(grid.cell(10, 47), :honey, full * 995 / 1000, 2)
+  run(edit wick, edit body, 1)
+  expect wick.state == :burning and wick.level < 40
 }
 
 type Hanging = crumb | gush | ledge
@@ -181,6 +178,15 @@ test "wax on the wick above the pool doesn't drown a flame, lift it or feed it" 
     expect body.wax.places[wick.fibers].liquid.of(:honey) + body.wax.burned.of(:honey) == 0
   }
 }
+
+test "a wick that's out is covered by a crumb at its tip, so a match can't light it" {
+  var (wick, body) = wick_in_pool()
+  add_block(edit body, (10, 10), (47, 47))
+  run(edit wick, edit body, 20, has_match: true)
+  expect wick.state == :unlit and wick.level == 48
+}
+
+// Measuring its tunnel.
 
 test "a tunnel is as deep as its lower wall, counting only solid wax within 16 mm" {
   (distance, depth) = each((16, 20), (17, 0))
