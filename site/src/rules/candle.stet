@@ -16,13 +16,6 @@ import ./wick { Wick }
 
 pub const steps_per_second = 60
 
-// Until it has a pool, a flame lives on the heat that runs down its wick to the solid wax. This is
-// how much does in a step.
-const heat_down_wick = 0.03
-
-// A flame with less fuel than this creeps down even a tall wick, to reach the wax.
-const hungry_fuel = 250
-
 // A match heats wax as much as a flame that burns this many specks a step.
 const match_fuel = 850
 const match_reach: F32 = 9
@@ -196,28 +189,7 @@ fn burn(edit wick: Wick, edit body: Body, influence: Influence, edit rng: Rng) {
     flame_on(wick, influence.draft).radiate(edit body, wick.fuel, edit rng)
   }
 
-  is_near_wax = wick.tip - wick.level < wick.thickness.length * 1.4
-  if has_match or (wick.fuel > 0 and (is_near_wax or wick.fuel < hungry_fuel)) {
-    melt_plug(wick, edit body)
-    melt_foot(wick, edit body)
-  }
-}
-
-// Wax can set across the shaft that a hungry flame bores, and would shut it in. The heat that runs
-// down the wick passes through that on its way.
-fn melt_plug(wick: Wick, edit body: Body) {
-  top = min(wick.tip, wick.level + wick.thickness.length).to_int_clamped(0, grid.height - 1)
-  for row in wick.level.ceil().to_int_clamped(0, grid.height)..=top {
-    at = grid.cell(wick.column, row)
-    if body.is_firm(at) { body.add_heat(at, heat_down_wick) }
-  }
-}
-
-fn melt_foot(wick: Wick, edit body: Body) {
-  for depth in 0..2 {
-    at = grid.cell_at(wick.point_at(wick.level - 0.01 - F32(depth))) else return
-    if body.wax.solid(at) > 0 { body.add_heat(at, heat_down_wick) }
-  }
+  wick.melt_down(edit body, has_match)
 }
 
 // A flame wraps the end of its wick, and leaves a gap above the wax.

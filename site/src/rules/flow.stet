@@ -56,7 +56,7 @@ fn is_clinging(body: Body, at: Cell) -> Bool {
 // Wax can't rest on the end of a thin ledge, so a spill builds a curtain and not a shelf.
 fn is_at_lip(body: Body, at: Cell) -> Bool {
   is_on_wall(body, at)
-    and [1, 2, 3].any(depth => not is_on_wall(body, Cell.of(at - depth * grid.width) else at))
+    and [1, 2, 3].any(depth => not is_on_wall(body, grid.rows_below(at, depth) else at))
 }
 
 fn descend(edit body: Body, at: Cell, draft: F64, edit rng: Rng) {

@@ -21,6 +21,8 @@ pub fn above(at: Cell) -> Cell? { Cell.of(at + width) }
 
 pub fn below(at: Cell) -> Cell? { Cell.of(at - width) }
 
+pub fn rows_below(at: Cell, rows: Size) -> Cell? { Cell.of(at - rows * width) }
+
 // `side` counts cells to the right, and is negative for the left.
 pub fn beside(at: Cell, side: Int) -> Cell? {
   if 0 <= column_of(at) + side < width { at + side } else { none }
@@ -85,3 +87,4 @@ expect cell_at(center_of(cell(7, 3))) == cell(7, 3)
 expect cell_at(vec2(-0.5, 3)) is none
 expect beside(cell(0, 3), -1) is none and beside(cell(width - 1, 3), 1) is none
 expect below(cell(7, 0)) is none and above(cell(7, 0)) == cell(7, 1)
+expect rows_below(cell(7, 3), 3) == cell(7, 0) and rows_below(cell(7, 3), 4) is none

@@ -10,7 +10,14 @@ part wick/feeding, wick/foot, wick/tunnel
 
 pub type State = unlit | burning | drowned | starved
 
+// A tunnel that's this many millimeters deep chars the tip.
 const tunnel_depth = 24
+
+// A tip that's charring loses this many millimeters in a step. Once it's longer than `long_percent`
+// of its usual length, it loses a little more for each percent over that.
+const char_rate: F32 = 0.004
+const long_percent = 135
+const char_rate_per_percent: F32 = 0.0002
 
 // The place in the wax's ledger for what has soaked into a wick.
 pub type Fibers = Int where grid.cell_count <= it < spoon_bowl
@@ -118,6 +125,6 @@ pub fn Wick.step(edit self, edit body: Body, has_match: Bool) {
   // Wax can only climb so far, and the dry tip above that burns away, faster if it's long. A deep,
   // narrow tunnel traps heat, which chars the tip faster than a small flame lowers its pool.
   if @state == :burning and (bare_percent > 100 or @tunnel(body) >= tunnel_depth) {
-    @tip -= 0.004 + 0.0002 * F32(max(bare_percent - 135, 0))
+    @tip -= char_rate + char_rate_per_percent * F32(max(bare_percent - long_percent, 0))
   }
 }

@@ -9,6 +9,13 @@ const climb_steps = 24
 // A flame can't live on fewer specks a step than this.
 pub const least_fuel = 40
 
+// Until it has a pool, a flame lives on the heat that runs down its wick to the solid wax. This is
+// how much does in a step.
+const heat_down_wick = 0.03
+
+// A flame with less fuel than this creeps down even a tall wick, to reach the wax.
+const hungry_fuel = 250
+
 // `bare_percent` is how much of its usual length stands clear of the wax, so it's submerged at 0.
 fn Wick.feed(edit self, edit wax: Wax, foot: Cell, bare_percent: Size, has_match: Bool) {
   spec is_hot = old @state == :burning or has_match
@@ -93,14 +100,40 @@ fn sources(foot: Cell) -> List<Cell> {
 
   var found = List<Cell>()
   for depth in 0..3 {
-    at = Cell.of(foot - depth * grid.width) else break
+    at = grid.rows_below(foot, depth) else break
     for side in [0, -1, 1] { found.push(grid.beside(at, side) else continue) }
   }
 
   found
 }
 
-// What the claims are stated in.
+// Heat runs down a wick from a match, or from a flame that's near the wax or hungry.
+pub fn Wick.melt_down(self, edit body: Body, has_match: Bool) {
+  is_near_wax = @tip - @level < @thickness.length * 1.4
+  if has_match or (@fuel > 0 and (is_near_wax or @fuel < hungry_fuel)) {
+    @melt_plug(edit body)
+    @melt_foot(edit body)
+  }
+}
+
+// Wax can set across the shaft that a hungry flame bores, and would shut it in. The heat that runs
+// down the wick passes through that on its way.
+fn Wick.melt_plug(self, edit body: Body) {
+  top = min(@tip, @level + @thickness.length).to_int_clamped(0, grid.height - 1)
+  for row in @level.ceil().to_int_clamped(0, grid.height)..=top {
+    at = grid.cell(@column, row)
+    if body.is_firm(at) { body.add_heat(at, heat_down_wick) }
+  }
+}
+
+fn Wick.melt_foot(self, edit body: Body) {
+  for depth in 0..2 {
+    at = grid.cell_at(@point_at(@level - 0.01 - F32(depth))) else return
+    if body.wax.solid(at) > 0 { body.add_heat(at, heat_down_wick) }
+  }
+}
+
+// The terms that the claims are stated in.
 
 // All that was in the wick after it drew up wax in the last step, and before its flame burned any.
 spec fn Wick.supply(self, wax: Wax) -> Int { wax.amount(@fibers) + @fuel }

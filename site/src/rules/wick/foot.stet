@@ -37,7 +37,7 @@ fn highest_standing(body: Body, column: Column, top: Row) -> Row {
 // A falling splash can fill a cell or two, so one full cell below doesn't show that wax has landed.
 fn is_borne_up(body: Body, at: Cell) -> Bool {
   for depth in 1..=3 {
-    under = Cell.of(at - depth * grid.width) else break
+    under = grid.rows_below(at, depth) else break
     if body.wax.room(under) > 0 { return false }
     if body.is_firm(under) { break }
   }
