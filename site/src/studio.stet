@@ -1,9 +1,9 @@
 // The candle on the bench, and what the person is doing to it.
-import shading { Vec2, noise, vec2 }
+import shading { Vec2 }
 import ./picture/smoke { Smoke }
 import ./rules/blend { Dye }
 import ./rules/candle { Candle, Influence, flame_on, match_flame, steps_per_second }
-import ./rules/draft { Draft }
+import ./rules/draft { Draft, Wind }
 import ./rules/flame { Flame, height_for }
 import ./rules/grid
 import ./rules/mold { Mold }
@@ -22,7 +22,7 @@ pub table Tool | label: Str | hint: Str {
   wick         | "Wick"     | "Touch the candle to set a wick, up to five, or to pull one out."
 }
 
-// `breeze` is the steady draft, from -1 to 1. `speed` is how many steps the candle takes in a tick.
+// draft.stet says what a `breeze` is. `speed` is how many steps the candle takes in a tick.
 pub data Settings { tool: Tool = :blow, dye: Dye = :jade, breeze: F32 = 0, speed: Int = 1 }
 
 const lighting_steps = 2 * steps_per_second
@@ -76,8 +76,8 @@ pub fn Studio.pour_level(self) -> Int? {
 // Seconds, for things that only sway and flicker.
 pub fn Studio.time(self) -> F32 { seconds_in(@ticks) }
 
-// It wraps each hour, to stay precise.
-fn seconds_in(steps: Int) -> F32 { F32(steps % (3600 * steps_per_second)) / steps_per_second }
+// Steps and ticks both come 60 to a second. It wraps each hour, to stay precise.
+fn seconds_in(count: Int) -> F32 { F32(count % (3600 * steps_per_second)) / steps_per_second }
 
 // `hand` is where the person is pressing, if they are.
 pub fn Studio.tick(edit self, settings: Settings, hand: Vec2?) {
@@ -136,7 +136,7 @@ pub fn Studio.tick(edit self, settings: Settings, hand: Vec2?) {
   }
 
   if settings.speed == 0 {
-    @influence = @influence_after(@influence.draft, @ticks, settings, hand)
+    @influence = @influence_after(@influence.draft, @time(), settings, hand)
   }
 
   for _ in 0..settings.speed { @step(settings, hand) }
@@ -160,7 +160,7 @@ fn Studio.step(edit self, settings: Settings, hand: Vec2?) {
       or (hand is not none and settings.tool == :spoon)
   }
 
-  @influence = @influence_after(@draft, @candle.steps, settings, hand)
+  @influence = @influence_after(@draft, seconds_in(@candle.steps), settings, hand)
   @draft = @influence.draft
   if hand is none or settings.tool != :light { @first_match_steps += 1 }
   if @influence.spoon is some(:held(at)) { @carry_spoon(at) }
@@ -189,19 +189,20 @@ pub fn step_alike(edit one: Studio, edit other: Studio, settings: Settings, bree
   other.step(Settings { ..settings, breeze }, none)
 }
 
-// What's done to the candle next, if `draft` was blowing until `clock`, which counts steps.
+// What's done to the candle next, if `draft` has been blowing until now. The gusts go by `seconds`,
+// which is the candle's own time in a step, and its time on show in a pause.
 fn Studio.influence_after(
   self,
   draft: Draft,
-  clock: Int,
+  seconds: F32,
   settings: Settings,
   hand: Vec2?,
 ) -> Influence {
   var influence = Influence { match_at: @next_to_light(), spoon: @left_to_tip() }
-  var winds = [settings.breeze; grid.width]
+  var wind = Wind(settings.breeze)
   if hand is some(at) {
     match settings.tool {
-      :blow => for column in 0..grid.width { winds[column] += @breath_across(column, at) }
+      :blow => wind.add_breath(at, @candle.wicks)
       :light => influence.match_at = at
       :ladle => influence.ladle = (Vec2 { ..at, y: min(at.y, highest_spout) }, settings.dye)
       :spoon => influence.spoon = :held(at)
@@ -209,7 +210,7 @@ fn Studio.influence_after(
     }
   }
 
-  Influence { ..influence, draft: gusting(draft, winds, seconds_in(clock)) }
+  Influence { ..influence, draft: draft.gusting(wind, seconds) }
 }
 
 fn Studio.next_to_light(self) -> Vec2? {
@@ -221,22 +222,6 @@ fn Studio.next_to_light(self) -> Vec2? {
 // Unless it's held, a spoon that has any wax tips it out, whichever tool is chosen by then.
 fn Studio.left_to_tip(self) -> Spoon? {
   if @candle.body.wax.liquid(spoon_bowl) > 0 { :tipped(@spoon_at) } else { none }
-}
-
-// A hand blows toward each wick, and the air that's nearest to a wick moves as its flame does.
-fn Studio.breath_across(self, column: grid.Column, hand: Vec2) -> F32 {
-  nearest = @candle.wicks.min_by(wick => (wick.column - column).abs())?.column else grid.middle
-  ((F32(nearest) + 0.5 - hand.x) / 40).clamp(-0.9, 0.9)
-}
-
-// A draft takes a moment to pick up, and is never quite steady.
-fn gusting(take draft: Draft, winds: [F32; grid.width], time: F32) -> Draft {
-  swell = 0.7 + 0.6 * noise(vec2(time * 0.6, 0))
-  for column, edit strength in draft.columns {
-    strength += ((winds[column] * swell).clamp(-1, 1) - strength) * 0.06
-  }
-
-  draft
 }
 
 pub fn Studio.flames(self) -> List<Flame> {

@@ -32,9 +32,9 @@ pub fn step(edit body: Body, cells: [Cell], draft: Draft) {
       continue
     }
 
-    wind = F64(draft.across(grid.column_of(at)))
-    shed(edit body, at, grid.beside(at, -1), churn_across, wind: max(wind, 0))
-    shed(edit body, at, grid.beside(at, 1), churn_across, wind: max(-wind, 0))
+    rightward = F64(draft.across(grid.column_of(at)))
+    shed(edit body, at, grid.beside(at, -1), churn_across, facing_draft: max(rightward, 0))
+    shed(edit body, at, grid.beside(at, 1), churn_across, facing_draft: max(-rightward, 0))
     shed(edit body, at, grid.above(at), churn_up)
     shed(edit body, at, grid.below(at), churn_down)
     if grid.row_of(at) == 0 { body.add_heat(at, -tray_cooling * body.warmth[at]) }
@@ -44,11 +44,11 @@ pub fn step(edit body: Body, cells: [Cell], draft: Draft) {
 }
 
 // Loses heat through one face of a cell, to the wax and the air that are beyond it.
-fn shed(edit body: Body, at: Cell, beyond: Cell?, churn: F64, wind: F64 = 0) {
+fn shed(edit body: Body, at: Cell, beyond: Cell?, churn: F64, facing_draft: F64 = 0) {
   neighbor = beyond else return
   exposure = 1 - body.fullness(neighbor)
   if exposure > 0 {
-    body.add_heat(at, -air_cooling * (1 + wind) * exposure * body.warmth[at])
+    body.add_heat(at, -air_cooling * (1 + facing_draft) * exposure * body.warmth[at])
   }
 
   difference = body.warmth[at] - body.warmth[neighbor]

@@ -20,7 +20,7 @@ pub data Outcome {
 
 pub Outcome is Json
 
-// `breeze` is the steady draft in the candle's first step. `ending` is how it ended, until it's
+// `breeze` is the one that was set in the candle's first step. `ending` is how it ended, until it's
 // relit and ends again.
 pub type Trial {
   pub readonly mold: Mold,
