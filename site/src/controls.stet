@@ -98,7 +98,7 @@ view Designing() {
 }
 
 view Burning() {
-  <Tools tools={[Tool.blow, Tool.light, Tool.ladle, Tool.spoon]}/>
+  <Tools tools={[Tool.blow, Tool.match, Tool.ladle, Tool.spoon]}/>
   <label>
     <span class="draft">
       if @breeze_percent != 0 { "Draft: " }

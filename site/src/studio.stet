@@ -13,7 +13,7 @@ import ./rules/wax { spoon_bowl }
 
 pub table Tool | label: Str | hint: Str {
   blow         | "Blow"     | "Hold beside the candle to blow on it from that side."
-  light        | "Match"    | "Hold it to a wick to light it, or near wax to melt it."
+  match        | "Match"    | "Hold it to a wick to light it, or near wax to melt it."
   ladle        | "Ladle"    | "Hold to dribble hot wax. Too much will drown the wick."
   spoon        | "Spoon"    | "Hold it in liquid wax to fill it, and let go to tip it out."
   build        | "Build"    | "Draw on the picture to add to the mold."
@@ -25,12 +25,15 @@ pub table Tool | label: Str | hint: Str {
 // draft.stet says what a `breeze` is. `speed` is how many steps the candle takes in a tick.
 pub data Settings { tool: Tool = :blow, dye: Dye = :jade, breeze: F32 = 0, speed: Int = 1 }
 
+// The first match lights a new candle by itself, and spends this long at each wick.
 const lighting_steps = 2 * steps_per_second
 
 // A tall window shows more than the grid, and the ladle can't pour from above that.
 const highest_spout: F32 = F32(grid.height) - 0.5
 
-type Stage = pouring(level: Int, top: Int) | lighting | standing
+// A candle that's to be burned is `pouring`, and then `poured` for good, which is when the first
+// match comes. A `preview` stays one, and gets no first match.
+type Stage = preview | pouring(level: Int, top: Int) | poured
 
 // `first_match_steps` counts the steps that the first match has had, to go down the row of wicks.
 // `draft` is the one in the candle's last step. `influence` has the one that's shown, which goes on
@@ -40,14 +43,14 @@ pub type Studio {
   pub readonly trial: Trial,
   pub readonly influence: Influence = Influence {},
   pub readonly smoke: Smoke = Smoke(),
-  stage: Stage = :standing,
+  stage: Stage = :preview,
   first_match_steps: Int = 0,
   draft: Draft = Draft.even(0),
   spoon_at: grid.Cell = 0,
   ticks: Int = 0,
 }
 
-// A finished candle that stands unlit.
+// A finished candle that stands unlit, as the preview of a design does.
 pub fn Studio.new(mold: Mold) -> Studio {
   claim result.candle.body.is_cast_up_to(grid.cell_count, mold)
 
@@ -63,7 +66,7 @@ pub fn Studio.pouring(mold: Mold) -> Studio {
 
 // The first candle is already alight, so that there's something to watch at once.
 pub fn Studio.alight(mold: Mold) -> Studio {
-  var studio = Studio { candle: Candle(mold, 1), trial: Trial(mold), stage: :lighting }
+  var studio = Studio { candle: Candle(mold, 1), trial: Trial(mold), stage: :poured }
   for _ in 0..8 * steps_per_second { studio.tick(Settings {}, none) }
   studio
 }
@@ -82,7 +85,7 @@ fn seconds_in(count: Int) -> F32 { F32(count % (3600 * steps_per_second)) / step
 // `hand` is where the person is pressing, if they are.
 pub fn Studio.tick(edit self, settings: Settings, hand: Vec2?) {
   spec is_pressed = hand is not none
-  spec holds_match = is_pressed and settings.tool == :light
+  spec holds_match = is_pressed and settings.tool == :match
   spec pace = max(settings.speed, 0)
 
   // Once it's poured, the candle keeps the chosen pace. So does the first match, which waits only
@@ -129,7 +132,7 @@ pub fn Studio.tick(edit self, settings: Settings, hand: Vec2?) {
   @ticks += 1
   if @stage is :pouring(level, top) {
     if settings.speed > 0 {
-      @stage = if level < top { :pouring(level + 1, top) } else { :lighting }
+      @stage = if level < top { :pouring(level + 1, top) } else { :poured }
     }
 
     return
@@ -162,7 +165,7 @@ fn Studio.step(edit self, settings: Settings, hand: Vec2?) {
 
   @influence = @influence_after(@draft, seconds_in(@candle.steps), settings, hand)
   @draft = @influence.draft
-  if hand is none or settings.tool != :light { @first_match_steps += 1 }
+  if hand is none or settings.tool != :match { @first_match_steps += 1 }
   if @influence.spoon is some(:held(at)) { @carry_spoon(at) }
   @candle.step(@influence)
   is_match_done = @first_match_steps >= @candle.wicks.size * lighting_steps
@@ -203,7 +206,7 @@ fn Studio.influence_after(
   if hand is some(at) {
     match settings.tool {
       :blow => wind.add_breath(at, @candle.wicks)
-      :light => influence.match_at = at
+      :match => influence.match_at = at
       :ladle => influence.ladle = (Vec2 { ..at, y: min(at.y, highest_spout) }, settings.dye)
       :spoon => influence.spoon = :held(at)
       :build | :carve | :dye | :wick => {}
@@ -214,7 +217,7 @@ fn Studio.influence_after(
 }
 
 fn Studio.next_to_light(self) -> Vec2? {
-  if @stage != :lighting { return none }
+  if @stage != :poured { return none }
   wick = try @candle.wicks.get(@first_match_steps / lighting_steps)
   wick.point_at(wick.tip)
 }

@@ -34,17 +34,17 @@ test "five wicks are lit in turn, and burn together beside the match" {
   }
 
   for _ in 0..20 * steps_per_second {
-    studio.tick(Settings { tool: :light }, vec2(95, 100))
+    studio.tick(Settings { tool: :match }, vec2(95, 100))
     expect studio.flames().map(flame => flame.root.x) == [70.5, 80.5, 90.5, 100.5, 110.5, 95]
   }
 
-  studio.tick(Settings { tool: :light }, none)
+  studio.tick(Settings { tool: :match }, none)
   expect studio.flames().size == 5
 }
 
 test "using the match while a candle is first being lit doesn't leave a wick out" {
   var studio = Studio.pouring(Mold(:trio, :sunset, :thick))
-  run(edit studio, 6, Settings { tool: :light }, vec2(10, 140))
+  run(edit studio, 6, Settings { tool: :match }, vec2(10, 140))
   run(edit studio, 7)
   expect studio.candle.wicks.all(wick => wick.state == :burning)
 }

@@ -19,7 +19,7 @@ test "a trial begins in the draft that's set when its mold is full" {
 test "a trial is by hand if a tool is held, or the draft is changed, for even one step" {
   (settings, hand) = each<(Settings, Vec2?)>(
     (Settings { tool: :blow }, vec2(2, 140)),
-    (Settings { tool: :light }, vec2(2, 140)),
+    (Settings { tool: :match }, vec2(2, 140)),
     (Settings { tool: :ladle }, vec2(2, 140)),
     (Settings { tool: :spoon }, vec2(2, 140)),
     (Settings { breeze: 0.1 }, none),
@@ -62,7 +62,7 @@ test "a taper that has starved keeps its ending, until it's relit by hand and en
   expect studio.trial.ending == first and studio.trial.burn_steps == first.report.burn_steps
   expect studio.trial.stopped(studio.candle) is none
   wick = studio.candle.wicks[0]
-  run(edit studio, 3, Settings { tool: :light }, wick.point_at(wick.tip))
+  run(edit studio, 3, Settings { tool: :match }, wick.point_at(wick.tip))
   expect studio.trial.stopped(studio.candle)?.is_stopped == true
 
   run(edit studio, 30)
