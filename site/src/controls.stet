@@ -26,7 +26,8 @@ var dye = Dye.jade
 var breeze_percent = 20
 var speed = 1
 
-// Whether the person has turned to the design since they last saw the candle.
+// Whether the person has opened the Design tab, or clicked "Use this design" in the log, since they
+// last saw the candle.
 var has_designed = false
 
 pub live settings = Settings {

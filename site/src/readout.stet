@@ -11,7 +11,7 @@ var report = Report {}
 var accounts: List<Account> = []
 
 pub fn update(studio: Studio) {
-  @wick_news = studio.candle.wicks.map(tally.describe)
+  @wick_news = studio.candle.wicks.map(tally.describe_wick)
   @report = studio.trial.report(studio.candle)
   @accounts = tally.accounts(studio.candle.body.wax)
 }

@@ -62,7 +62,7 @@ fn account(dye: Dye, solid: Size, liquid: Size, burned: Size, poured: Size) -> A
 
 fn in_cells(specks: Int) -> Int { (specks + full / 2) / full }
 
-pub fn describe(wick: Wick) -> Text {
+pub fn describe_wick(wick: Wick) -> Text {
   news = match wick.state {
     :unlit => "not lit"
     :burning => "{height_for(wick.fuel).to_fixed(0)} mm flame"

@@ -30,13 +30,13 @@ action try_all_wicks(chosen: Design, breeze: F32) {
 
 fn burn(tried: Design, breeze: F32) {
   mold_json = json.encode(tried.mold)
-  var bench = await worker.keep(() => unseen.pour(mold_json, breeze, most_steps)) else {
+  var rig = await worker.keep(() => unseen.pour(mold_json, breeze, most_steps)) else {
     @has_no_worker = true
     return
   }
 
   loop {
-    (outcome, report) = await bench.run((edit kept) => {
+    (outcome, report) = await rig.run((edit kept) => {
       ending = unseen.burn(edit kept, ticks_between_reports)
       (ending, unseen.report_on(kept))
     })

@@ -139,7 +139,7 @@ test "the flame that's drawn, and its height in words, follow the fuel as that c
     (smallest, largest) = (min(smallest, fuel), max(largest, fuel))
     millimeters = 0.72 * F32(fuel).sqrt()
     expect studio.flames()[0].height == millimeters
-    expect tally.describe(studio.candle.wicks[0])
+    expect tally.describe_wick(studio.candle.wicks[0])
       == "Thick wick: {millimeters.to_fixed(0)} mm flame"
   }
 

@@ -21,7 +21,7 @@ test "a pause holds a candle that's still being poured" {
 test "a mold that's been carved to nothing is poured, and its wick never catches" {
   var studio = Studio.pouring(lone_wick(:thick))
   run(edit studio, 3)
-  expect studio.candle.wicks.map(tally.describe) == ["Thick wick: not lit"]
+  expect studio.candle.wicks.map(tally.describe_wick) == ["Thick wick: not lit"]
   expect studio.flames().is_empty() and tally.accounts(studio.candle.body.wax).is_empty()
 }
 

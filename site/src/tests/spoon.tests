@@ -103,7 +103,7 @@ test "a spoon that takes all of a small pool starves its flame" {
     studio.tick(spooning, vec2(90.5, 70))
   }
 
-  expect tally.describe(studio.candle.wicks[0]) == "Thin wick: starved of wax"
+  expect tally.describe_wick(studio.candle.wicks[0]) == "Thin wick: starved of wax"
   expect heights[heights.size - 1] < 0.6 * heights[0]
   expect (in_spoon(studio).total - 13 * full).abs() <= 3 * full
 }
