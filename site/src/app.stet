@@ -3,19 +3,22 @@ import browser
 import gpu
 import graphics
 import site
+import ./bench { Bench }
 import ./controls { Controls }
 import ./design
 import ./hand
 import ./picture/scene
 import ./readout
-import ./rules/candle { steps_per_second }
+import ./rules/mold { Mold }
 import ./studio { Studio }
-import ./trial_log { Clerk }
+import ./ticker { Ticker }
 
 const config = site.Config { wasm: ["site/src/unseen"] }
 
-const tick_ms = 1000.0 / steps_per_second
-const readout_ms = 250.0
+// The design as an unlit candle, which is shown in place of the bench's on the other two tabs.
+data Preview { mold: Mold, studio: Studio }
+
+fn Preview.new(mold: Mold) -> Preview { Preview { mold, studio: Studio(mold) } }
 
 var screen: HTMLCanvasElement? = none
 var has_gpu: Bool? = none
@@ -37,51 +40,30 @@ task find_gpu {
 task play {
   run while @screen is some(canvas)
 
-  var pour_number = controls.pour.number, bench = Studio.alight(controls.pour.design.mold)
-
-  // The candle that's alight when the page opens isn't a trial.
-  var clerk: Clerk? = none
-  var previewed = design.current, preview = Studio(previewed)
-  var last_frame = await Window.next_frame(), unspent = tick_ms / 4, next_readout = 0.0
+  var bench = Bench(controls.pour), preview = Preview(design.current)
+  var ticker = Ticker(await Window.next_frame())
   loop {
     now = await Window.next_frame()
 
     shows_design = controls.mode != :burn
-    if shows_design and previewed != design.current {
-      (previewed, preview) = (design.current, Studio(design.current))
+    if shows_design and preview.mold != design.current { preview = Preview(design.current) }
+    if bench.pour_number != controls.pour.number {
+      bench.replace_candle(controls.pour)
+      readout.make_due()
     }
 
-    if pour_number != controls.pour.number {
-      if edit clerk is some(last) { last.log(bench.trial.stopped(bench.candle)) }
-      poured = controls.pour.design
-      (pour_number, bench) = (controls.pour.number, Studio.pouring(poured.mold))
-      clerk = if poured.mold.has_wax_and_wick() { Clerk(poured) } else { none }
-      next_readout = now
-    }
-
-    if hand.take_spoon_move() is some(at) { bench.carry_spoon(at) }
-    edit studio = if shows_design { preview } else { bench }
-
-    // A hidden tab gets no frames, so the gap is limited.
-    unspent = min(unspent + now - last_frame, 4.25 * tick_ms)
-    last_frame = now
-    while unspent >= tick_ms {
-      studio.tick(controls.settings, hand.pressed_at)
-      unspent -= tick_ms
-    }
-
-    if now >= next_readout and not shows_design {
-      readout.update(studio)
-      next_readout = now + readout_ms
-    }
-
-    if @has_gpu == true {
-      graphics.resize_to_display(canvas, most_pixels: 2_500_000)
-      scene.draw(studio, canvas, shows_design, hand.crosshair)
-    }
-
-    if edit clerk is some(own) { own.log(bench.trial.ending) }
+    if hand.take_spoon_move() is some(at) { bench.studio.carry_spoon(at) }
+    edit studio = if shows_design { preview.studio } else { bench.studio }
+    for _ in 0..ticker.take_ticks(now) { studio.tick(controls.settings, hand.pressed_at) }
+    if not shows_design { readout.update_if_due(studio, now) }
+    if @has_gpu == true { draw(studio, canvas, shows_design) }
+    bench.log_ending()
   }
+}
+
+fn draw(studio: Studio, canvas: HTMLCanvasElement, shows_design: Bool) {
+  graphics.resize_to_display(canvas, most_pixels: 2_500_000)
+  scene.draw(studio, canvas, shows_design, hand.crosshair)
 }
 
 view Page() {

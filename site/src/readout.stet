@@ -6,11 +6,21 @@ import ./rules/report { Report }
 import ./studio { Studio }
 import ./tally { Account, Figure }
 
+// Figures that changed on every frame would be hard to read, and counting the wax takes a while.
+const update_ms = 250.0
+
+var next_update = 0.0
 var wick_news: List<Text> = []
 var report = Report {}
 var accounts: List<Account> = []
 
-pub fn update(studio: Studio) {
+// A new candle's figures shouldn't have to wait for the next update.
+pub fn make_due() { @next_update = 0 }
+
+// `now` is the frame's time, in milliseconds.
+pub fn update_if_due(studio: Studio, now: F64) {
+  if now < @next_update { return }
+  @next_update = now + update_ms
   @wick_news = studio.candle.wicks.map(tally.describe_wick)
   @report = studio.trial.report(studio.candle)
   @accounts = tally.accounts(studio.candle.body.wax)
