@@ -5,7 +5,7 @@ import storage
 import extra/undo
 import ./rules/blend { Dye }
 import ./rules/grid
-import ./rules/mold { Mold, MoldV1 }
+import ./rules/mold { Mold }
 import ./rules/shapes { Scheme, Shape }
 import ./rules/thickness { Thickness }
 import ./studio { Tool }
@@ -16,14 +16,6 @@ const layer_reach: F32 = 3
 // A mold, the shape and scheme that it started from, and the thickness for its next wick.
 pub data Design { shape: Shape, scheme: Scheme, thickness: Thickness, mold: Mold }
 pub Design is Json { is_saved = true }
-
-// A design whose wicks are still in the order that an old entry in the log goes by.
-pub data DesignV1 { shape: Shape, scheme: Scheme, thickness: Thickness, mold: MoldV1 }
-pub DesignV1 is Json
-
-pub fn DesignV1.in_order(self) -> Design {
-  Design { shape: @shape, scheme: @scheme, thickness: @thickness, mold: @mold.in_order() }
-}
 
 fn Design.new(shape: Shape, scheme: Scheme, thickness: Thickness) -> Design {
   Design { shape, scheme, thickness, mold: Mold(shape, scheme, thickness) }

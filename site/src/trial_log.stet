@@ -2,7 +2,8 @@
 import json { Json }
 import page
 import storage
-import ./design { Design, DesignV1 }
+import ./design { Design }
+import ./rules/old_layouts { DesignV1, EntryV1 }
 import ./rules/trial { Outcome }
 
 const most_entries = 20
@@ -14,15 +15,11 @@ pub Entry is Json {
   is_saved = true
   version = 2
   fn upgrade(take old: EntryV1) -> Entry {
-    from_left = old.design.mold.wicks.sorted_indexes((a, b) => a.column < b.column)
-    outcome = Outcome { ..old.outcome, wicks: from_left.filter_map(k => old.outcome.wicks.get(k)) }
-    Entry { order: old.order, design: old.design.in_order(), outcome }
+    DesignV1 { shape, scheme, thickness, mold } = old.design
+    design = Design { shape, scheme, thickness, mold: mold.in_order() }
+    Entry { order: old.order, design, outcome: old.outcome_in_order() }
   }
 }
-
-// An entry that was logged with its wicks, and how each ended, in the order that they were set in.
-data EntryV1 { order: Int, design: DesignV1, outcome: Outcome }
-pub EntryV1 is Json
 
 // Each entry is a record of its own, so one tab's save never undoes another's. Records are also
 // kept apart from the design's slot, so they can't take its room.

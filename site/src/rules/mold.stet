@@ -3,6 +3,7 @@ import json { Json }
 import shading { Vec2 }
 import ./blend { Dye }
 import ./grid { Cell, Column, Row }
+import ./old_layouts { MoldV1 }
 import ./shapes { Scheme, Shape, trio_spacing }
 import ./thickness { Thickness }
 import ./wax { full, max_wicks }
@@ -34,20 +35,6 @@ pub Mold is Json {
   fn upgrade(take old: MoldV1) -> Mold { old.in_order() }
 }
 
-// A mold that was saved with its wicks in the order that they were set in.
-pub type MoldV1 { hollow: List<Bool>, layers: List<Dye>, pub readonly wicks: List<WickPlan> }
-  where hollow.size == grid.cell_count and layers.size == grid.height and wicks.size <= max_wicks
-  claim every at in tallest * grid.width..grid.cell_count { not @hollow[at] }
-
-pub MoldV1 is Json
-
-pub fn MoldV1.in_order(self) -> Mold {
-  claim result.hollow == @hollow and result.layers == @layers
-  claim is_permutation(result.wicks, @wicks)
-
-  Mold { hollow: @hollow, layers: @layers, wicks: @wicks.sorted_by(wick => wick.column) }
-}
-
 pub fn Mold.new(shape: Shape, scheme: Scheme, thickness: Thickness) -> Mold {
   hollow = List.filled_by(grid.cell_count, at => {
     grid.row_of(at) < tallest
@@ -67,6 +54,23 @@ pub fn Mold.new(shape: Shape, scheme: Scheme, thickness: Thickness) -> Mold {
   var mold = Mold { hollow, layers: List.filled(grid.height, Dye.ivory), wicks }
   mold.apply_scheme(scheme)
   mold
+}
+
+// This is for old_layouts.stet, which can't set a mold's fields itself.
+pub fn Mold.from_parts(
+  take hollow: List<Bool>,
+  take layers: List<Dye>,
+  take wicks: List<WickPlan>,
+) -> Mold {
+  proved require hollow.size == grid.cell_count
+    and layers.size == grid.height
+    and wicks.size <= max_wicks
+  proved require every at in tallest * grid.width..grid.cell_count { not hollow[at] }
+  proved require every later in 0..wicks.size {
+    every earlier in 0..later { wicks[earlier].column <= wicks[later].column }
+  }
+
+  Mold { hollow, layers, wicks }
 }
 
 // How many specks of a dye the mold has room for in a cell.
